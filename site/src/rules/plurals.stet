@@ -1,0 +1,85 @@
+// The plural forms that a language has, and which of them a count takes. The names and the rules
+// follow Unicode's CLDR, without the form that some Romance languages have for round millions.
+import json { Json }
+
+pub type Form = zero | one | two | few | many | other
+pub Form is Json
+
+// Each rule is named after a language that uses it.
+pub table PluralRule | label: Str {
+  japanese           | "Japanese"
+  english            | "English"
+  french             | "French"
+  hebrew             | "Hebrew"
+  romanian           | "Romanian"
+  czech              | "Czech"
+  polish             | "Polish"
+  russian            | "Russian"
+  slovenian          | "Slovenian"
+  irish              | "Irish"
+  arabic             | "Arabic"
+  welsh              | "Welsh"
+}
+
+pub PluralRule is Json
+
+pub fn PluralRule.forms(self) -> List<Form> {
+  claim result.has(:other)
+
+  match self {
+    :japanese => [:other]
+    :english | :french => [:one, :other]
+    :hebrew => [:one, :two, :other]
+    :romanian => [:one, :few, :other]
+    :czech | :polish | :russian => [:one, :few, :many, :other]
+    :slovenian => [:one, :two, :few, :other]
+    :irish => [:one, :two, :few, :many, :other]
+    :arabic | :welsh => [:zero, :one, :two, :few, :many, :other]
+  }
+}
+
+pub fn PluralRule.form_for(self, count: Size) -> Form {
+  // No count is left without a cell to translate it in.
+  claim @forms().has(result)
+
+  choose_form(self, count, count % 100, count % 10)
+}
+
+table choose_form(rule: PluralRule, count: Int, last_two_digits: Int, last_digit: Int) -> Form {
+  :japanese           | _      | _       | _     => :other
+  _                   | 1      | _       | _     => :one
+  :french             | 0      | _       | _     => :one
+  :arabic or :welsh   | 0      | _       | _     => :zero
+  :hebrew or :irish   | 2      | _       | _     => :two
+  :arabic or :welsh   | 2      | _       | _     => :two
+  :romanian           | 0      | _       | _     => :few
+  :romanian           | _      | 1..=19  | _     => :few
+  :czech              | 2..=4  | _       | _     => :few
+  :polish or :russian | _      | 11..=14 | _     => :many
+  :russian            | _      | _       | 1     => :one
+  :polish or :russian | _      | _       | 2..=4 => :few
+  :polish or :russian | _      | _       | _     => :many
+  :slovenian          | _      | 1       | _     => :one
+  :slovenian          | _      | 2       | _     => :two
+  :slovenian          | _      | 3..=4   | _     => :few
+  :irish              | 3..=6  | _       | _     => :few
+  :irish              | 7..=10 | _       | _     => :many
+  :arabic             | _      | 3..=10  | _     => :few
+  :arabic             | _      | 11..=99 | _     => :many
+  :welsh              | 3      | _       | _     => :few
+  :welsh              | 6      | _       | _     => :many
+  _                   | _      | _       | _     => :other
+}
+
+// The first few counts that take a form, as a hint for its translator. Some Slavic forms are only
+// for fractions, which no whole count reaches.
+pub fn PluralRule.examples(self, form: Form) -> Text {
+  var counts = List<Text>()
+  for count in 0..1000 {
+    if @form_for(count) != form { continue }
+    if counts.size == 5 { return "{counts.join(", ")}…" }
+    counts.push("{count}")
+  }
+
+  if counts.is_empty() { "fractions, such as 1.5" } else { counts.join(", ") }
+}
