@@ -1,0 +1,27 @@
+// What the brief's words mean, written as plainly as they can be. None of this runs. The code that
+// does is proved to agree with it.
+import ./languages { Languages }
+import ./phrases { Phrase, Slot }
+
+// A regional language inherits from its parent until someone types over it.
+pub spec fn shown(phrase: Phrase, all: Languages, slot: Slot) -> Text {
+  decreases slot.language
+
+  if phrase.wordings.get(slot) is some(wording) { return wording.text }
+  parent = all.parent(slot.language) else return ""
+  shown(phrase, all, Slot { language: parent, form: slot.form })
+}
+
+// A translation is stale exactly when the text it was approved against has changed or is itself
+// stale. Inherited wording is as stale as it is in the parent.
+pub spec fn is_stale(phrase: Phrase, all: Languages, slot: Slot) -> Bool {
+  decreases slot.language
+
+  if phrase.wordings.get(slot) is some(wording) {
+    against = wording.against else return false
+    return shown(phrase, all, against.slot) != against.text or is_stale(phrase, all, against.slot)
+  }
+
+  parent = all.parent(slot.language) else return false
+  is_stale(phrase, all, Slot { language: parent, form: slot.form })
+}

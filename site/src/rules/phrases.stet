@@ -1,0 +1,127 @@
+// One row of the table: what each of its cells shows, and which of them are stale.
+//
+// Only what someone typed is stored, with a copy of the text that it was approved against.
+// Inheritance and staleness are worked out from that each time, so no edit has to keep them right.
+import json { Json }
+import ./languages { LanguageId, Languages, source_id }
+import ./meaning
+import ./plurals { Form }
+
+// Where a cell is in its row. A phrase that isn't counted has only the form `other`.
+pub data Slot { language: LanguageId, form: Form = :other }
+
+// The cell that a translation was approved against, and what that showed at the time.
+pub data Approval { slot: Slot, text: Text }
+
+pub data Wording { text: Text, against: Approval? }
+
+pub type Phrase { pub note: Text, pub is_counted: Bool, pub readonly wordings: Map<Slot, Wording> }
+  claim every _, wording in @wordings { not wording.text.is_empty() }
+  // Every translation was approved against an earlier language, so approvals never form a circle.
+  claim every slot, wording in @wordings {
+    match wording.against {
+      some(against) => against.slot.language < slot.language
+      none => slot.language == source_id
+    }
+  }
+
+pub Phrase is Json
+
+pub fn Phrase.new(note: Str = "", is_counted: Bool = false) -> Phrase {
+  Phrase { note, is_counted, wordings: Map() }
+}
+
+// The cells that this phrase has in one language.
+pub fn Phrase.forms(self, all: Languages, language: LanguageId) -> List<Form> {
+  if @is_counted { all.at(language).plurals.forms() } else { [:other] }
+}
+
+// The cell whose wording shows in this one. That's the cell itself, unless it inherits.
+pub fn Phrase.owner(self, all: Languages, slot: Slot) -> Slot {
+  claim (result == slot) == (@wordings.has(slot) or all.parent(slot.language) is none)
+  claim @wordings.has(result) or all.parent(result.language) is none
+  claim meaning.shown(self, all, result) == meaning.shown(self, all, slot)
+
+  var at = slot
+  while not @wordings.has(at) {
+    invariant at.language <= slot.language
+    invariant meaning.shown(self, all, at) == meaning.shown(self, all, slot)
+
+    at.language = all.parent(at.language) else break
+  }
+
+  at
+}
+
+// The text that a cell shows, which is empty if it's missing.
+pub fn Phrase.shown(self, all: Languages, slot: Slot) -> Text {
+  claim result == meaning.shown(self, all, slot)
+
+  wording = @wordings.get(@owner(all, slot)) else return ""
+  wording.text
+}
+
+// The first cell on the way to the source whose approval no longer matches. It's this cell if the
+// text that it was approved against has changed, and it's none unless this cell is stale.
+pub fn Phrase.stale_at(self, all: Languages, slot: Slot) -> Slot? {
+  claim (result is not none) == meaning.is_stale(self, all, slot)
+
+  var at = slot
+  loop {
+    invariant meaning.is_stale(self, all, at) == meaning.is_stale(self, all, slot)
+
+    if @wordings.get(at) is some(wording) {
+      against = try wording.against
+      if @shown(all, against.slot) != against.text { return at }
+      at = against.slot
+    } else {
+      at.language = try all.parent(at.language)
+    }
+  }
+}
+
+// The cell that a translator works from, which is none in the source. A language in between that
+// has no text yet is passed over, or a translation that was made meanwhile would never go stale.
+pub fn Phrase.reference(self, all: Languages, slot: Slot) -> Slot? {
+  claim (result is none) == (slot.language == source_id)
+  claim if result is some(found) { found.language < slot.language }
+  claim if result is some(found) {
+    found.language == source_id or meaning.shown(self, all, found) != ""
+  }
+
+  if slot.language == source_id { return none }
+  var language = slot.language
+  loop {
+    language = all.upstream(language) else panic("there's no such language")
+    form = if all.at(language).plurals.forms().has(slot.form) { slot.form } else { Form.other }
+    candidate = Slot { language, form }
+    if language == source_id or @shown(all, candidate) != "" { return candidate }
+  }
+}
+
+// Gives a cell its own wording, approved against its reference as that is now. An empty text takes
+// the wording away, so a regional cell inherits again.
+pub fn Phrase.write(edit self, all: Languages, slot: Slot, text: Str) {
+  claim every other: Slot {
+    other == slot or @wordings.get(other) == (old @wordings).get(other)
+  }
+
+  claim if text == "" { not @wordings.has(slot) } else { meaning.shown(self, all, slot) == text }
+  claim @note == old @note and @is_counted == old @is_counted
+
+  if text == "" {
+    _ = @wordings.swap_remove(slot)
+    return
+  }
+
+  against = @reference(all, slot).map(found => Approval { slot: found, text: @shown(all, found) })
+  @wordings[slot] = Wording { text, against }
+}
+
+pub fn Phrase.forget(edit self, language: LanguageId) {
+  claim every slot: Slot {
+    @wordings.get(slot) == if slot.language == language { none } else { (old @wordings).get(slot) }
+  }
+
+  @wordings.retain((slot, _) => slot.language != language)
+}

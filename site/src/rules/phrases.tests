@@ -1,0 +1,89 @@
+import ./fixtures { ca, en, es, fr, fr_ca, ht, pl, seven_languages }
+
+fn Phrase.put(edit self, language: LanguageId, text: Str, form: Form = :other) {
+  @write(seven_languages(), Slot { language, form }, text)
+}
+
+fn Phrase.text(self, language: LanguageId, form: Form = :other) -> Text {
+  @shown(seven_languages(), Slot { language, form })
+}
+
+fn Phrase.stale(self, form: Form = :other) -> List<LanguageId> {
+  all = seven_languages()
+  all.in_order().filter(language => @stale_at(all, Slot { language, form }) is not none)
+}
+
+fn greeting() -> Phrase {
+  var phrase = Phrase()
+  phrase.put(en, "Hello")
+  phrase.put(fr, "Bonjour")
+  phrase.put(ht, "Bonjou")
+  phrase.put(es, "Hola")
+  phrase.put(ca, "Bon dia")
+  phrase
+}
+
+test "a regional cell follows its parent until it's typed over, and again once it's cleared" {
+  var phrase = greeting()
+  expect phrase.text(fr_ca) == "Bonjour"
+  phrase.put(fr_ca, "Allô")
+  phrase.put(fr, "Salut")
+  expect phrase.text(fr_ca) == "Allô" and phrase.stale().has(fr_ca)
+  phrase.put(fr_ca, "")
+  expect phrase.text(fr_ca) == "Salut" and not phrase.stale().has(fr_ca)
+}
+
+test "a translated language doesn't inherit" { expect greeting().text(pl) == "" }
+
+test "editing the source reaches through other languages, and changing it back undoes that" {
+  var phrase = greeting()
+  expect phrase.stale() == []
+  phrase.put(en, "Hello!")
+  expect phrase.stale() == [fr, fr_ca, ht, es, ca]
+  phrase.put(en, "Hello")
+  expect phrase.stale() == []
+}
+
+test "approving the language in between clears those after it, unless its text changed" {
+  var phrase = greeting()
+  phrase.put(en, "Hi")
+  phrase.put(es, "Hola")
+  phrase.put(fr, "Salut")
+  expect phrase.stale() == [ht]
+}
+
+test "a translation that's approved against a stale text is still stale" {
+  var phrase = greeting()
+  phrase.put(en, "Hi")
+  phrase.put(ca, "Ei")
+  expect phrase.stale_at(seven_languages(), Slot { language: ca }) == Slot { language: es }
+}
+
+test "a translation that was made before the language in between follows the source" {
+  var phrase = Phrase()
+  phrase.put(en, "Hello")
+  phrase.put(ca, "Bon dia")
+  phrase.put(es, "Hola")
+  expect phrase.stale() == []
+  phrase.put(en, "Bye")
+  phrase.put(es, "Hola")
+  expect phrase.stale() == [ca]
+}
+
+test "clearing a text makes its translations stale" {
+  var phrase = greeting()
+  phrase.put(es, "")
+  expect phrase.stale() == [ca]
+}
+
+test "a plural form follows the same form upstream, or else `other`" {
+  var phrase = Phrase(is_counted: true)
+  phrase.put(en, "1 map", form: :one)
+  phrase.put(en, "# maps")
+  phrase.put(pl, "1 mapa", form: :one)
+  phrase.put(pl, "# mapy", form: :few)
+  phrase.put(en, "# charts")
+  expect phrase.stale(form: :one) == [] and phrase.stale(form: :few) == [pl]
+  expect phrase.forms(seven_languages(), pl) == [:one, :few, :many, :other]
+  expect greeting().forms(seven_languages(), pl) == [:other]
+}
