@@ -6,6 +6,7 @@ import json { Json }
 import ./languages { LanguageId, Languages, source_id }
 import ./meaning
 import ./plurals { Form }
+import ./promises
 
 // Where a cell is in its row. A phrase that isn't counted has only the form `other`.
 pub data Slot { language: LanguageId, form: Form = :other }
@@ -102,20 +103,31 @@ pub fn Phrase.reference(self, all: Languages, slot: Slot) -> Slot? {
 // Gives a cell its own wording, approved against its reference as that is now. An empty text takes
 // the wording away, so a regional cell inherits again.
 pub fn Phrase.write(edit self, all: Languages, slot: Slot, text: Str) {
-  claim every other: Slot {
-    other == slot or @wordings.get(other) == (old @wordings).get(other)
+  claim promises.differ_only_at(old self, self, slot)
+  claim @note == old @note and @is_counted == old @is_counted
+  claim if text == "" { not @wordings.has(slot) } else { meaning.shown(self, all, slot) == text }
+
+  // Editing a parent never overwrites regional wording, or any other.
+  claim every other, wording in old @wordings {
+    other == slot or meaning.shown(self, all, other) == wording.text
   }
 
-  claim if text == "" { not @wordings.has(slot) } else { meaning.shown(self, all, slot) == text }
-  claim @note == old @note and @is_counted == old @is_counted
+  // A translation that was just written is stale only if what it was made from is.
+  claim if text != "" and (old self).reference(all, slot) is some(reference) {
+    meaning.is_stale(self, all, slot) == meaning.is_stale(old self, all, reference)
+  }
 
   if text == "" {
     _ = @wordings.swap_remove(slot)
     return
   }
 
+  spec before = self
   against = @reference(all, slot).map(found => Approval { slot: found, text: @shown(all, found) })
   @wordings[slot] = Wording { text, against }
+  if against is some(approval) {
+    proof promises.upstream_is_untouched(before, self, all, slot, approval.slot)
+  }
 }
 
 pub fn Phrase.forget(edit self, language: LanguageId) {
