@@ -1,5 +1,8 @@
-// The languages that the rules' tests share.
+// The languages and phrases that the rules' tests share.
+import ./catalog { Catalog, Place }
 import ./languages { Language, LanguageId, Languages }
+import ./phrases { Slot }
+import ./plurals { Form }
 
 pub const en: LanguageId = 0
 pub const fr: LanguageId = 1
@@ -24,4 +27,26 @@ pub fn seven_languages() -> Languages {
   }
 
   all
+}
+
+pub fn place(phrase: Str, language: LanguageId, form: Form = :other) -> Place {
+  Place { phrase, slot: Slot { language, form } }
+}
+
+// The source of "hello" has changed since it was translated, and "maps" is only partly translated.
+pub fn two_phrases() -> Catalog {
+  var table = Catalog(seven_languages())
+  table.add_phrase("hello")
+  table.write(place("hello", en), "Hello")
+  table.write(place("hello", fr), "Bonjour")
+  table.write(place("hello", es), "Hola")
+  table.write(place("hello", ca), "Bon dia")
+  table.write(place("hello", en), "Hi")
+  table.write(place("hello", pl), "Cześć")
+  table.add_phrase("maps", is_counted: true)
+  table.write(place("maps", en, form: :one), "1 map")
+  table.write(place("maps", en), "# maps")
+  table.write(place("maps", fr, form: :one), "1 carte")
+  table.write(place("maps", pl, form: :few), "# mapy")
+  table
 }

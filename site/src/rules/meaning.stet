@@ -15,6 +15,7 @@ pub spec fn shown(phrase: Phrase, all: Languages, slot: Slot) -> Text {
 // A translation is stale exactly when the text it was approved against has changed or is itself
 // stale. Inherited wording is as stale as it is in the parent.
 pub spec fn is_stale(phrase: Phrase, all: Languages, slot: Slot) -> Bool {
+  claim if result { shown(phrase, all, slot) != "" }
   decreases slot.language
 
   if phrase.wordings.get(slot) is some(wording) {

@@ -1,0 +1,91 @@
+// The whole table: its languages, and its phrases by their keys.
+import json { Json }
+import ./cells { Cell }
+import ./languages { Language, LanguageId, Languages }
+import ./phrases { Phrase, Slot }
+import ./plurals { Form }
+
+pub data Place { phrase: Text, slot: Slot }
+
+pub type KeyProblem = blank | taken | clashes(other: Text)
+
+pub type Catalog { pub readonly languages: Languages, pub readonly phrases: Map<Text, Phrase> }
+pub Catalog is Json
+
+pub fn Catalog.new(take all: Languages) -> Catalog { Catalog { languages: all, phrases: Map() } }
+
+// The cell at a place, if its phrase, its language and its form are all still there.
+pub fn Catalog.cell(self, place: Place) -> Cell? {
+  phrase = try @phrases.get(place.phrase)
+  if not @languages.by_id.has(place.slot.language) { return none }
+  if not phrase.forms(@languages, place.slot.language).has(place.slot.form) { return none }
+  cells.at(phrase, @languages, place.slot)
+}
+
+// Does nothing if the cell has gone, as when another tab removed it during an edit.
+pub fn Catalog.write(edit self, place: Place, text: Str) {
+  claim identical(@languages, old @languages)
+  claim every key, before in old @phrases {
+    @phrases.get(key) is some(after) and every slot: Slot {
+      place == Place { phrase: key, slot } or after.wordings.get(slot) == before.wordings.get(slot)
+    }
+  }
+
+  if @cell(place) is none { return }
+  if edit @phrases.get(place.phrase) is some(phrase) { phrase.write(@languages, place.slot, text) }
+}
+
+// Why a phrase can't have this key. `current` is the key that it has now, if it isn't new.
+pub fn Catalog.key_problem(self, key: Str, is_counted: Bool, current: Str? = none) -> KeyProblem? {
+  if key.is_blank() { return :blank }
+  for other, phrase in @phrases {
+    if other == current { continue }
+    if other == key { return :taken }
+    if is_counted and names_a_form(other, key) { return :clashes(other) }
+    if phrase.is_counted and names_a_form(key, other) { return :clashes(other) }
+  }
+
+  none
+}
+
+// A counted phrase "maps" is exported as "maps_one" and so on, so no other phrase may have such a
+// key.
+fn names_a_form(name: Str, counted_key: Str) -> Bool {
+  (stem, some(suffix)) = name.cut_last('_') else return false
+  stem == counted_key and Form.from_name(suffix) is not none
+}
+
+pub fn Catalog.add_phrase(edit self, key: Str, note: Str = "", is_counted: Bool = false) {
+  claim every other, phrase in old @phrases { @phrases.get(other) == phrase }
+
+  if @key_problem(key, is_counted) is some(problem) { fail problem }
+  @phrases[key] = Phrase(note, is_counted)
+}
+
+// The phrase keeps its row and all its wording. If it stops being counted, its other forms are only
+// hidden, and come back when it's counted again.
+pub fn Catalog.describe_phrase(edit self, current: Str, key: Str, note: Str, is_counted: Bool) {
+  if @key_problem(key, is_counted, current: current) is some(problem) { fail problem }
+  var described = Map<Text, Phrase>()
+  for other, phrase in @phrases {
+    described[if other == current { key } else { other }] = phrase
+  }
+
+  if edit described.get(key) is some(phrase) {
+    phrase.note = note
+    phrase.is_counted = is_counted
+  }
+
+  @phrases = described
+}
+
+pub fn Catalog.remove_phrase(edit self, key: Str) { @phrases.retain((other, _) => other != key) }
+
+pub fn Catalog.add_language(edit self, take language: Language) -> LanguageId {
+  @languages.add(language)
+}
+
+pub fn Catalog.remove_language(edit self, id: LanguageId) {
+  @languages.remove(id)
+  for _, edit phrase in @phrases { phrase.forget(id) }
+}
