@@ -1,0 +1,36 @@
+import extra/data_table
+import ../rules/catalog { Place }
+import ../rules/cells
+import ../rules/languages { LanguageId, source_id }
+import ../state/listing
+import ../state/store
+import ./cell { CellView }
+import ./heading { Heading }
+
+pub view Grid() {
+  <data_table.Table
+    id="grid"
+    class="pin-first"
+    table={listing.table}
+    label="Translations"
+    cards={false}
+  >
+    view header(_, column) {
+      <Heading id={listing.language_in(column.field)} width={column.width else 0}/>
+    }
+    view cell(row, field) {
+      <PhraseCells phrase_key={row.phrase} language={listing.language_in(field)}/>
+    }
+  </data_table.Table>
+}
+
+view PhraseCells(phrase_key: Str, language: LanguageId) {
+  phrase = store.catalog.phrases.get(phrase_key) else return
+
+  <div class="cells" class.counted={phrase.is_counted}>
+    for cell in cells.in_language(phrase, store.languages, language) {
+      <CellView place={Place { phrase: phrase_key, slot: cell.slot }} phrase={phrase} cell={cell}/>
+    }
+    if language == source_id { <small class="phrase-key">{phrase_key}</small> }
+  </div>
+}
