@@ -17,6 +17,7 @@ pub fn Cell.needs_work(self) -> Bool { not @is_inherited and @state is :missing 
 pub fn at(phrase: Phrase, all: Languages, slot: Slot) -> Cell {
   claim result.slot == slot and result.text == meaning.shown(phrase, all, slot)
   claim result.is_stale() == meaning.is_stale(phrase, all, slot)
+  claim (result.state == :changed) == meaning.has_changed(phrase, all, slot)
   claim (result.state == :missing) == (result.text == "")
   claim result.is_inherited
     == (not phrase.wordings.has(slot) and all.parent(slot.language) is not none)

@@ -26,3 +26,9 @@ pub spec fn is_stale(phrase: Phrase, all: Languages, slot: Slot) -> Bool {
   parent = all.parent(slot.language) else return false
   is_stale(phrase, all, Slot { language: parent, form: slot.form })
 }
+
+// Whether the text that a cell's own wording was approved against has changed since.
+pub spec fn has_changed(phrase: Phrase, all: Languages, slot: Slot) -> Bool {
+  phrase.wordings.get(slot)?.against is some(against)
+    and shown(phrase, all, against.slot) != against.text
+}

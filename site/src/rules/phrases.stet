@@ -66,10 +66,13 @@ pub fn Phrase.shown(self, all: Languages, slot: Slot) -> Text {
 // text that it was approved against has changed, and it's none unless this cell is stale.
 pub fn Phrase.stale_at(self, all: Languages, slot: Slot) -> Slot? {
   claim (result is not none) == meaning.is_stale(self, all, slot)
+  claim if result is some(cause) { meaning.has_changed(self, all, cause) }
+  claim if meaning.has_changed(self, all, slot) { result == slot }
 
   var at = slot
   loop {
     invariant meaning.is_stale(self, all, at) == meaning.is_stale(self, all, slot)
+    invariant at == slot or not meaning.has_changed(self, all, slot)
 
     if @wordings.get(at) is some(wording) {
       against = try wording.against

@@ -1,0 +1,72 @@
+// Where the keys take the cursor, among the rows and columns that are showing.
+import ./catalog { Catalog, Place }
+import ./languages { LanguageId }
+import ./phrases { Slot }
+
+pub data Area { phrases: List<Text>, languages: List<LanguageId> }
+
+pub type Direction = up | down | left | right
+
+pub fn Area.has(self, place: Place) -> Bool {
+  @phrases.has(place.phrase) and @languages.has(place.slot.language)
+}
+
+// Every cell, row by row. A language comes after the one that it's translated from, so in this
+// order a text is put right before its translations are.
+pub fn Area.places(self, table: Catalog) -> List<Place> {
+  var places = List<Place>()
+  for key in @phrases {
+    phrase = table.phrases.get(key) else continue
+    for language in @languages {
+      for form in phrase.forms(table.languages, language) {
+        places.push(Place { phrase: key, slot: Slot { language, form } })
+      }
+    }
+  }
+
+  places
+}
+
+// The cell beside this one, or none at the edge. Up and down go through each plural form, and left
+// and right keep to the same form if the next language has it.
+pub fn Area.beside(self, table: Catalog, from: Place, direction: Direction) -> Place? {
+  step = if direction is :up | :left { -1 } else { 1 }
+  if direction is :up | :down {
+    column = Area { phrases: @phrases, languages: [from.slot.language] }.places(table)
+    return column.get((try column.find(from)) + step)
+  }
+
+  language = try @languages.get((try @languages.find(from.slot.language)) + step)
+  same_form = Place { ..from, slot: Slot { language, form: from.slot.form } }
+  if table.cell(same_form) is none { Place { ..from, slot: Slot { language } } } else { same_form }
+}
+
+pub fn needs_work(table: Catalog, place: Place) -> Bool {
+  table.cell(place) is some(cell) and cell.needs_work()
+}
+
+// The position of the first cell from `start` on that needs work, going round to the top at the
+// end.
+pub fn next_work(table: Catalog, places: [Place], start: Size) -> Size? {
+  require start <= places.size
+  claim (result is none) == not places.any(place => needs_work(table, place))
+  claim if result is some(found) { found < places.size and needs_work(table, places[found]) }
+
+  // No cell that needs work is jumped over.
+  claim if result is some(found) {
+    every i in 0..places.size {
+      is_passed = if found >= start { start <= i < found } else { i >= start or i < found }
+      not (is_passed and needs_work(table, places[i]))
+    }
+  }
+
+  for i in start..places.size {
+    if needs_work(table, places[i]) { return i }
+  }
+
+  for i in 0..start {
+    if needs_work(table, places[i]) { return i }
+  }
+
+  none
+}
