@@ -28,6 +28,7 @@
 #grid {
   height: 100%;
   max-height: 100%;
+  scroll-padding: 5.5rem 1rem 1rem 230px; /* The headings and the source column cover these edges. */
   border: 0;
   border-radius: 0;
   background: var(--paper);

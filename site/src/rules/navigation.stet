@@ -11,6 +11,10 @@ pub fn Area.has(self, place: Place) -> Bool {
   @phrases.has(place.phrase) and @languages.has(place.slot.language)
 }
 
+pub fn Area.corner(self) -> Place? {
+  Place { phrase: try @phrases.first(), slot: Slot { language: try @languages.first() } }
+}
+
 // Every cell, row by row. A language comes after the one that it's translated from, so in this
 // order a text is put right before its translations are.
 pub fn Area.places(self, table: Catalog) -> List<Place> {

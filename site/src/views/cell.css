@@ -48,3 +48,22 @@
 
 .mark.stale { color: var(--stale); font-weight: 600; }
 .mark.missing { color: var(--missing); font-weight: 600; }
+
+.cell:focus { outline: none; }
+.selected { box-shadow: inset 0 0 0 2px color-mix(in srgb, var(--primary-text) 55%, transparent); }
+.selected:focus-within { box-shadow: inset 0 0 0 2px var(--primary-text); }
+.selected:has(textarea) { background: var(--sheet); }
+
+textarea {
+  display: block;
+  width: 100%;
+  min-height: 0;
+  padding: 0;
+  border: 0;
+  border-radius: 0;
+  outline: none;
+  background: none;
+  box-shadow: none;
+  font: inherit;
+  resize: none;
+}

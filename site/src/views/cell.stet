@@ -2,21 +2,49 @@ import icons { Icon }
 import ../rules/catalog { Place }
 import ../rules/cells { Cell }
 import ../rules/phrases { Phrase }
+import ../state/cursor
+import ../state/keys
 import ../state/listing
 import ../state/store
 
 pub view CellView(place: Place, phrase: Phrase, cell: Cell) {
+  live is_selected = cursor.place == place
+
   <div
     id={listing.cell_id(place)}
     class="cell is-{cell.state.name}"
     class.inherited={cell.is_inherited}
+    class.selected={@is_selected}
+    tabindex={if @is_selected { 0 } else { -1 }}
+    on.mousedown={cursor.point_at(place, event)}
+    on.keydown={if event.target_is_self { keys.press_on_cell(event) }}
+    on.paste={if not event.in_text_field { keys.paste(event) }}
   >
     if phrase.is_counted { <small class="form">{cell.slot.form.name}</small> }
     <div class="content">
-      if cell.state != :missing { <div class="wording" dir="auto">{cell.text}</div> }
-      <Mark cell={cell}/>
+      if @is_selected and cursor.draft is some(draft) {
+        <Editor draft={draft}/>
+      } else {
+        if cell.state != :missing { <div class="wording" dir="auto">{cell.text}</div> }
+        <Mark cell={cell}/>
+      }
     </div>
   </div>
+}
+
+view Editor(draft: cursor.Draft) {
+  language = store.languages.by_id.get(draft.place.slot.language) else return
+
+  <textarea
+    id="editor"
+    rows="1"
+    dir="auto"
+    lang={language.code}
+    aria-label="{draft.place.phrase} in {language.name}"
+    value={draft.text}
+    on.input={cursor.set_text(value)}
+    on.keydown={keys.press_in_editor(event)}
+  ></textarea>
 }
 
 // Says in words what a cell's color says.

@@ -25,7 +25,7 @@ pub view Grid() {
 }
 
 view PhraseCells(phrase_key: Str, language: LanguageId) {
-  phrase = store.catalog.phrases.get(phrase_key) else return
+  phrase = store.table.phrases.get(phrase_key) else return
 
   <div class="cells" class.counted={phrase.is_counted}>
     for cell in cells.in_language(phrase, store.languages, language) {

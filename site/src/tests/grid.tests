@@ -1,5 +1,5 @@
 import test_tabs { css, open_tab }
-import ./rules/sample { ar, ca, en, en_gb, es, fr, fr_ca, pl }
+import ../rules/sample { ar, ca, en, en_gb, es, fr, fr_ca, pl }
 import ./steps { at, mark_in, text_in }
 
 with test_tabs

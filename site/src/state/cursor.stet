@@ -1,0 +1,106 @@
+// The selected cell, and the edit that's under way in it.
+import ../rules/catalog { Place }
+import ../rules/navigation { Direction }
+import ../rules/phrases { Slot }
+import ../rules/sample
+import ./listing
+import ./store
+
+pub data Draft { place: Place, original: Text, text: Text, is_typed_in: Bool }
+
+var chosen = sample.first_place
+pub var draft: Draft? = none
+
+// If the chosen cell is hidden or removed, the cursor is on the first one that shows.
+pub live place = if is_showing(@chosen) { some(@chosen) } else { listing.area.corner() }
+pub live cell = store.table.cell(try @place)
+
+fn is_showing(at: Place) -> Bool { listing.area.has(at) and store.table.cell(at) is not none }
+
+// An edit isn't ended by a blur, since that also comes when someone turns to a dictionary in
+// another window.
+task keep_on_press_outside {
+  run while @draft is not none
+
+  await Window.wait_for_press_outside(".cell")
+  keep()
+}
+
+task keep_on_leaving {
+  run while @draft is not none
+
+  await Window.wait_for(["pagehide"])
+  keep()
+}
+
+pub fn go_to(target: Place) {
+  keep()
+  @chosen = target
+  Window.reveal_row("grid", target.phrase)
+  Window.focus(listing.cell_id(target))
+  Window.scroll_into_view(listing.cell_id(target))
+}
+
+pub fn refocus() { go_to(copy (@place else return)) }
+
+pub fn move(direction: Direction) {
+  from = copy (@place else return)
+  go_to(listing.area.beside(store.table, from, direction) else from)
+}
+
+// A press selects a cell, and a second one edits it.
+pub fn point_at(target: Place, event: PointerEvent) {
+  if @draft?.place == target or event.button != 0 { return }
+  event.prevent_default()
+  if @place == target { begin() } else { go_to(target) }
+}
+
+// Opens the editor on the cell's text, or on `typed` in its place.
+pub fn begin(typed: Str? = none) {
+  keep()
+  at = copy (@place else return)
+  original = copy (@cell else return).text
+  text: Text = typed else original
+  go_to(at)
+  @draft = Draft { place: at, original, text, is_typed_in: typed is not none }
+  Window.focus("editor")
+  Window.place_caret("editor", text)
+}
+
+pub fn set_text(text: Str) {
+  if edit @draft is some(draft) {
+    draft.text = text
+    draft.is_typed_in = true
+  }
+}
+
+// Leaving the editor saves a text that's different, but never approves one that's the same.
+pub fn keep() {
+  ended = @draft.take() else return
+  if ended.text != ended.original { write(ended.place, ended.text) }
+}
+
+// Enter saves what was typed. If nothing was, it approves a stale text, and an inherited one goes
+// on being inherited.
+pub fn confirm() {
+  ended = @draft.take() else return
+  if ended.is_typed_in { write(ended.place, ended.text) } else { approve() }
+  refocus()
+}
+
+pub fn cancel() {
+  @draft = none
+  refocus()
+}
+
+pub fn approve() {
+  if @cell is some(cell) and cell.state == :changed { set_wording(copy cell.text) }
+}
+
+pub fn set_wording(text: Str) {
+  keep()
+  write(copy (@place else return), text)
+  refocus()
+}
+
+fn write(at: Place, text: Str) { store.change(table => table.write(at, text)) }

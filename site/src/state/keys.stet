@@ -1,0 +1,36 @@
+// What the keys do in a cell. They're a spreadsheet's.
+import ./cursor
+
+pub fn press_on_cell(event: KeyEvent) {
+  // Windows reports AltGr, which types letters such as ł, as Ctrl and Alt together.
+  is_command = event.meta or (event.ctrl and not event.alt)
+  if is_command { return }
+  match event.key {
+    "ArrowUp" => cursor.move(:up)
+    "ArrowDown" => cursor.move(:down)
+    "ArrowLeft" => cursor.move(:left)
+    "ArrowRight" => cursor.move(:right)
+    "Enter" | "F2" => cursor.begin()
+    "Delete" | "Backspace" => cursor.set_wording("")
+    key if key != " " and key.char_count() == 1 => cursor.begin(typed: key)
+    else => return
+  }
+
+  event.prevent_default()
+}
+
+pub fn press_in_editor(event: KeyEvent) {
+  match event.key {
+    "Enter" if not event.shift => cursor.confirm()
+    "Escape" => cursor.cancel()
+    "Tab" => cursor.move(if event.shift { :left } else { :right })
+    else => return
+  }
+
+  event.prevent_default()
+}
+
+pub fn paste(event: TextEvent) {
+  event.prevent_default()
+  if not event.text.is_empty() { cursor.begin(typed: event.text) }
+}

@@ -1,0 +1,83 @@
+import test_tabs { css, open_tab }
+import ../rules/sample { ca, en, es, fr, fr_ca, pl }
+import ./steps { at, enter, is_selected, mark_in, select, start_typing, text_in }
+
+with test_tabs
+
+test "typing over inherited wording keeps it from the parent's edits, until it's deleted" {
+  tab = open_tab("/")
+  canadian = at("trail.favorite", fr_ca)
+  enter(tab, at("trail.favorite", fr), "Favori")
+  expect text_in(tab, canadian) == "Favori"
+
+  select(tab, canadian)
+  for key in ["o", "u", "i", "enter"] { tab.press(key) }
+  enter(tab, at("trail.favorite", fr), "Garder")
+  expect text_in(tab, canadian) == "oui" and mark_in(tab, canadian) == "Stale"
+
+  select(tab, canadian)
+  tab.press("delete")
+  expect text_in(tab, canadian) == "Garder" and mark_in(tab, canadian) == "Inherited"
+}
+
+test "editing a source marks Catalan through Spanish, and approving Spanish clears both" {
+  tab = open_tab("/")
+  enter(tab, at("trail.parking", en), "Parking area")
+  expect [es, ca].map(id => mark_in(tab, at("trail.parking", id))) == ["Stale", "Stale upstream"]
+  select(tab, at("trail.parking", es))
+  tab.press("enter")
+  tab.press("enter")
+  expect [es, ca, pl].map(id => mark_in(tab, at("trail.parking", id))) == ["", "", "Stale"]
+}
+
+test "opening a cell and leaving it neither approves it nor stops it inheriting" {
+  tab = open_tab("/")
+  tab.double_click(css(at("map.download", es)))
+  expect tab.value(css("#editor")) == "Descarga este mapa antes de salir"
+  tab.double_click(css(at("home.greeting", fr_ca)))
+  tab.press("enter")
+  expect mark_in(tab, at("map.download", es)) == "Stale"
+  expect mark_in(tab, at("home.greeting", fr_ca)) == "Inherited"
+}
+
+test "Escape drops an edit, and Tab, a click elsewhere or a reload keeps it" {
+  tab = open_tab("/")
+  cell = at("trail.parking", fr)
+  start_typing(tab, cell, "dropped")
+  tab.press("escape")
+  expect text_in(tab, cell) == "Parking" and tab.is_focused(css(cell))
+
+  start_typing(tab, cell, "by tab")
+  tab.press("tab")
+  expect text_in(tab, cell) == "by tab" and is_selected(tab, at("trail.parking", fr_ca))
+
+  start_typing(tab, cell, "by click")
+  tab.click(css("th code", text: "es"))
+  expect text_in(tab, cell) == "by click"
+
+  start_typing(tab, cell, "by reload")
+  tab.reload()
+  expect text_in(tab, cell) == "by reload"
+}
+
+test "the arrows move through plural cells, and a paste begins an edit" {
+  tab = open_tab("/")
+  select(tab, at("share.email", ca))
+  for key in ["right", "down", "down", "down", "up"] { tab.press(key) }
+  cell = at("trail.nearby", pl, form: :few)
+  expect tab.is_focused(css(cell))
+  tab.paste(css(cell), "szlaki")
+  tab.press("enter")
+  expect text_in(tab, cell) == "szlaki"
+}
+
+test "two tabs that edit one row at the same time keep both edits" {
+  (first, second) = (open_tab("/"), open_tab("/"))
+  start_typing(first, at("trail.parking", fr), "Aire")
+  start_typing(second, at("trail.parking", es), "Zona")
+  second.press("enter")
+  first.press("enter")
+  for tab in [first, second] {
+    expect [fr, es].map(id => text_in(tab, at("trail.parking", id))) == ["Aire", "Zona"]
+  }
+}

@@ -1,0 +1,32 @@
+// Steps and questions that the page's tests share.
+import test_tabs { BrowserTab, css }
+import ../rules/languages { LanguageId }
+import ../rules/plurals { Form }
+
+// A selector for one cell of the grid.
+pub fn at(phrase: Str, language: LanguageId, form: Form = :other) -> Text {
+  "[id='cell-{language}-{form.name}-{phrase}']"
+}
+
+pub fn text_in(tab: BrowserTab, cell: Str) -> Text { tab.texts(css("{cell} .wording")).join("") }
+
+pub fn mark_in(tab: BrowserTab, cell: Str) -> Text { tab.texts(css("{cell} .mark")).join("") }
+
+// Selects a cell. A click would open the editor if it's selected already.
+pub fn select(tab: BrowserTab, cell: Str) {
+  if is_selected(tab, cell) { tab.focus(css(cell)) } else { tab.click(css(cell)) }
+}
+
+pub fn is_selected(tab: BrowserTab, cell: Str) -> Bool { tab.count(css("{cell}.selected")) == 1 }
+
+// Types in a cell, and leaves the editor open.
+pub fn start_typing(tab: BrowserTab, cell: Str, text: Str) {
+  select(tab, cell)
+  tab.press("enter")
+  tab.type(css("#editor"), text)
+}
+
+pub fn enter(tab: BrowserTab, cell: Str, text: Str) {
+  start_typing(tab, cell, text)
+  tab.press("enter")
+}
