@@ -24,6 +24,11 @@
   background: var(--paper);
 }
 
+.workspace {
+  flex: 1;
+  min-height: 0;
+}
+
 /* The grid is extra/data_table's, restyled as a sheet of ruled cells. */
 #grid {
   height: 100%;

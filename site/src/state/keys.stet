@@ -1,10 +1,11 @@
 // What the keys do in a cell. They're a spreadsheet's.
+import ./commands
 import ./cursor
 
 pub fn press_on_cell(event: KeyEvent) {
   // Windows reports AltGr, which types letters such as ł, as Ctrl and Alt together.
   is_command = event.meta or (event.ctrl and not event.alt)
-  if is_command { return }
+  if is_command or event.key == " " { return commands.press(event, true) }
   match event.key {
     "ArrowUp" => cursor.move(:up)
     "ArrowDown" => cursor.move(:down)
@@ -12,7 +13,7 @@ pub fn press_on_cell(event: KeyEvent) {
     "ArrowRight" => cursor.move(:right)
     "Enter" | "F2" => cursor.begin()
     "Delete" | "Backspace" => cursor.set_wording("")
-    key if key != " " and key.char_count() == 1 => cursor.begin(typed: key)
+    key if key.char_count() == 1 => cursor.begin(typed: key)
     else => return
   }
 

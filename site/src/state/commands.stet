@@ -1,0 +1,30 @@
+// The shortcuts that work all over the page.
+import widgets/shortcuts { Command }
+import ./cursor
+import ./work
+
+pub type Action = next_work | save_and_next
+
+// The jump is on Space because every letter begins an edit, and Space is on every keyboard layout.
+pub const all: List<Command<Action>> = [
+  Command { id: :next_work, label: "Jump to the next cell that needs work", keys: "space" },
+  Command { id: :save_and_next, label: "Save or approve, and then jump", keys: "mod+enter" },
+]
+
+var listener = shortcuts.Listener()
+
+// Space presses a button that has the focus, so it only jumps where `is_space_free`.
+pub fn press(event: KeyEvent, is_space_free: Bool) {
+  if event.key == " " and not is_space_free { return }
+  action = @listener.press(event, all) else return
+  event.stop_propagation()
+  match action {
+    :next_work => work.go_to_next()
+    :save_and_next => if not event.repeat { save_and_next() }
+  }
+}
+
+fn save_and_next() {
+  if cursor.draft is none { cursor.approve() } else { cursor.confirm() }
+  work.go_to_next()
+}

@@ -1,0 +1,58 @@
+import test_tabs { css, open_tab }
+import ../rules/sample { ar, ca, en, es, fr, fr_ca, pl }
+import ./steps { at, enter, is_selected, mark_in, start_typing, text_in }
+
+with test_tabs
+
+test "Space visits each cell that needs work, and no other, and then goes round again" {
+  tab = open_tab("/")
+  expect tab.has_text("Next cell to do", "Next of 9 to do")
+  for cell in [
+    at("map.download", es),
+    at("map.download", ar),
+    at("share.email", fr_ca),
+    at("trail.nearby", ca),
+    at("trail.nearby", pl, form: :many),
+    at("plan.weekend", ca),
+    at("plan.weekend", ar),
+    at("account.sign_out", fr),
+    at("map.download", fr),
+  ] {
+    tab.press("space")
+    expect is_selected(tab, cell) and tab.is_focused(css(cell))
+  }
+}
+
+test "doing each cell that the jump finds leaves every language complete" {
+  tab = open_tab("/")
+
+  // There are nine to begin with, and rewording the Spanish adds the Catalan that was made from it.
+  for _ in 0..10 {
+    tab.press("x")
+    tab.press("ctrl+enter")
+  }
+
+  expect tab.is_visible("All done. Nothing is missing or stale.")
+  expect tab.texts(css("th .progress")) == List.filled(8, Text("100%"))
+}
+
+test "Ctrl+Enter approves a stale cell as it is, and Space in the editor doesn't jump" {
+  tab = open_tab("/")
+  tab.press("ctrl+enter")
+  expect mark_in(tab, at("map.download", fr)) == "" and is_selected(tab, at("map.download", es))
+  for key in ["a", "space", "b", "enter"] { tab.press(key) }
+  expect text_in(tab, at("map.download", es)) == "a b"
+}
+
+test "each heading counts its own cells, plural forms included" {
+  tab = open_tab("/")
+  expect tab.texts(css("th .progress"))
+    == ["100%", "80%", "70%", "90%", "70%", "91%", "85%", "100%"]
+  canadian = "th:nth-child(3) .progress"
+  expect tab.name_of(css(canadian)) == "7 up to date, 2 stale, 1 missing"
+  whole = tab.bounding_box(css("{canadian} .bar")).width
+  tenths = ["current", "stale", "missing"].map(
+    part => (tab.bounding_box(css("{canadian} .{part}")).width * 10.0 / whole).round()
+  )
+  expect tenths == [7.0, 2.0, 1.0]
+}

@@ -1,0 +1,26 @@
+// The two bars above the grid.
+import icons { Icon }
+import widgets/shortcuts
+import ../state/work
+
+pub view Masthead() {
+  <header class="masthead">
+    <span class="logo"><Icon name={icons.languages}/></span>
+    <h1>"Phrasebook"</h1>
+    <p class="tagline">"Edit a source phrase, and see which translations go stale."</p>
+  </header>
+}
+
+pub view Toolbar() {
+  <div class="toolbar">
+    <button class="primary next" aria-label="Next cell to do" on.click={work.go_to_next()}>
+      if work.in_view == 0 {
+        <Icon name={icons.check}/>
+        "Nothing to do"
+      } else {
+        "Next of {work.in_view.with_commas()} to do"
+      }
+      <span class="wide-only"><shortcuts.KeyCaps keys="space"/></span>
+    </button>
+  </div>
+}
