@@ -6,6 +6,7 @@ import ../state/cursor
 import ../state/keys
 import ../state/listing
 import ../state/store
+import ./wording { Wording }
 
 pub view CellView(place: Place, phrase: Phrase, cell: Cell) {
   live is_selected = cursor.place == place
@@ -25,7 +26,7 @@ pub view CellView(place: Place, phrase: Phrase, cell: Cell) {
       if @is_selected and cursor.draft is some(draft) {
         <Editor draft={draft}/>
       } else {
-        if cell.state != :missing { <div class="wording" dir="auto">{cell.text}</div> }
+        if cell.state != :missing { <Wording text={cell.text}/> }
         <Mark cell={cell}/>
       }
     </div>
