@@ -14,7 +14,6 @@
   --missing-bar: light-dark(#e5798b, #d96b7e);
   --missing-wash: light-dark(#fdecee, #3b2226);
   --regional: light-dark(#5a48b0, #b9acff);
-  --regional-wash: light-dark(#f2effd, #2b2740);
 }
 
 .app {
@@ -56,3 +55,8 @@
   font-weight: 400;
   vertical-align: top;
 }
+
+/* A phrase is too short for extra/diff_view's count of changed paragraphs to be of use. */
+.changes .prose-toolbar { display: none; }
+.changes :has(> del, > ins) { unicode-bidi: plaintext; }
+.changes .prose-section > * { background: var(--sheet); }

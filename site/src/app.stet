@@ -1,9 +1,11 @@
+import extra/panes { Pane, Panes }
 import widgets/toasts
 import widgets/tooltips
 import ./state/commands
 import ./state/cursor
 import ./views/bars { Masthead, Toolbar }
 import ./views/grid { Grid }
+import ./views/inspector { Inspector }
 
 view Page() {
   task focus_first_cell { cursor.refocus() }
@@ -11,8 +13,23 @@ view Page() {
   <main class="app" on.keydown={commands.press(event, event.target_is_self)}>
     <Masthead/>
     <Toolbar/>
-    <div class="workspace"><Grid/></div>
+    <Workspace/>
     <toasts.ToastList/>
     <tooltips.Tooltips/>
   </main>
+}
+
+const side_by_side = [
+  Pane { label: "Grid", least: 320 },
+  Pane { label: "Selected cell", size: 320, least: 260, collapses: true },
+]
+
+view Workspace() {
+  <div class="workspace">
+    <Panes panes={side_by_side}>
+      view pane(index) {
+        if index == 0 { <Grid/> } else { <Inspector/> }
+      }
+    </Panes>
+  </div>
 }

@@ -48,6 +48,7 @@
 
 .mark.stale { color: var(--stale); font-weight: 600; }
 .mark.missing { color: var(--missing); font-weight: 600; }
+.mark.regional { color: var(--regional); font-weight: 600; }
 
 .cell:focus { outline: none; }
 .selected { box-shadow: inset 0 0 0 2px color-mix(in srgb, var(--primary-text) 55%, transparent); }
@@ -67,3 +68,20 @@ textarea {
   font: inherit;
   resize: none;
 }
+
+.changed-words {
+  font-size: 0.75rem;
+  overflow-wrap: anywhere;
+  white-space: pre-wrap;
+}
+
+.changed-words > * {
+  display: inline-block;
+  margin-inline-start: 0.25rem;
+  padding-inline: 0.1875rem;
+  border-radius: 0.1875rem;
+  background: color-mix(in srgb, currentColor 12%, var(--sheet));
+}
+
+del { color: var(--missing); }
+ins { color: var(--primary-text); text-decoration: none; }

@@ -1,7 +1,9 @@
+import diff
 import icons { Icon }
 import ../rules/catalog { Place }
 import ../rules/cells { Cell }
 import ../rules/phrases { Phrase }
+import ../rules/review
 import ../state/cursor
 import ../state/keys
 import ../state/listing
@@ -28,6 +30,7 @@ pub view CellView(place: Place, phrase: Phrase, cell: Cell) {
       } else {
         if cell.state != :missing { <Wording text={cell.text}/> }
         <Mark cell={cell}/>
+        if cell.state == :changed { <ChangedWords phrase={phrase} cell={cell}/> }
       }
     </div>
   </div>
@@ -48,6 +51,17 @@ view Editor(draft: cursor.Draft) {
   ></textarea>
 }
 
+view ChangedWords(phrase: Phrase, cell: Cell) {
+  change = review.change_behind(phrase, store.languages, cell.slot) else return
+
+  <small class="changed-words">
+    for i, segment in diff.words(change.before, change.after) key i {
+      if segment.kind == :removed { <del dir="auto">{segment.text}</del> }
+      if segment.kind == :added { <ins dir="auto">{segment.text}</ins> }
+    }
+  </small>
+}
+
 // Says in words what a cell's color says.
 pub view Mark(cell: Cell) {
   match cell.state {
@@ -55,6 +69,11 @@ pub view Mark(cell: Cell) {
     :missing => <small class="mark missing"><Icon name={icons.circle_dashed}/>"Missing"</small>
     :changed => <small class="mark stale"><Icon name={icons.triangle_alert}/>"Stale"</small>
     :waiting => <small class="mark stale"><Icon name={icons.hourglass}/>"Stale upstream"</small>
-    :current => if cell.is_inherited { <small class="mark sr-only">"Inherited"</small> }
+    :current if cell.is_inherited => <small class="mark">
+      <Icon name={icons.corner_down_right}/>"Inherited"
+    </small>
+    :current => if store.languages.parent(cell.slot.language) is not none {
+      <small class="mark regional"><Icon name={icons.map_pin}/>"Regional"</small>
+    }
   }
 }

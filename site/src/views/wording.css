@@ -10,6 +10,6 @@
 }
 
 .odd-space {
-  padding-inline: 1px;
-  border-bottom: 2px solid color-mix(in srgb, var(--muted-foreground) 55%, transparent);
+  border-radius: 2px;
+  background: color-mix(in srgb, var(--regional) 22%, transparent);
 }

@@ -1,0 +1,50 @@
+// What a translator needs to know to review one cell.
+import ./cells { Cell }
+import ./languages { LanguageId, Languages }
+import ./meaning
+import ./phrases { Phrase, Slot }
+import ./pieces
+
+// The text of `edited` has changed since the translation in `unreviewed` was approved against it.
+pub data Change { edited: LanguageId, unreviewed: Slot, before: Text, after: Text }
+
+// The nearest change that makes a cell stale.
+pub fn change_behind(phrase: Phrase, all: Languages, slot: Slot) -> Change? {
+  // Every stale cell has changed words to show, and no other cell has.
+  claim (result is not none) == meaning.is_stale(phrase, all, slot)
+  claim if result is some(change) { change.before != change.after }
+
+  unreviewed = try phrase.stale_at(all, slot)
+  against = try phrase.wordings.get(unreviewed)?.against
+  after = phrase.shown(all, against.slot)
+  Change { edited: against.slot.language, unreviewed, before: against.text, after }
+}
+
+// The cells that a text comes through, from the source down to this one.
+pub fn trail(phrase: Phrase, all: Languages, slot: Slot) -> List<Cell> {
+  var slots: List<Slot> = [slot]
+  while phrase.reference(all, slots[0]) is some(reference) { slots.insert(0, reference) }
+  slots.map(step => cells.at(phrase, all, step))
+}
+
+// A plural form may spell its number out, as Arabic does for two, so the count is never asked for.
+const count_placeholders: List<Text> = [`{count}`, `{{count}}`]
+
+// Sentences about the placeholders that a translation and its source don't share.
+pub fn placeholder_warnings(source: Str, translation: Str, is_counted: Bool) -> List<Text> {
+  if source.is_empty() or translation.is_empty() { return [] }
+  left_out = only_in(source, translation, is_counted).map(name => "This leaves out {name}.")
+  left_out + only_in(translation, source, is_counted).map(name => "The source has no {name}.")
+}
+
+fn only_in(text: Str, other: Str, is_counted: Bool) -> List<Text> {
+  shared = pieces.placeholders(other)
+  var names = List<Text>()
+  for name in pieces.placeholders(text) {
+    if not shared.has(name) and not (is_counted and count_placeholders.has(name)) {
+      names.push(name)
+    }
+  }
+
+  names
+}

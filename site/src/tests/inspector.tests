@@ -1,0 +1,55 @@
+import test_tabs { css, open_tab }
+import ../rules/sample { ar, ca, en, es, fr, fr_ca, pl }
+import ./steps { at, enter, is_selected, mark_in, select, start_typing, text_in }
+
+with test_tabs
+
+test "the changed words are those since each translation's own approval" {
+  tab = open_tab("/")
+  enter(tab, at("map.download", en), "Save this map before you lose signal")
+  for (language, removed, added) in [
+    (fr, "Download|leave", "Save|lose signal"),
+    (pl, "Download", "Save"),
+  ] {
+    select(tab, at("map.download", language))
+    for part in [at("map.download", language), "aside"] {
+      expect tab.texts(css("{part} del")).join("|") == removed
+      expect tab.texts(css("{part} ins")).join("|") == added
+    }
+  }
+}
+
+test "a cell that waits on another language shows the way there, and then that one's change" {
+  tab = open_tab("/")
+  catalan = at("map.download", ca)
+  select(tab, catalan)
+  expect tab.is_visible("This is stale until Spanish is reviewed, because English has changed.")
+  expect tab.texts(css(".trail strong")) == ["English", "Spanish", "Catalan"]
+  expect tab.texts(css(".trail .wording"))[1] == "Descarga este mapa antes de salir"
+  tab.click("Go to Spanish")
+  expect is_selected(tab, at("map.download", es))
+
+  enter(tab, at("map.download", es), "Descarga este mapa antes de desconectar")
+  select(tab, catalan)
+  expect tab.is_visible("Spanish has changed since this was approved.")
+  expect tab.texts(css("aside ins")) == ["desconectar"]
+  tab.click("Still right")
+  expect tab.is_visible("Up to date with Spanish.") and mark_in(tab, catalan) == ""
+}
+
+test "regional wording can be given up for the parent's" {
+  tab = open_tab("/")
+  select(tab, at("share.email", fr_ca))
+  tab.click("Inherit again")
+  expect text_in(tab, at("share.email", fr_ca)) == "Partager par e-mail"
+  expect tab.is_visible("Inherited from French. It follows that until you type over it.")
+}
+
+test "a translated placeholder is pointed out as it's typed, but a spelled-out count isn't" {
+  tab = open_tab("/")
+  start_typing(tab, at("home.greeting", fr), `Salut, {nom}`)
+  expect tab.texts(css("aside .alert")) == [`This leaves out {name}.`, `The source has no {nom}.`]
+  select(tab, at("trail.nearby", ar, form: :two))
+  expect tab.count(css("aside .alert")) == 0
+  expect tab.texts(css(".counts")) == ["The form two is for 2"]
+}

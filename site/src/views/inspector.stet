@@ -1,0 +1,142 @@
+// The pane that explains the selected cell.
+import icons { Icon }
+import extra/diff_view
+import extra/prose_diff
+import ../rules/catalog { Place }
+import ../rules/cells { Cell }
+import ../rules/languages { LanguageId }
+import ../rules/phrases { Phrase }
+import ../rules/review { Change }
+import ../state/cursor
+import ../state/store
+import ./cell { Mark }
+import ./wording { Wording }
+
+pub view Inspector() {
+  <aside aria-label="Selected cell">
+    if cursor.place is some(place)
+        and cursor.cell is some(cell)
+        and store.table.phrases.get(place.phrase) is some(phrase) {
+      <Title place={place} phrase={phrase}/>
+      <Status place={place} phrase={phrase} cell={cell}/>
+      <Trail place={place} phrase={phrase}/>
+    } else {
+      <p class="muted">"The selected cell is explained here."</p>
+    }
+  </aside>
+}
+
+fn name_of(language: LanguageId) -> Text { store.languages.at(language).name }
+
+view Title(place: Place, phrase: Phrase) {
+  language = store.languages.at(place.slot.language)
+
+  <header>
+    <h2>{language.name}</h2>
+    <code>{place.phrase}</code>
+    if not phrase.note.is_empty() { <p class="note">{phrase.note}</p> }
+    if phrase.is_counted {
+      <p class="counts">
+        "The form " <strong>{place.slot.form.name}</strong>
+        " is for {language.plurals.examples(place.slot.form)}"
+      </p>
+    }
+  </header>
+}
+
+view Status(place: Place, phrase: Phrase, cell: Cell) {
+  live change = review.change_behind(phrase, store.languages, place.slot)
+
+  <section class="verdict is-{cell.state.name}">
+    <p class="reason">{explain(phrase, cell, @change)}</p>
+    if @change is some(change) {
+      <diff_view.Prose
+        class="changes"
+        before={prose_diff.from_text(change.before)}
+        after={prose_diff.from_text(change.after)}
+        whole_text={true}
+      />
+    }
+    <Actions place={place} phrase={phrase} cell={cell} change={@change}/>
+  </section>
+}
+
+fn explain(phrase: Phrase, cell: Cell, change: Change?) -> Text {
+  owner = name_of(phrase.owner(store.languages, cell.slot).language)
+  if change is some(found) {
+    edited = name_of(found.edited)
+    if cell.state == :changed { return "{edited} has changed since this was approved." }
+    return "This is stale until {name_of(found.unreviewed.language)} is reviewed, because {edited} has changed."
+  }
+
+  if cell.state == :missing {
+    return if cell.is_inherited {
+      "{owner} has no wording to inherit yet."
+    } else {
+      "There’s no wording yet. Just start typing."
+    }
+  }
+
+  if cell.is_inherited {
+    return "Inherited from {owner}. It follows that until you type over it."
+  }
+
+  against = phrase.wordings.get(cell.slot)?.against
+    else return "This is the source. Editing it marks its translations stale."
+  if store.languages.parent(cell.slot.language) is some(parent) {
+    return "Regional wording, and up to date. Editing {name_of(parent)} never overwrites it."
+  }
+
+  "Up to date with {name_of(against.slot.language)}."
+}
+
+view Actions(place: Place, phrase: Phrase, cell: Cell, change: Change?) {
+  <div class="actions">
+    if cell.state == :changed {
+      <button class="small" on.click={cursor.approve()}>
+        <Icon name={icons.check}/>"Still right"
+      </button>
+    } else if cell.state != :current and not cell.needs_work() {
+      slot = change?.unreviewed else phrase.owner(store.languages, cell.slot)
+      <button class="small" on.click={cursor.go_to(Place { ..place, slot })}>
+        <Icon name={icons.arrow_left}/>"Go to {name_of(slot.language)}"
+      </button>
+    }
+    <button class="small" on.click={cursor.begin()}>
+      <Icon name={icons.pencil}/>
+      if cell.is_inherited { "Type over" } else { "Edit" }
+    </button>
+    if not cell.is_inherited and store.languages.parent(cell.slot.language) is not none {
+      <button class="small" on.click={cursor.set_wording("")}>
+        <Icon name={icons.corner_down_right}/>"Inherit again"
+      </button>
+    }
+  </div>
+}
+
+view Trail(place: Place, phrase: Phrase) {
+  steps = review.trail(phrase, store.languages, place.slot)
+
+  if steps.size == 1 { return }
+
+  text = cursor.draft?.text else steps[steps.size - 1].text
+
+  for warning in review.placeholder_warnings(steps[0].text, text, phrase.is_counted) {
+    <p class="alert warning">{warning}</p>
+  }
+  <section>
+    <h3>"From the source to here"</h3>
+    <ol class="trail">
+      for step in steps {
+        <li class="is-{step.state.name}">
+          <div class="step">
+            <strong>{name_of(step.slot.language)}</strong>
+            if phrase.is_counted { <span class="muted">{step.slot.form.name}</span> }
+            <Mark cell={step}/>
+          </div>
+          <Wording text={step.text}/>
+        </li>
+      }
+    </ol>
+  </section>
+}
