@@ -10,7 +10,18 @@ pub data Place { phrase: Text, slot: Slot }
 pub type KeyProblem = blank | taken | clashes(other: Text)
 
 pub type Catalog { pub readonly languages: Languages, pub readonly phrases: Map<Text, Phrase> }
+  // No two cells of a language are exported under the same name.
+  claim every key, _ in @phrases {
+    every form in Form.all { counted_stem(@phrases, key, form) is none }
+  }
+
 pub Catalog is Json
+
+// The key of the counted phrase that would export this form under `name`, if there is one.
+fn counted_stem(all: Map<Text, Phrase>, name: Str, form: Form) -> Str? {
+  stem = try name.strip_suffix(form.suffix)
+  if all.get(stem)?.is_counted == true { stem } else { none }
+}
 
 pub fn Catalog.new(take all: Languages) -> Catalog { Catalog { languages: all, phrases: Map() } }
 
@@ -38,21 +49,14 @@ pub fn Catalog.write(edit self, place: Place, text: Str) {
 // Why a phrase can't have this key. `current` is the key that it has now, if it isn't new.
 pub fn Catalog.key_problem(self, key: Str, is_counted: Bool, current: Str? = none) -> KeyProblem? {
   if key.is_blank() { return :blank }
-  for other, phrase in @phrases {
-    if other == current { continue }
-    if other == key { return :taken }
-    if is_counted and names_a_form(other, key) { return :clashes(other) }
-    if phrase.is_counted and names_a_form(key, other) { return :clashes(other) }
+  if key != current and @phrases.has(key) { return :taken }
+  for form in Form.all {
+    longer = "{key}{form.suffix}"
+    if is_counted and longer != current and @phrases.has(longer) { return :clashes(longer) }
+    if counted_stem(@phrases, key, form) is some(stem) and stem != current { return :clashes(stem) }
   }
 
   none
-}
-
-// A counted phrase "maps" is exported as "maps_one" and so on, so no other phrase may have such a
-// key.
-fn names_a_form(name: Str, counted_key: Str) -> Bool {
-  (stem, some(suffix)) = name.cut_last('_') else return false
-  stem == counted_key and Form.from_name(suffix) is not none
 }
 
 pub fn Catalog.add_phrase(edit self, key: Str, note: Str = "", is_counted: Bool = false) {
@@ -68,12 +72,19 @@ pub fn Catalog.describe_phrase(edit self, current: Str, key: Str, note: Str, is_
   if @key_problem(key, is_counted, current: current) is some(problem) { fail problem }
   var described = Map<Text, Phrase>()
   for other, phrase in @phrases {
-    described[if other == current { key } else { other }] = phrase
-  }
+    invariant every name, kept in described {
+      if name == key {
+        kept.is_counted == is_counted
+      } else {
+        name != current and @phrases.get(name) == kept
+      }
+    }
 
-  if edit described.get(key) is some(phrase) {
-    phrase.note = note
-    phrase.is_counted = is_counted
+    if other == current {
+      described[key] = phrase.described(note, is_counted)
+    } else {
+      described[other] = phrase
+    }
   }
 
   @phrases = described

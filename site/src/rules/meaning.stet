@@ -32,3 +32,9 @@ pub spec fn has_changed(phrase: Phrase, all: Languages, slot: Slot) -> Bool {
   phrase.wordings.get(slot)?.against is some(against)
     and shown(phrase, all, against.slot) != against.text
 }
+
+// Counted phrases open a cell for each plural form that's defined for the language.
+pub spec fn is_open(phrase: Phrase, all: Languages, slot: Slot) -> Bool {
+  if not phrase.is_counted { return slot.form == :other }
+  all.by_id.get(slot.language) is some(language) and language.plurals.forms().has(slot.form)
+}

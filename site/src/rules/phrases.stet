@@ -32,8 +32,16 @@ pub fn Phrase.new(note: Str = "", is_counted: Bool = false) -> Phrase {
   Phrase { note, is_counted, wordings: Map() }
 }
 
+pub fn Phrase.described(self, note: Str, is_counted: Bool) -> Phrase {
+  Phrase { ..self, note, is_counted }
+}
+
 // The cells that this phrase has in one language.
 pub fn Phrase.forms(self, all: Languages, language: LanguageId) -> List<Form> {
+  claim every form: Form {
+    result.has(form) == meaning.is_open(self, all, Slot { language, form })
+  }
+
   if @is_counted { all.at(language).plurals.forms() } else { [:other] }
 }
 

@@ -2,7 +2,16 @@
 // follow Unicode's CLDR, without the form that some Romance languages have for round millions.
 import json { Json }
 
-pub type Form = zero | one | two | few | many | other
+// A form is exported under its phrase's key and its suffix, such as "maps_one".
+pub table Form | suffix: Str {
+  zero         | "_zero"
+  one          | "_one"
+  two          | "_two"
+  few          | "_few"
+  many         | "_many"
+  other        | "_other"
+}
+
 pub Form is Json
 
 // Each rule is named after a language that uses it.
