@@ -60,3 +60,9 @@
 .changes .prose-toolbar { display: none; }
 .changes :has(> del, > ins) { unicode-bidi: plaintext; }
 .changes .prose-section > * { background: var(--sheet); }
+
+dialog.roomy {
+  --code-max-height: 45dvh;
+  width: min(46rem, 100vw - 1.5rem);
+  max-width: none;
+}

@@ -3,7 +3,9 @@ import widgets/toasts
 import widgets/tooltips
 import ./state/commands
 import ./state/cursor
+import ./state/dialogs
 import ./views/bars { Masthead, Toolbar }
+import ./views/export_dialog { ExportDialog }
 import ./views/grid { Grid }
 import ./views/inspector { Inspector }
 
@@ -14,6 +16,7 @@ view Page() {
     <Masthead/>
     <Toolbar/>
     <Workspace/>
+    <OpenDialog/>
     <toasts.ToastList/>
     <tooltips.Tooltips/>
   </main>
@@ -32,4 +35,12 @@ view Workspace() {
       }
     </Panes>
   </div>
+}
+
+view OpenDialog() {
+  current = dialogs.current else return
+
+  match current {
+    :export(language) => <ExportDialog first={language}/>
+  }
 }

@@ -1,6 +1,9 @@
 // The two bars above the grid.
 import icons { Icon }
 import widgets/shortcuts
+import ../rules/languages { source_id }
+import ../state/cursor
+import ../state/dialogs
 import ../state/work
 
 pub view Masthead() {
@@ -8,6 +11,9 @@ pub view Masthead() {
     <span class="logo"><Icon name={icons.languages}/></span>
     <h1>"Phrasebook"</h1>
     <p class="tagline">"Edit a source phrase, and see which translations go stale."</p>
+    <button on.click={dialogs.open(:export(cursor.place?.slot.language else source_id))}>
+      <Icon name={icons.download}/>"Export"
+    </button>
   </header>
 }
 
