@@ -1,14 +1,18 @@
 // The shortcuts that work all over the page.
 import widgets/shortcuts { Command }
 import ./cursor
+import ./listing
+import ./store
 import ./work
 
-pub type Action = next_work | save_and_next
+pub type Action = next_work | save_and_next | undo | redo
 
 // The jump is on Space because every letter begins an edit, and Space is on every keyboard layout.
 pub const all: List<Command<Action>> = [
   Command { id: :next_work, label: "Jump to the next cell that needs work", keys: "space" },
   Command { id: :save_and_next, label: "Save or approve, and then jump", keys: "mod+enter" },
+  Command { id: :undo, label: "Undo", keys: "mod+z" },
+  Command { id: :redo, label: "Redo", keys: "mod+shift+z" },
 ]
 
 var listener = shortcuts.Listener()
@@ -21,10 +25,24 @@ pub fn press(event: KeyEvent, is_space_free: Bool) {
   match action {
     :next_work => work.go_to_next()
     :save_and_next => if not event.repeat { save_and_next() }
+    :undo => travel(:back)
+    :redo => travel(:forward)
   }
 }
 
 fn save_and_next() {
   if cursor.draft is none { cursor.approve() } else { cursor.confirm() }
   work.go_to_next()
+}
+
+// Undoes or redoes a change, and takes the cursor there so that it doesn't go unseen.
+pub fn travel(step: store.Step) {
+  cursor.keep()
+  before = copy store.table
+  store.travel(step)
+  places = listing.area.places(store.table)
+  match places.first_where(place => store.table.cell(place) != before.cell(place)) {
+    some(changed) => cursor.go_to(changed)
+    none => cursor.refocus()
+  }
 }

@@ -2,8 +2,10 @@
 import icons { Icon }
 import widgets/shortcuts
 import ../rules/languages { source_id }
+import ../state/commands
 import ../state/cursor
 import ../state/dialogs
+import ../state/store
 import ../state/work
 
 pub view Masthead() {
@@ -11,6 +13,24 @@ pub view Masthead() {
     <span class="logo"><Icon name={icons.languages}/></span>
     <h1>"Phrasebook"</h1>
     <p class="tagline">"Edit a source phrase, and see which translations go stale."</p>
+    <button
+      class="ghost icon"
+      aria-label="Undo"
+      data-tip="Undo"
+      disabled={not store.can_undo}
+      on.click={commands.travel(:back)}
+    >
+      <Icon name={icons.undo_2}/>
+    </button>
+    <button
+      class="ghost icon"
+      aria-label="Redo"
+      data-tip="Redo"
+      disabled={not store.can_redo}
+      on.click={commands.travel(:forward)}
+    >
+      <Icon name={icons.redo_2}/>
+    </button>
     <button on.click={dialogs.open(:export(cursor.place?.slot.language else source_id))}>
       <Icon name={icons.download}/>"Export"
     </button>
