@@ -31,7 +31,7 @@ pub fn press(event: KeyEvent, is_space_free: Bool) {
 }
 
 fn save_and_next() {
-  if cursor.draft is none { cursor.approve() } else { cursor.confirm() }
+  if cursor.editing is none { cursor.approve() } else { cursor.confirm() }
   work.go_to_next()
 }
 

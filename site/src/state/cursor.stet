@@ -9,11 +9,14 @@ import ./store
 pub data Draft { place: Place, original: Text, text: Text, is_typed_in: Bool }
 
 var chosen = sample.first_place
-pub var draft: Draft? = none
+var draft: Draft? = none
 
 // If the chosen cell is hidden or removed, the cursor is on the first one that shows.
 pub live place = if is_showing(@chosen) { some(@chosen) } else { listing.area.corner() }
 pub live cell = store.table.cell(try @place)
+
+// Another tab can take the draft's cell away, and the editor mustn't then open in a different one.
+pub live editing = if @draft?.place == @place { @draft } else { none }
 
 fn is_showing(at: Place) -> Bool { listing.area.has(at) and store.table.cell(at) is not none }
 
@@ -36,6 +39,7 @@ task keep_on_leaving {
 pub fn go_to(target: Place) {
   keep()
   @chosen = target
+  listing.set_cursor_row(target.phrase)
   Window.reveal_row("grid", target.phrase)
   Window.focus(listing.cell_id(target))
   Window.scroll_into_view(listing.cell_id(target))

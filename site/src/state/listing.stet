@@ -4,25 +4,71 @@ import extra/data_table
 import ../rules/catalog { Place }
 import ../rules/languages { LanguageId, source_id }
 import ../rules/navigation { Area }
+import ../rules/phrases { Phrase }
 import ./store
 
-pub data Row { phrase: Text }
+// `words` is what the search reads, besides the key.
+pub data Row { phrase: Text, words: Text }
 pub Row is fields.Fields
 
-live rows = store.table.phrases.keys().map(phrase => Row { phrase })
+pub var is_only_work = false
+var cursor_row = ""
+
+live choices = data_table.column_choices()
 live columns = store.languages.in_order().map(id => column_of(id, store.languages.at(id).name))
 
-pub live table = data_table.table(@rows, row => row.phrase, @columns, is_paged: false)
+live shown_languages = @choices.arrange(@columns)
+  .filter(column => not column.hidden)
+  .map(column => language_in(column.field))
+
+live all_rows =
+  store.table.phrases.map((key, phrase) => Row { phrase: key, words: words_of(phrase) })
+
+// The cursor's row stays when its work is done, or it would vanish from under the translator.
+live rows = if @is_only_work {
+  @all_rows.filter(row => row.phrase == @cursor_row or has_work(row.phrase))
+} else {
+  @all_rows
+}
+
+pub live table =
+  data_table.table(@rows, row => row.phrase, @columns, is_paged: false, choices: @choices)
 
 pub live area = Area {
   phrases: @table.matching_rows().map(row => row.phrase),
-  languages: @table.visible_columns.map(column => language_in(column.field)),
+  languages: @shown_languages,
+}
+
+pub fn set_only_work(is_on: Bool) { @is_only_work = is_on }
+
+pub fn set_cursor_row(key: Str) { @cursor_row = key }
+
+// Lifts whichever filters would hide this cell.
+pub fn uncover(place: Place) {
+  @table.show_column(field_of(place.slot.language), true)
+  if @area.has(place) { return }
+  @is_only_work = false
+  @table.show(@table.shown_query.unfiltered())
+}
+
+fn words_of(phrase: Phrase) -> Text { phrase.wordings.map((_, wording) => wording.text).join(" ") }
+
+fn has_work(key: Str) -> Bool {
+  places = Area { phrases: [key], languages: @shown_languages }.places(store.table)
+  places.any(place => navigation.needs_work(store.table, place))
 }
 
 // The source's column also holds the phrase's key, so that both stay in view as the grid scrolls.
 fn column_of(language: LanguageId, name: Str) -> data_table.Column {
-  if language == source_id { return data_table.column("phrase", name, width: 230) }
-  data_table.column("{language}", name, width: 210, has_data: false)
+  if language == source_id {
+    return data_table.column("phrase", name, width: 230, also_shows: ["words"])
+  }
+
+  data_table.column(field_of(language), name, width: 210, has_data: false)
+}
+
+fn field_of(language: LanguageId) -> Text {
+  if language == source_id { "phrase" } else { "{language}" }
 }
 
 pub fn language_in(field: Str) -> LanguageId {

@@ -45,3 +45,9 @@ h1 {
   background: none;
   color: var(--primary-foreground);
 }
+
+.only-work {
+  margin-inline: 0.375rem;
+  font-size: 0.875rem;
+  white-space: nowrap;
+}

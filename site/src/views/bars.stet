@@ -1,10 +1,12 @@
 // The two bars above the grid.
 import icons { Icon }
+import extra/data_table
 import widgets/shortcuts
 import ../rules/languages { source_id }
 import ../state/commands
 import ../state/cursor
 import ../state/dialogs
+import ../state/listing
 import ../state/store
 import ../state/work
 
@@ -39,6 +41,17 @@ pub view Masthead() {
 
 pub view Toolbar() {
   <div class="toolbar">
+    <data_table.Search table={listing.table} label="Search"/>
+    <label class="only-work">
+      <input
+        type="checkbox"
+        role="switch"
+        checked={listing.is_only_work}
+        on.change={listing.set_only_work(checked)}
+      />
+      "Only to do"
+    </label>
+    <data_table.ColumnChooser table={listing.table}/>
     <button class="primary next" aria-label="Next cell to do" on.click={work.go_to_next()}>
       if work.in_view == 0 {
         <Icon name={icons.check}/>

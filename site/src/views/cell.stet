@@ -25,7 +25,7 @@ pub view CellView(place: Place, phrase: Phrase, cell: Cell) {
   >
     if phrase.is_counted { <small class="form">{cell.slot.form.name}</small> }
     <div class="content">
-      if @is_selected and cursor.draft is some(draft) {
+      if @is_selected and cursor.editing is some(draft) {
         <Editor draft={draft}/>
       } else {
         if cell.state != :missing { <Wording text={cell.text}/> }

@@ -119,7 +119,7 @@ view Trail(place: Place, phrase: Phrase) {
 
   if steps.size == 1 { return }
 
-  text = cursor.draft?.text else steps[steps.size - 1].text
+  text = cursor.editing?.text else steps[steps.size - 1].text
 
   for warning in review.placeholder_warnings(steps[0].text, text, phrase.is_counted) {
     <p class="alert warning">{warning}</p>

@@ -1,0 +1,39 @@
+import test_tabs { css, open_tab, role }
+import ../rules/sample { ca, fr, fr_ca }
+import ./steps { at, enter, is_selected }
+
+with test_tabs
+
+test "the search reads keys and every language's words, whatever their accents" {
+  tab = open_tab("/")
+  tab.type("Search", "trail.")
+  expect tab.texts(css(".phrase-key")) == ["trail.parking", "trail.nearby", "trail.favorite"]
+  tab.type("Search", "randonnee")
+  expect tab.texts(css(".phrase-key")) == ["plan.weekend"]
+  tab.type("Search", "zzz")
+  tab.click("Next cell to do")
+  expect tab.is_visible("Nothing to do in this view. Work remains in 9 hidden cells.")
+}
+
+test "a row whose work is done stays until the cursor leaves it" {
+  tab = open_tab("/")
+  tab.click("Only to do")
+  enter(tab, at("share.email", fr_ca), "Partager par courriel")
+  expect tab.texts(css(".phrase-key"))
+    == ["map.download", "share.email", "trail.nearby", "plan.weekend", "account.sign_out"]
+  tab.press("space")
+  expect tab.texts(css(".phrase-key"))
+    == ["map.download", "trail.nearby", "plan.weekend", "account.sign_out"]
+  expect tab.is_focused(css(at("trail.nearby", ca)))
+}
+
+test "the jump passes over hidden languages" {
+  tab = open_tab("/")
+  tab.click("Columns")
+  for name in ["Spanish", "Arabic"] { tab.click(role(:checkbox, name)) }
+  tab.press("escape")
+  expect tab.has_text("Next cell to do", "Next of 6 to do")
+    and is_selected(tab, at("map.download", fr))
+  tab.click("Next cell to do")
+  expect is_selected(tab, at("share.email", fr_ca))
+}
