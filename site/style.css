@@ -66,3 +66,5 @@ dialog.roomy {
   width: min(46rem, 100vw - 1.5rem);
   max-width: none;
 }
+
+dialog .apart { margin-inline-end: auto; }

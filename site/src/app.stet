@@ -8,6 +8,7 @@ import ./views/bars { Masthead, Toolbar }
 import ./views/export_dialog { ExportDialog }
 import ./views/grid { Grid }
 import ./views/inspector { Inspector }
+import ./views/phrase_dialog { PhraseDialog }
 
 view Page() {
   task focus_first_cell { cursor.refocus() }
@@ -42,5 +43,6 @@ view OpenDialog() {
 
   match current {
     :export(language) => <ExportDialog first={language}/>
+    :phrase(key) => <PhraseDialog current={key}/>
   }
 }

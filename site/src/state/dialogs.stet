@@ -1,8 +1,10 @@
 // Which dialog is open.
+import ../rules/catalog { Place }
 import ../rules/languages { LanguageId }
 import ./cursor
+import ./listing
 
-pub type Dialog = export(LanguageId)
+pub type Dialog = export(LanguageId) | phrase(Text?)
 
 pub var current: Dialog? = none
 
@@ -15,4 +17,11 @@ pub fn open(dialog: Dialog) {
 pub fn close() {
   @current = none
   cursor.refocus()
+}
+
+// Closes the dialog, and shows what it added or changed.
+pub fn close_at(place: Place) {
+  @current = none
+  listing.uncover(place)
+  cursor.go_to(place)
 }

@@ -52,6 +52,9 @@ pub view Toolbar() {
       "Only to do"
     </label>
     <data_table.ColumnChooser table={listing.table}/>
+    <button class="ghost" aria-label="Add a phrase" on.click={dialogs.open(:phrase(none))}>
+      <Icon name={icons.plus}/>"Phrase"
+    </button>
     <button class="primary next" aria-label="Next cell to do" on.click={work.go_to_next()}>
       if work.in_view == 0 {
         <Icon name={icons.check}/>

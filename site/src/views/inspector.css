@@ -11,6 +11,7 @@ aside {
 
 aside > * { flex: none; }
 p { margin: 0; }
+.settings { float: inline-end; }
 
 h2 {
   margin: 0;

@@ -8,6 +8,7 @@ import ../rules/languages { LanguageId }
 import ../rules/phrases { Phrase }
 import ../rules/review { Change }
 import ../state/cursor
+import ../state/dialogs
 import ../state/store
 import ./cell { Mark }
 import ./wording { Wording }
@@ -32,6 +33,14 @@ view Title(place: Place, phrase: Phrase) {
   language = store.languages.at(place.slot.language)
 
   <header>
+    <button
+      class="ghost icon settings"
+      aria-label="Phrase settings"
+      data-tip="Phrase settings"
+      on.click={dialogs.open(:phrase(place.phrase))}
+    >
+      <Icon name={icons.settings_2}/>
+    </button>
     <h2>{language.name}</h2>
     <code>{place.phrase}</code>
     if not phrase.note.is_empty() { <p class="note">{phrase.note}</p> }

@@ -1,0 +1,47 @@
+import test_tabs { css, open_tab }
+import ../rules/sample { en, fr, pl }
+import ./steps { at, mark_in, text_in }
+
+with test_tabs
+
+test "a new counted phrase opens its cells, even if a search would have hidden it" {
+  tab = open_tab("/")
+  tab.type("Search", "parking")
+  tab.click("Add a phrase")
+  tab.type("Key", " photos ")
+  tab.click("Counted, with a cell for each plural form")
+  tab.type("English, one", "A photo")
+  tab.type("English, other", "Photos")
+  tab.click("Save")
+  expect text_in(tab, at("photos", en, form: :one)) == "A photo"
+  expect text_in(tab, at("photos", en)) == "Photos" and tab.is_focused(css(at("photos", en)))
+  expect mark_in(tab, at("photos", pl, form: :few)) == "Missing"
+}
+
+test "a key that's blank, taken or clashing can't be saved" {
+  tab = open_tab("/")
+  tab.click("Add a phrase")
+  expect tab.is_disabled("Save")
+  tab.type("Key", "trail.parking")
+  expect tab.is_disabled("Save") and tab.is_visible("Another phrase has this key.")
+  tab.type("Key", "trail.nearby_one")
+  tab.press("enter")
+  expect tab.is_visible("This and trail.nearby would be exported under the same name.")
+  tab.press("escape")
+  expect tab.count(css(".phrase-key")) == 9
+}
+
+test "a renamed phrase keeps its marks, and a deleted one can be brought back" {
+  tab = open_tab("/")
+  tab.click("Phrase settings")
+  tab.type("Key", "map.save")
+  tab.click("Save")
+  expect tab.texts(css(".phrase-key"))[1] == "map.save"
+    and mark_in(tab, at("map.save", fr)) == "Stale"
+  expect tab.is_visible("A banner above a map that isn’t on the phone yet.")
+  tab.click("Phrase settings")
+  tab.click("Delete phrase")
+  expect not tab.texts(css(".phrase-key")).has("map.save")
+  tab.click("Undo")
+  expect mark_in(tab, at("map.save", fr)) == "Stale"
+}
