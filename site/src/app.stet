@@ -1,4 +1,5 @@
 import extra/panes { Pane, Panes }
+import widgets/dialog
 import widgets/toasts
 import widgets/tooltips
 import ./state/commands
@@ -8,6 +9,7 @@ import ./views/bars { Masthead, Toolbar }
 import ./views/export_dialog { ExportDialog }
 import ./views/grid { Grid }
 import ./views/inspector { Inspector }
+import ./views/language_dialog { LanguageDialog }
 import ./views/phrase_dialog { PhraseDialog }
 
 view Page() {
@@ -18,6 +20,7 @@ view Page() {
     <Toolbar/>
     <Workspace/>
     <OpenDialog/>
+    <dialog.ConfirmDialog/>
     <toasts.ToastList/>
     <tooltips.Tooltips/>
   </main>
@@ -43,6 +46,7 @@ view OpenDialog() {
 
   match current {
     :export(language) => <ExportDialog first={language}/>
+    :language => <LanguageDialog/>
     :phrase(key) => <PhraseDialog current={key}/>
   }
 }

@@ -55,6 +55,9 @@ pub view Toolbar() {
     <button class="ghost" aria-label="Add a phrase" on.click={dialogs.open(:phrase(none))}>
       <Icon name={icons.plus}/>"Phrase"
     </button>
+    <button class="ghost" aria-label="Add a language" on.click={dialogs.open(:language)}>
+      <Icon name={icons.plus}/>"Language"
+    </button>
     <button class="primary next" aria-label="Next cell to do" on.click={work.go_to_next()}>
       if work.in_view == 0 {
         <Icon name={icons.check}/>

@@ -47,3 +47,5 @@ code {
 .current { background: var(--primary-text); }
 .stale { background: var(--stale-bar); }
 .missing { background: var(--missing-bar); }
+
+.more { margin: -0.25rem -0.375rem -0.25rem auto; }

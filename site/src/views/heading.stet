@@ -1,6 +1,10 @@
 import icons { Icon }
-import ../rules/languages { LanguageId }
+import widgets/dialog
+import widgets/menus
+import widgets/toasts
+import ../rules/languages { LanguageId, source_id }
 import ../rules/progress { Tally }
+import ../state/dialogs
 import ../state/store
 import ../state/work
 
@@ -9,7 +13,11 @@ pub view Heading(id: LanguageId, width: Int) {
   language = store.languages.by_id.get(id) else return
 
   <th scope="col" style.width="{width}px">
-    <div class="title"><strong>{language.name}</strong><code>{language.code}</code></div>
+    <div class="title">
+      <strong>{language.name}</strong>
+      <code>{language.code}</code>
+      <LanguageMenu id={id} name={language.name}/>
+    </div>
     <small class="origin">
       <Icon
         name={if language.origin == :source { icons.pen_line } else { icons.corner_down_right }}
@@ -22,6 +30,37 @@ pub view Heading(id: LanguageId, width: Int) {
     </small>
     if work.tallies.get(id) is some(tally) { <Progress tally={tally}/> }
   </th>
+}
+
+view LanguageMenu(id: LanguageId, name: Str) {
+  <menus.Menu class="ghost icon small more" aria-label="Options for {name}">
+    view label() { <Icon name={icons.ellipsis}/> }
+    <menus.MenuItem on.click={dialogs.open(:export(id))}>
+      <Icon name={icons.download}/>"Export {name}…"
+    </menus.MenuItem>
+    if id != source_id {
+      is_needed = store.languages.has_dependents(id)
+      <menus.MenuItem disabled={is_needed} on.click={remove(id, name)}>
+        <Icon name={icons.trash}/>
+        if is_needed { "Remove (others depend on it)" } else { "Remove…" }
+      </menus.MenuItem>
+    }
+  </menus.Menu>
+}
+
+action remove(id: LanguageId, name: Text) {
+  skip if running
+
+  if await dialog.confirm(
+    "Remove {name}?",
+    detail: "All its wording goes with it.",
+    accept: "Remove",
+    is_destructive: true,
+  ) {
+    store.change(table => table.remove_language(id)) catch _ {
+      toasts.show("Another language now depends on {name}.", kind: :error)
+    }
+  }
 }
 
 view Progress(tally: Tally) {

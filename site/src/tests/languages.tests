@@ -1,0 +1,53 @@
+import test_tabs { css, open_tab, role }
+import ../rules/sample { en, pl }
+import ./steps { at, enter, mark_in, start_typing, text_in }
+
+with test_tabs
+
+const added = 8
+
+test "a known regional language inherits from its parent at once" {
+  tab = open_tab("/")
+  tab.click("Add a language")
+  tab.type("Name", "mex")
+  tab.click(role(:option, "Spanish (Mexico)"))
+  tab.click("Add")
+  expect tab.texts(css("th code"))[3..6] == ["es", "ca", "es-MX"]
+  expect text_in(tab, at("trail.parking", added)) == "Aparcamiento"
+}
+
+test "a language can be entered by hand, and translated through another" {
+  tab = open_tab("/")
+  tab.click("Add a language")
+  tab.type("Name", "Sorbian")
+  for refused in ["", "PL", "h s b"] {
+    tab.type("Code", refused)
+    expect tab.is_disabled("Add")
+  }
+
+  tab.type("Code", "hsb")
+  tab.type("Translated from", "Polish")
+  tab.type("Plural forms", "Like Slovenian: one, two, few, other")
+  tab.click("Add")
+  expect tab.texts(css("[id^='cell-{added}-'] .form")) == ["one", "two", "few", "other"]
+  enter(tab, at("trail.parking", added), "Parkowanišćo")
+  enter(tab, at("trail.parking", pl), "Postój")
+  expect mark_in(tab, at("trail.parking", added)) == "Stale"
+}
+
+test "a language that another depends on can't be removed" {
+  tab = open_tab("/")
+  tab.click("Options for Spanish")
+  expect tab.is_disabled("Remove (others depend on it)")
+}
+
+test "removing a language that another tab is typing in doesn't put that text elsewhere" {
+  (typist, other) = (open_tab("/"), open_tab("/"))
+  start_typing(typist, at("trail.parking", pl), "Postój")
+  other.click("Options for Polish")
+  other.click("Remove…")
+  other.click("Remove")
+  expect not typist.texts(css("th code")).has("pl") and typist.count(css("#editor")) == 0
+  typist.click("Next cell to do")
+  expect text_in(typist, at("trail.parking", en)) == "Parking lot"
+}
