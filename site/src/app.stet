@@ -8,6 +8,7 @@ import ./state/dialogs
 import ./views/bars { Masthead, Toolbar }
 import ./views/export_dialog { ExportDialog }
 import ./views/grid { Grid }
+import ./views/import_dialog { ImportDialog }
 import ./views/inspector { Inspector }
 import ./views/language_dialog { LanguageDialog }
 import ./views/phrase_dialog { PhraseDialog }
@@ -46,6 +47,7 @@ view OpenDialog() {
 
   match current {
     :export(language) => <ExportDialog first={language}/>
+    :import_into(language) => <ImportDialog id={language}/>
     :language => <LanguageDialog/>
     :phrase(key) => <PhraseDialog current={key}/>
   }

@@ -4,7 +4,7 @@ import ../rules/languages { LanguageId }
 import ./cursor
 import ./listing
 
-pub type Dialog = export(LanguageId) | phrase(Text?) | language
+pub type Dialog = export(LanguageId) | import_into(LanguageId) | phrase(Text?) | language
 
 pub var current: Dialog? = none
 

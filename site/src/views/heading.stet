@@ -38,6 +38,9 @@ view LanguageMenu(id: LanguageId, name: Str) {
     <menus.MenuItem on.click={dialogs.open(:export(id))}>
       <Icon name={icons.download}/>"Export {name}…"
     </menus.MenuItem>
+    <menus.MenuItem on.click={dialogs.open(:import_into(id))}>
+      <Icon name={icons.upload}/>"Import {name}…"
+    </menus.MenuItem>
     if id != source_id {
       is_needed = store.languages.has_dependents(id)
       <menus.MenuItem disabled={is_needed} on.click={remove(id, name)}>

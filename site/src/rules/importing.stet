@@ -1,0 +1,92 @@
+// Reads one language's JSON file into its column.
+import json
+import ./catalog { Catalog, Place }
+import ./languages { LanguageId, source_id }
+import ./phrases { Slot }
+import ./plurals { Form }
+
+pub data NotTranslations {}
+pub data Outcome { changed: Int = 0, unchanged: Int = 0, skipped: List<Text> = [] }
+
+// The texts in a file, by name. The names in nested objects are joined with dots.
+pub fn read(file: Str) -> Map<Text, Text> {
+  var texts = Map<Text, Text>()
+  without_mark = file.strip_prefix("\u{feff}") else file
+  collect(json.parse(without_mark).root(), "", edit texts) catch _ { fail NotTranslations {} }
+  texts
+}
+
+fn collect(object: json.Node, prefix: Str, edit texts: Map<Text, Text>) {
+  max_depth 50
+
+  for entry in object.entries() {
+    name = "{prefix}{entry.name}"
+    match entry.value.as_text() {
+      some(text) => texts[name] = text
+      none => collect(entry.value, "{name}.", edit texts)
+    }
+  }
+}
+
+// A text that its cell already shows is left alone. So a file that went out and came back neither
+// approves stale cells nor turns inherited wording into regional. Only the source adds phrases.
+pub fn merge(edit table: Catalog, language: LanguageId, texts: Map<Text, Text>) -> Outcome {
+  var outcome = Outcome {}
+  for name, text in texts {
+    if text.is_empty() { continue }
+    if language == source_id and place_named(table, language, name) is none {
+      add_phrase_for(edit table, name, texts)
+    }
+
+    place = place_named(table, language, name) else {
+      outcome.skipped.push(name)
+      continue
+    }
+
+    if table.cell(place)?.text == text {
+      outcome.unchanged += 1
+    } else {
+      table.write(place, text)
+      outcome.changed += 1
+    }
+  }
+
+  outcome
+}
+
+fn place_named(table: Catalog, language: LanguageId, name: Str) -> Place? {
+  if table.phrases.get(name)?.is_counted == false {
+    return Place { phrase: name, slot: Slot { language } }
+  }
+
+  (stem, form) = try split_name(name)
+  place = Place { phrase: stem, slot: Slot { language, form } }
+  if table.phrases.get(stem)?.is_counted == true and table.cell(place) is not none {
+    place
+  } else {
+    none
+  }
+}
+
+// "step_one" is only taken for a plural form if the file has "step_other" too.
+fn add_phrase_for(edit table: Catalog, name: Str, texts: Map<Text, Text>) {
+  (key, is_counted) = match split_name(name) {
+    some((stem, _)) if has_every_form(table, stem, texts) => (stem, true)
+    else => (name, false)
+  }
+
+  // A key that's refused is left without a cell, and so is reported as skipped.
+  table.add_phrase(key, is_counted: is_counted) catch _ {}
+}
+
+fn has_every_form(table: Catalog, stem: Str, texts: Map<Text, Text>) -> Bool {
+  table.languages.at(source_id).plurals.forms().all(form => texts.has("{stem}{form.suffix}"))
+}
+
+fn split_name(name: Str) -> (Str, Form)? {
+  for form in Form.all {
+    if name.strip_suffix(form.suffix) is some(stem) { return (stem, form) }
+  }
+
+  none
+}

@@ -1,0 +1,32 @@
+import ./exporting
+import ./fixtures { en, fr, place, pl, two_phrases }
+
+test "importing what was just exported changes nothing" {
+  language = each(0..7)
+  var table = two_phrases()
+  outcome = merge(edit table, language, read(exporting.file_of(two_phrases(), language)))
+  expect table == two_phrases() and outcome.changed == 0 and outcome.skipped.is_empty()
+}
+
+test "the source's file adds phrases, and tells plural forms from keys that look like them" {
+  var table = two_phrases()
+  file = `{"a": {"b": "B"}, "cats_one": "cat", "cats_other": "cats", "step_one": "1", "kind_other": "?", "maps": "x"}`
+  expect merge(edit table, en, read(file)) == Outcome { changed: 5, skipped: ["maps"] }
+  expect table.phrases.keys() == ["hello", "maps", "a.b", "cats", "step_one", "kind_other"]
+  expect table.cell(place("cats", en, form: :one))?.text == "cat"
+}
+
+test "a translation's file skips what has no cell, and an empty text clears nothing" {
+  var table = two_phrases()
+  outcome = merge(
+    edit table,
+    fr,
+    read(`{"hello": "", "new": "x", "maps_few": "x", "maps_other": "cartes"}`),
+  )
+  expect outcome == Outcome { changed: 1, skipped: ["new", "maps_few"] }
+  expect table.cell(place("hello", fr))?.text == "Bonjour"
+}
+
+test "other files are refused" {
+  expect read(each("", "[]", `"a"`, `{"a": 1}`, `{"a": ["b"]}`)) fails NotTranslations {}
+}
