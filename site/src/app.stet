@@ -5,6 +5,7 @@ import widgets/tooltips
 import ./state/commands
 import ./state/cursor
 import ./state/dialogs
+import ./state/store
 import ./views/bars { Masthead, Toolbar }
 import ./views/export_dialog { ExportDialog }
 import ./views/grid { Grid }
@@ -12,6 +13,7 @@ import ./views/import_dialog { ImportDialog }
 import ./views/inspector { Inspector }
 import ./views/language_dialog { LanguageDialog }
 import ./views/phrase_dialog { PhraseDialog }
+import ./views/table_menu { NewTableDialog, OpenTableDialog }
 
 view Page() {
   task focus_first_cell { cursor.refocus() }
@@ -19,8 +21,13 @@ view Page() {
   <main class="app" on.keydown={commands.press(event, event.target_is_self)}>
     <Masthead/>
     <Toolbar/>
+    if store.is_unreadable {
+      <p class="alert danger" role="alert">
+        "The table that this browser saved can’t be read, so this is the sample."
+      </p>
+    }
     <Workspace/>
-    <OpenDialog/>
+    <CurrentDialog/>
     <dialog.ConfirmDialog/>
     <toasts.ToastList/>
     <tooltips.Tooltips/>
@@ -42,13 +49,15 @@ view Workspace() {
   </div>
 }
 
-view OpenDialog() {
+view CurrentDialog() {
   current = dialogs.current else return
 
   match current {
     :export(language) => <ExportDialog first={language}/>
     :import_into(language) => <ImportDialog id={language}/>
     :language => <LanguageDialog/>
+    :open_table => <OpenTableDialog/>
+    :new_table => <NewTableDialog/>
     :phrase(key) => <PhraseDialog current={key}/>
   }
 }

@@ -4,7 +4,13 @@ import ../rules/languages { LanguageId }
 import ./cursor
 import ./listing
 
-pub type Dialog = export(LanguageId) | import_into(LanguageId) | phrase(Text?) | language
+pub type Dialog =
+  | export(LanguageId)
+  | import_into(LanguageId)
+  | phrase(Text?)
+  | language
+  | open_table
+  | new_table
 
 pub var current: Dialog? = none
 

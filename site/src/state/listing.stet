@@ -46,7 +46,15 @@ pub fn set_cursor_row(key: Str) { @cursor_row = key }
 // Lifts whichever filters would hide this cell.
 pub fn uncover(place: Place) {
   @table.show_column(field_of(place.slot.language), true)
-  if @area.has(place) { return }
+  if not @area.has(place) { show_every_row() }
+}
+
+pub fn show_everything() {
+  for column in copy @columns { @table.show_column(column.field, true) }
+  show_every_row()
+}
+
+fn show_every_row() {
   @is_only_work = false
   @table.show(@table.shown_query.unfiltered())
 }

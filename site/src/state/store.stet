@@ -14,6 +14,7 @@ live saved =
 
 pub live table = @saved.value
 pub live languages = @table.languages
+pub live is_unreadable = @saved.is_unreadable
 pub live can_undo = @history.can_undo()
 pub live can_redo = @history.can_redo()
 

@@ -1,6 +1,6 @@
 import test_tabs { BrowserTab, css, open_tab }
 import ../rules/sample { en, fr }
-import ./steps { at, mark_in, text_in }
+import ./steps { at, enter, mark_in, text_in }
 
 with test_tabs
 
@@ -23,4 +23,35 @@ test "a new source file adds phrases and marks what it changed, after a bad one 
   expect tab.is_visible("2 cells changed, 1 already the same.")
   expect mark_in(tab, at("trail.parking", fr)) == "Stale"
     and text_in(tab, at("trail.map", en)) == "Map"
+}
+
+test "a saved table opens for another translator with its marks and changed words" {
+  (sender, receiver) = (open_tab("/"), open_tab("/", browser: "colleague"))
+  enter(sender, at("trail.parking", en), "Parking area")
+  sender.click("Table")
+  sender.click("Save to a file")
+  receiver.click("Table")
+  receiver.click("Open a saved table…")
+  drop(receiver, "fr.json", `{"hello": "Bonjour"}`)
+  expect receiver.has_text(css("dialog"), "That isn’t a saved table.")
+  drop(receiver, "phrasebook.json", sender.downloads()[0].body)
+  expect receiver.texts(css("{at("trail.parking", fr)} ins")) == ["area"]
+}
+
+test "an empty table can have any source language, and Undo brings the old one back" {
+  tab = open_tab("/")
+  tab.click("Table")
+  tab.click("Start an empty table…")
+  tab.type("Name", "Polish")
+  tab.press("enter")
+  expect tab.texts(css("th code")) == ["pl"]
+    and tab.has_text(css("#grid"), "There are no phrases yet.")
+  tab.click("Undo")
+  expect tab.count(css("th code")) == 8
+}
+
+test "a saved table that can't be read is reported" {
+  tab = open_tab("/")
+  tab.store(:unsent, "catalog", "damaged")
+  expect tab.has_text(css(".alert"), "can’t be read")
 }

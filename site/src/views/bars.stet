@@ -9,6 +9,7 @@ import ../state/dialogs
 import ../state/listing
 import ../state/store
 import ../state/work
+import ./table_menu { TableMenu }
 
 pub view Masthead() {
   <header class="masthead">
@@ -33,6 +34,7 @@ pub view Masthead() {
     >
       <Icon name={icons.redo_2}/>
     </button>
+    <TableMenu/>
     <button on.click={dialogs.open(:export(cursor.place?.slot.language else source_id))}>
       <Icon name={icons.download}/>"Export"
     </button>

@@ -13,6 +13,7 @@ pub view Grid() {
     class="pin-first"
     table={listing.table}
     label="Translations"
+    empty="There are no phrases yet. Add one above, or import a JSON file from the Table menu."
     cards={false}
   >
     view header(_, column) {

@@ -1,0 +1,25 @@
+// Saving the whole table to a file, which is how it's handed to another translator, and replacing
+// it.
+import browser
+import json
+import widgets/toasts
+import ../rules/catalog { Catalog }
+import ./cursor
+import ./dialogs
+import ./listing
+import ./store
+
+pub const warning = "This replaces the table that’s here, so save that to a file first to keep it."
+
+pub fn download() {
+  cursor.keep()
+  Files.download(File([json.encode(store.table)], "phrasebook.json"))
+}
+
+pub fn replace_with(next: Catalog) {
+  cursor.keep()
+  store.change(table => table = copy next)
+  listing.show_everything()
+  dialogs.close()
+  toasts.show("The table was replaced. Undo brings the old one back.")
+}
