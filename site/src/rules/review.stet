@@ -48,3 +48,7 @@ fn only_in(text: Str, other: Str, is_counted: Bool) -> List<Text> {
 
   names
 }
+
+pub fn with_count(text: Str, count: Size) -> Text {
+  text.replace(`{{count}}`, "{count}").replace(`{count}`, "{count}")
+}

@@ -53,3 +53,16 @@ test "a translated placeholder is pointed out as it's typed, but a spelled-out c
   expect tab.count(css("aside .alert")) == 0
   expect tab.texts(css(".counts")) == ["The form two is for 2"]
 }
+
+test "trying a count picks each language's own form" {
+  tab = open_tab("/")
+  select(tab, at("trail.nearby", en))
+  expect tab.texts(css(".preview dd"))[5] == "22 szlaki w pobliżu"
+  tab.type("Try a count", "0")
+  expect tab.texts(css(".preview dd")) == [
+    "0 trails nearby", "0 sentier proche", "0 sentier proche", "0 rutas cercanas", "Missing",
+    "Missing", "لا مسارات قريبة", "0 trails nearby",
+  ]
+  tab.type("Try a count", "-1")
+  expect tab.is_visible("Enter a whole number, from 0 up.")
+}

@@ -11,6 +11,7 @@ import ../state/cursor
 import ../state/dialogs
 import ../state/store
 import ./cell { Mark }
+import ./count_preview { CountPreview }
 import ./wording { Wording }
 
 pub view Inspector() {
@@ -21,6 +22,7 @@ pub view Inspector() {
       <Title place={place} phrase={phrase}/>
       <Status place={place} phrase={phrase} cell={cell}/>
       <Trail place={place} phrase={phrase}/>
+      if phrase.is_counted { <CountPreview phrase={phrase}/> }
     } else {
       <p class="muted">"The selected cell is explained here."</p>
     }
