@@ -9,6 +9,7 @@ import ./state/store
 import ./views/bars { Masthead, Toolbar }
 import ./views/export_dialog { ExportDialog }
 import ./views/grid { Grid }
+import ./views/help_dialog { HelpDialog }
 import ./views/import_dialog { ImportDialog }
 import ./views/inspector { Inspector }
 import ./views/language_dialog { LanguageDialog }
@@ -55,6 +56,7 @@ view CurrentDialog() {
   match current {
     :export(language) => <ExportDialog first={language}/>
     :import_into(language) => <ImportDialog id={language}/>
+    :help => <HelpDialog/>
     :language => <LanguageDialog/>
     :open_table => <OpenTableDialog/>
     :new_table => <NewTableDialog/>

@@ -11,6 +11,7 @@ pub type Dialog =
   | language
   | open_table
   | new_table
+  | help
 
 pub var current: Dialog? = none
 

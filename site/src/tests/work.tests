@@ -56,3 +56,12 @@ test "each heading counts its own cells, plural forms included" {
   )
   expect tenths == [7.0, 2.0, 1.0]
 }
+
+test "the help names the jump's key, which works as soon as the help is closed" {
+  tab = open_tab("/")
+  tab.click("How it works")
+  expect tab.has_text(css("dl.shortcuts"), "Space")
+  tab.click("Close")
+  tab.press("space")
+  expect is_selected(tab, at("map.download", es))
+}

@@ -34,6 +34,14 @@ pub view Masthead() {
     >
       <Icon name={icons.redo_2}/>
     </button>
+    <button
+      class="ghost icon"
+      aria-label="How it works"
+      data-tip="How it works"
+      on.click={dialogs.open(:help)}
+    >
+      <Icon name={icons.circle_question_mark}/>
+    </button>
     <TableMenu/>
     <button on.click={dialogs.open(:export(cursor.place?.slot.language else source_id))}>
       <Icon name={icons.download}/>"Export"
