@@ -32,7 +32,9 @@
 #grid {
   height: 100%;
   max-height: 100%;
-  scroll-padding: 5.5rem 1rem 1rem 230px; /* The headings and the source column cover these edges. */
+  margin: 0;
+  padding: 0;
+  scroll-padding: 0;
   border: 0;
   border-radius: 0;
   background: var(--paper);
@@ -55,6 +57,12 @@
   font-weight: 400;
   vertical-align: top;
 }
+
+#grid tr > :first-child { border-inline-end-width: 3px; }
+
+/* A cell that's scrolled to has to clear the headings and the source's column, which stay put. */
+#grid .cell { scroll-margin: 5.5rem 0 1.5rem; }
+#grid td + td .cell { scroll-margin-inline-start: var(--source-width); }
 
 /* A phrase is too short for extra/diff_view's count of changed paragraphs to be of use. */
 .changes .prose-toolbar { display: none; }

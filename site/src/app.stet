@@ -5,6 +5,7 @@ import widgets/tooltips
 import ./state/commands
 import ./state/cursor
 import ./state/dialogs
+import ./state/screen
 import ./state/store
 import ./views/bars { Masthead, Toolbar }
 import ./views/export_dialog { ExportDialog }
@@ -40,9 +41,18 @@ const side_by_side = [
   Pane { label: "Selected cell", size: 320, least: 260, collapses: true },
 ]
 
+const stacked = [
+  Pane { label: "Grid", least: 120 },
+  Pane { label: "Selected cell", size: 250, least: 80, collapses: true },
+]
+
 view Workspace() {
   <div class="workspace">
-    <Panes panes={side_by_side}>
+    <Panes
+      key={screen.is_narrow}
+      panes={if screen.is_narrow { stacked } else { side_by_side }}
+      is_stacked={screen.is_narrow}
+    >
       view pane(index) {
         if index == 0 { <Grid/> } else { <Inspector/> }
       }

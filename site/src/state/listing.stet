@@ -5,6 +5,7 @@ import ../rules/catalog { Place }
 import ../rules/languages { LanguageId, source_id }
 import ../rules/navigation { Area }
 import ../rules/phrases { Phrase }
+import ./screen
 import ./store
 
 // `words` is what the search reads, besides the key.
@@ -13,6 +14,8 @@ pub Row is fields.Fields
 
 pub var is_only_work = false
 var cursor_row = ""
+
+pub live source_width: data_table.Width = if screen.is_narrow { 160 } else { 230 }
 
 live choices = data_table.column_choices()
 live columns = store.languages.in_order().map(id => column_of(id, store.languages.at(id).name))
@@ -69,7 +72,7 @@ fn has_work(key: Str) -> Bool {
 // The source's column also holds the phrase's key, so that both stay in view as the grid scrolls.
 fn column_of(language: LanguageId, name: Str) -> data_table.Column {
   if language == source_id {
-    return data_table.column("phrase", name, width: 230, also_shows: ["words"])
+    return data_table.column("phrase", name, width: @source_width, also_shows: ["words"])
   }
 
   data_table.column(field_of(language), name, width: 210, has_data: false)

@@ -51,3 +51,13 @@ h1 {
   font-size: 0.875rem;
   white-space: nowrap;
 }
+
+@media (max-width: 50rem) {
+  .masthead { gap: 0; }
+  .logo, .tagline { display: none; }
+  h1 { flex: 1; font-size: 1.125rem; }
+  .toolbar { gap: 0.375rem 0.25rem; }
+  .toolbar > button { padding-inline: 0.5rem; }
+  .search { flex: 1 1 6rem; min-width: 0; }
+  .search > :global(*) { width: 100%; min-width: 0; }
+}

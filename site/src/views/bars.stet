@@ -43,15 +43,18 @@ pub view Masthead() {
       <Icon name={icons.circle_question_mark}/>
     </button>
     <TableMenu/>
-    <button on.click={dialogs.open(:export(cursor.place?.slot.language else source_id))}>
-      <Icon name={icons.download}/>"Export"
+    <button
+      aria-label="Export"
+      on.click={dialogs.open(:export(cursor.place?.slot.language else source_id))}
+    >
+      <Icon name={icons.download}/><span class="wide-only">"Export"</span>
     </button>
   </header>
 }
 
 pub view Toolbar() {
   <div class="toolbar">
-    <data_table.Search table={listing.table} label="Search"/>
+    <div class="search"><data_table.Search table={listing.table} label="Search"/></div>
     <label class="only-work">
       <input
         type="checkbox"

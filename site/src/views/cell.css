@@ -53,7 +53,7 @@
 .cell:focus { outline: none; }
 .selected { box-shadow: inset 0 0 0 2px color-mix(in srgb, var(--primary-text) 55%, transparent); }
 .selected:focus-within { box-shadow: inset 0 0 0 2px var(--primary-text); }
-.selected:has(textarea) { background: var(--sheet); }
+.cell.selected:has(textarea) { background: var(--sheet); }
 
 textarea {
   display: block;

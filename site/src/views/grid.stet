@@ -2,6 +2,7 @@ import extra/data_table
 import ../rules/catalog { Place }
 import ../rules/cells
 import ../rules/languages { LanguageId, source_id }
+import ../state/dialogs
 import ../state/listing
 import ../state/store
 import ./cell { CellView }
@@ -15,6 +16,7 @@ pub view Grid() {
     label="Translations"
     empty="There are no phrases yet. Add one above, or import a JSON file from the Table menu."
     cards={false}
+    style.--source-width="{listing.source_width}px"
   >
     view header(_, column) {
       <Heading id={listing.language_in(column.field)} width={column.width else 0}/>
@@ -32,6 +34,14 @@ view PhraseCells(phrase_key: Str, language: LanguageId) {
     for cell in cells.in_language(phrase, store.languages, language) {
       <CellView place={Place { phrase: phrase_key, slot: cell.slot }} phrase={phrase} cell={cell}/>
     }
-    if language == source_id { <small class="phrase-key">{phrase_key}</small> }
+    if language == source_id {
+      <button
+        class="plain phrase-key"
+        tabindex="-1"
+        on.click={dialogs.open(:phrase(Text(phrase_key)))}
+      >
+        {phrase_key}
+      </button>
+    }
   </div>
 }

@@ -104,3 +104,8 @@ code {
   gap: 0.5rem;
   font-size: 0.8125rem;
 }
+
+@media (max-width: 50rem) {
+  aside { gap: 0.625rem; padding: 0.625rem 0.75rem; }
+  h2 { display: inline; margin-inline-end: 0.5rem; font-size: 1rem; }
+}

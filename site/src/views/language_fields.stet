@@ -37,7 +37,7 @@ pub view NameAndCode(edit typed: Known, is_taken: Bool = false, on.recognize) {
       <small class="danger">"The table already has this language."</small>
     } else {
       <small class.danger={@typed.code != "" and Code.of(@typed.code.trim()) is none}>
-        "Letters, digits and hyphens, such as pt-BR. It names the exported file."
+        "Letters, digits and hyphens, such as pt-BR."
       </small>
     }
   </label>
