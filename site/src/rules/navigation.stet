@@ -11,8 +11,13 @@ pub fn Area.has(self, place: Place) -> Bool {
   @phrases.has(place.phrase) and @languages.has(place.slot.language)
 }
 
-pub fn Area.corner(self) -> Place? {
-  Place { phrase: try @phrases.first(), slot: Slot { language: try @languages.first() } }
+// Where the cursor is, given where it was put. It keeps as much of that place as still shows.
+pub fn Area.nearest(self, table: Catalog, to: Place) -> Place? {
+  var place = to
+  if not @phrases.has(to.phrase) { place.phrase = try @phrases.first() }
+  if not @languages.has(to.slot.language) { place.slot.language = try @languages.first() }
+  if table.cell(place) is none { place.slot.form = :other }
+  place
 }
 
 // Every cell, row by row. A language comes after the one that it's translated from, so in this
@@ -41,8 +46,7 @@ pub fn Area.beside(self, table: Catalog, from: Place, direction: Direction) -> P
   }
 
   language = try @languages.get((try @languages.find(from.slot.language)) + step)
-  same_form = Place { ..from, slot: Slot { language, form: from.slot.form } }
-  if table.cell(same_form) is none { Place { ..from, slot: Slot { language } } } else { same_form }
+  @nearest(table, Place { ..from, slot: Slot { ..from.slot, language } })
 }
 
 pub fn needs_work(table: Catalog, place: Place) -> Bool {

@@ -1,7 +1,7 @@
 // The selected cell, and the edit that's under way in it.
+import widgets/toasts
 import ../rules/catalog { Place }
 import ../rules/navigation { Direction }
-import ../rules/phrases { Slot }
 import ../rules/sample
 import ./listing
 import ./store
@@ -11,14 +11,11 @@ pub data Draft { place: Place, original: Text, text: Text, is_typed_in: Bool }
 var chosen = sample.first_place
 var draft: Draft? = none
 
-// If the chosen cell is hidden or removed, the cursor is on the first one that shows.
-pub live place = if is_showing(@chosen) { some(@chosen) } else { listing.area.corner() }
+pub live place = listing.area.nearest(store.table, @chosen)
 pub live cell = store.table.cell(try @place)
 
 // Another tab can take the draft's cell away, and the editor mustn't then open in a different one.
 pub live editing = if @draft?.place == @place { @draft } else { none }
-
-fn is_showing(at: Place) -> Bool { listing.area.has(at) and store.table.cell(at) is not none }
 
 // An edit isn't ended by a blur, since that also comes when someone turns to a dictionary in
 // another window.
@@ -43,6 +40,12 @@ pub fn go_to(target: Place) {
   Window.reveal_row("grid", target.phrase)
   Window.focus(listing.cell_id(target))
   Window.scroll_into_view(listing.cell_id(target))
+}
+
+// Goes to a cell that a filter may be hiding.
+pub fn seek(target: Place) {
+  listing.uncover(target)
+  go_to(target)
 }
 
 pub fn refocus() { go_to(copy (@place else return)) }
@@ -107,4 +110,14 @@ pub fn set_wording(text: Str) {
   refocus()
 }
 
-fn write(at: Place, text: Str) { store.change(table => table.write(at, text)) }
+fn write(at: Place, text: Str) {
+  if store.table.cell(at) is none {
+    return toasts.show(
+      "Another tab removed that cell, so this wasn’t saved: {text}",
+      kind: :error,
+      duration: 0s,
+    )
+  }
+
+  store.change(table => table.write(at, text))
+}

@@ -2,7 +2,6 @@
 import ../rules/catalog { Place }
 import ../rules/languages { LanguageId }
 import ./cursor
-import ./listing
 
 pub type Dialog =
   | export(LanguageId)
@@ -29,6 +28,5 @@ pub fn close() {
 // Closes the dialog, and shows what it added or changed.
 pub fn close_at(place: Place) {
   @current = none
-  listing.uncover(place)
-  cursor.go_to(place)
+  cursor.seek(place)
 }

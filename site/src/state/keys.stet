@@ -1,17 +1,19 @@
 // What the keys do in a cell. They're a spreadsheet's.
+import browser
 import ./commands
 import ./cursor
 
 pub fn press_on_cell(event: KeyEvent) {
   // Windows reports AltGr, which types letters such as ł, as Ctrl and Alt together.
   is_command = event.meta or (event.ctrl and not event.alt)
+  if is_command and event.key == "c" { return copy_cell() }
   if is_command or event.key == " " { return commands.press(event, true) }
   match event.key {
     "ArrowUp" => cursor.move(:up)
     "ArrowDown" => cursor.move(:down)
     "ArrowLeft" => cursor.move(:left)
     "ArrowRight" => cursor.move(:right)
-    "Enter" | "F2" => cursor.begin()
+    "Enter" | "F2" => if not event.repeat { cursor.begin() }
     "Delete" | "Backspace" => cursor.set_wording("")
     key if key.char_count() == 1 => cursor.begin(typed: key)
     else => return
@@ -22,7 +24,7 @@ pub fn press_on_cell(event: KeyEvent) {
 
 pub fn press_in_editor(event: KeyEvent) {
   match event.key {
-    "Enter" if not event.shift => cursor.confirm()
+    "Enter" if not event.shift => if not event.repeat { cursor.confirm() }
     "Escape" => cursor.cancel()
     "Tab" => cursor.move(if event.shift { :left } else { :right })
     else => return
@@ -31,7 +33,13 @@ pub fn press_in_editor(event: KeyEvent) {
   event.prevent_default()
 }
 
+action copy_cell() {
+  skip if running
+
+  _ = await Clipboard.write(copy (cursor.cell else return).text)
+}
+
 pub fn paste(event: TextEvent) {
   event.prevent_default()
-  if not event.text.is_empty() { cursor.begin(typed: event.text) }
+  if not event.text.is_empty() { cursor.begin(typed: event.text.replace("\r\n", "\n")) }
 }

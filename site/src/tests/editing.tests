@@ -81,3 +81,26 @@ test "two tabs that edit one row at the same time keep both edits" {
     expect [fr, es].map(id => text_in(tab, at("trail.parking", id))) == ["Aire", "Zona"]
   }
 }
+
+test "holding Enter opens a stale cell without approving it" {
+  tab = open_tab("/")
+  tab.key_down("enter")
+  tab.key_repeat("enter")
+  tab.key_up("enter")
+  tab.press("escape")
+  expect mark_in(tab, at("map.download", fr)) == "Stale"
+}
+
+test "a selected cell can be copied" {
+  tab = open_tab("/")
+  select(tab, at("trail.favorite", fr_ca))
+  tab.press("ctrl+c")
+  expect tab.copied() == "Ajouter aux favoris"
+}
+
+test "an edit that can't be saved is reported" {
+  tab = open_tab("/")
+  tab.set_storage_full(true)
+  enter(tab, at("trail.parking", fr), "Aire")
+  expect tab.is_visible("Your changes couldn't be saved on this device.")
+}

@@ -1,5 +1,5 @@
 import test_tabs { css, open_tab, role }
-import ../rules/sample { ca, fr, fr_ca }
+import ../rules/sample { ca, es, fr, fr_ca }
 import ./steps { at, enter, is_selected }
 
 with test_tabs
@@ -36,4 +36,21 @@ test "the jump passes over hidden languages" {
     and is_selected(tab, at("map.download", fr))
   tab.click("Next cell to do")
   expect is_selected(tab, at("share.email", fr_ca))
+}
+
+test "going to the language that a cell waits on brings back its hidden column" {
+  tab = open_tab("/")
+  tab.click("Columns")
+  tab.click(role(:checkbox, "Spanish"))
+  tab.press("escape")
+  tab.click(css(at("map.download", ca)))
+  tab.click("Go to Spanish")
+  expect is_selected(tab, at("map.download", es))
+}
+
+test "when an edit takes its row out of the search, the cursor stays in its language" {
+  tab = open_tab("/")
+  tab.type("Search", "cette")
+  enter(tab, at("map.download", fr), "Téléchargez la carte")
+  expect tab.is_focused(css(at("plan.weekend", fr)))
 }

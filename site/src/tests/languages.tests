@@ -50,4 +50,5 @@ test "removing a language that another tab is typing in doesn't put that text el
   expect not typist.texts(css("th code")).has("pl") and typist.count(css("#editor")) == 0
   typist.click("Next cell to do")
   expect text_in(typist, at("trail.parking", en)) == "Parking lot"
+  expect typist.is_visible("Another tab removed that cell, so this wasn’t saved: Postój")
 }

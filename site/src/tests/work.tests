@@ -65,3 +65,10 @@ test "the help names the jump's key, which works as soon as the help is closed" 
   tab.press("space")
   expect is_selected(tab, at("map.download", es))
 }
+
+test "Space still jumps after a click on something that isn't a control" {
+  tab = open_tab("/")
+  tab.click(css(each("h1", "th:first-child .origin", "aside h2")))
+  tab.press("space")
+  expect is_selected(tab, at("map.download", es))
+}

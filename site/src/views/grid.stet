@@ -2,6 +2,7 @@ import extra/data_table
 import ../rules/catalog { Place }
 import ../rules/cells
 import ../rules/languages { LanguageId, source_id }
+import ../state/commands
 import ../state/dialogs
 import ../state/listing
 import ../state/store
@@ -16,6 +17,7 @@ pub view Grid() {
     label="Translations"
     empty="There are no phrases yet. Add one above, or import a JSON file from the Table menu."
     cards={false}
+    on.keydown={if event.target_is_self { commands.press(event, true) }}
     style.--source-width="{listing.source_width}px"
   >
     view header(_, column) {

@@ -69,6 +69,9 @@ view Status(place: Place, phrase: Phrase, cell: Cell) {
       />
     }
     <Actions place={place} phrase={phrase} cell={cell} change={@change}/>
+    if cursor.editing is not none {
+      <small><kbd>"Enter"</kbd> " saves and approves. " <kbd>"Esc"</kbd> " cancels."</small>
+    }
   </section>
 }
 
@@ -109,7 +112,7 @@ view Actions(place: Place, phrase: Phrase, cell: Cell, change: Change?) {
       </button>
     } else if cell.state != :current and not cell.needs_work() {
       slot = change?.unreviewed else phrase.owner(store.languages, cell.slot)
-      <button class="small" on.click={cursor.go_to(Place { ..place, slot })}>
+      <button class="small" on.click={cursor.seek(Place { ..place, slot })}>
         <Icon name={icons.arrow_left}/>"Go to {name_of(slot.language)}"
       </button>
     }
