@@ -2,6 +2,7 @@
 import json { Json }
 import ./cells { Cell }
 import ./languages { Language, LanguageId, Languages }
+import ./meaning
 import ./phrases { Phrase, Slot }
 import ./plurals { Form }
 
@@ -36,6 +37,11 @@ pub fn Catalog.cell(self, place: Place) -> Cell? {
 // Does nothing if the cell has gone, as when another tab removed it during an edit.
 pub fn Catalog.write(edit self, place: Place, text: Str) {
   claim identical(@languages, old @languages)
+  claim if text != "" and (old self).cell(place) is not none {
+    @phrases.get(place.phrase) is some(phrase)
+      and meaning.shown(phrase, @languages, place.slot) == text
+  }
+
   claim every key, before in old @phrases {
     @phrases.get(key) is some(after) and every slot: Slot {
       place == Place { phrase: key, slot } or after.wordings.get(slot) == before.wordings.get(slot)

@@ -2,6 +2,7 @@
 import ./languages { LanguageId, Languages }
 import ./meaning
 import ./phrases { Phrase, Slot }
+import ./plurals { Form }
 
 // A stale cell is `changed` if the text that it was approved against has changed. It's `waiting` if
 // that text is the same but is itself stale, so the work to be done is in another language.
@@ -35,5 +36,10 @@ pub fn at(phrase: Phrase, all: Languages, slot: Slot) -> Cell {
 
 // A phrase's cells in one language, which is one for each plural form if it's counted.
 pub fn in_language(phrase: Phrase, all: Languages, language: LanguageId) -> List<Cell> {
+  claim every form: Form {
+    result.any(cell => cell.slot == Slot { language, form })
+      == meaning.is_open(phrase, all, Slot { language, form })
+  }
+
   phrase.forms(all, language).map(form => at(phrase, all, Slot { language, form }))
 }
