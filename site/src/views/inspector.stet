@@ -29,7 +29,10 @@ pub view Inspector() {
   </aside>
 }
 
-fn name_of(language: LanguageId) -> Text { store.languages.at(language).name }
+// A table that was edited by hand can have an approval against a language that it lacks.
+fn name_of(language: LanguageId) -> Text {
+  store.languages.by_id.get(language)?.name else "A removed language"
+}
 
 view Title(place: Place, phrase: Phrase) {
   language = store.languages.at(place.slot.language)
