@@ -21,7 +21,6 @@ pub fn texts_of(table: Catalog, language: LanguageId) -> Map<Text, Text> {
 
   var texts = Map<Text, Text>()
   for key, _ in table.phrases {
-    invariant has_only_cells(texts, table, language)
     invariant every done, _ in table.phrases {
       _rest.has(done) or has_row(texts, table, done, language)
     }

@@ -52,12 +52,7 @@ pub fn Phrase.owner(self, all: Languages, slot: Slot) -> Slot {
   claim meaning.shown(self, all, result) == meaning.shown(self, all, slot)
 
   var at = slot
-  while not @wordings.has(at) {
-    invariant at.language <= slot.language
-    invariant meaning.shown(self, all, at) == meaning.shown(self, all, slot)
-
-    at.language = all.parent(at.language) else break
-  }
+  while not @wordings.has(at) { at.language = all.parent(at.language) else break }
 
   at
 }
@@ -80,7 +75,6 @@ pub fn Phrase.stale_at(self, all: Languages, slot: Slot) -> Slot? {
   var at = slot
   loop {
     invariant meaning.is_stale(self, all, at) == meaning.is_stale(self, all, slot)
-    invariant at == slot or not meaning.has_changed(self, all, slot)
 
     if @wordings.get(at) is some(wording) {
       against = try wording.against

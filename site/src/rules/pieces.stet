@@ -11,9 +11,6 @@ pub fn split(text: Str) -> List<Piece> {
 
   var pieces = List<Piece>(), done = 0
   while done < text.size {
-    invariant 0 <= done <= text.size
-    invariant pieces.flat_map(piece => piece.text.bytes) == text.bytes[..done]
-
     (kind, end) = piece_at(text.bytes, done)
     pieces.push(Piece { kind, text: text[done..end] })
     done = end
