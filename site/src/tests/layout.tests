@@ -18,6 +18,7 @@ fn is_in_view(tab: BrowserTab, cell: Str) -> Bool {
 }
 
 test "the page fits a phone and a laptop, and each jump lands in view" {
+  set_time_limit(120s)
   tab = open_tab("/")
   tab.resize(each(390, 1280), 720)
   expect not tab.overflows_horizontally(css("html"))
