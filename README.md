@@ -37,7 +37,8 @@ Where the brief is silent, the page does this:
 These are proved of the code in site/src/rules, for every table, and for calls that return. It isn't proved that they never panic.
 
 - A cell's text and its stale mark follow rule 1 and inheritance, as meaning.stet words them.
-- Changing a text makes stale every up-to-date translation that was made from it, through any number of languages, and changes no text or mark upstream. A translation that was just written is stale only if the text that it was made from is. Choosing that text, by language and plural form, is only tested.
+- Changing a text makes stale every up-to-date translation that was made from it, through any number of languages, and changes no text or mark upstream. A translation that was just written is stale only if the text that it was made from is.
+- What's written in a cell is approved against the nearest language above it that shows a text, its own or inherited, or else the source. It takes the same plural form there if that language has it, and otherwise `other`.
 - Writing in a cell gives it that text, and leaves every other cell's own wording as it was.
 - An exported file, read back as JSON, has each text of its column under that cell's name, and nothing else.
 - Splitting a text to color its placeholders adds and drops no character.

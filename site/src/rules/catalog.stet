@@ -28,6 +28,11 @@ pub fn Catalog.new(take all: Languages) -> Catalog { Catalog { languages: all, p
 
 // The cell at a place, if its phrase, its language and its form are all still there.
 pub fn Catalog.cell(self, place: Place) -> Cell? {
+  claim (result is not none) == meaning.has_cell(self, place)
+  claim if result is some(cell) {
+    @phrases.get(place.phrase) is some(phrase) and cell == cells.at(phrase, @languages, place.slot)
+  }
+
   phrase = try @phrases.get(place.phrase)
   if not @languages.by_id.has(place.slot.language) { return none }
   if not phrase.forms(@languages, place.slot.language).has(place.slot.form) { return none }
@@ -40,6 +45,18 @@ pub fn Catalog.write(edit self, place: Place, text: Str) {
   claim if text != "" and (old self).cell(place) is not none {
     @phrases.get(place.phrase) is some(phrase)
       and meaning.shown(phrase, @languages, place.slot) == text
+  }
+
+  claim if (old self).cell(place) is none {
+    identical(self, old self)
+  } else {
+    (old @phrases).get(place.phrase) is some(before)
+      and @phrases.get(place.phrase) is some(after)
+      and if text == "" {
+        not after.wordings.has(place.slot)
+      } else {
+        meaning.was_approved(before, after, @languages, place.slot)
+      }
   }
 
   claim every key, before in old @phrases {

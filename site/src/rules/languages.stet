@@ -57,6 +57,10 @@ pub fn Languages.at(self, id: LanguageId) -> read Language {
 // The language that this one is translated from, or inherits from.
 pub fn Languages.upstream(self, id: LanguageId) -> LanguageId? {
   claim if result is some(up) { up < id }
+  claim every other: LanguageId {
+    origin = @by_id.get(id)?.origin
+    (result == other) == (origin == :translated(other) or origin == :regional(other))
+  }
 
   (try @by_id.get(id)).origin.upstream()
 }

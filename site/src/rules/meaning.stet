@@ -1,7 +1,9 @@
 // What the brief's words mean, written as plainly as they can be. None of this runs. The code that
 // does is proved to agree with it.
-import ./languages { Languages }
+import ./catalog { Catalog, Place }
+import ./languages { LanguageId, Languages, source_id }
 import ./phrases { Phrase, Slot }
+import ./plurals { Form }
 
 // A regional language inherits from its parent until someone types over it.
 pub spec fn shown(phrase: Phrase, all: Languages, slot: Slot) -> Text {
@@ -37,4 +39,37 @@ pub spec fn has_changed(phrase: Phrase, all: Languages, slot: Slot) -> Bool {
 pub spec fn is_open(phrase: Phrase, all: Languages, slot: Slot) -> Bool {
   if not phrase.is_counted { return slot.form == :other }
   all.by_id.get(slot.language) is some(language) and language.plurals.forms().has(slot.form)
+}
+
+// Whether the grid has a cell at this place.
+pub spec fn has_cell(table: Catalog, place: Place) -> Bool {
+  table.phrases.get(place.phrase) is some(phrase)
+    and table.languages.by_id.has(place.slot.language)
+    and is_open(phrase, table.languages, place.slot)
+}
+
+// A plural form is translated from the same form upstream, or from `other` if that language has no
+// such form.
+pub spec fn counterpart(all: Languages, language: LanguageId, form: Form) -> Slot {
+  has_form = all.by_id.get(language) is some(found) and found.plurals.forms().has(form)
+  Slot { language, form: if has_form { form } else { :other } }
+}
+
+// A translation is made from the nearest language above it that shows a text, whether that's its
+// own or inherited, or else from the source.
+pub spec fn reference(phrase: Phrase, all: Languages, slot: Slot) -> Slot? {
+  decreases slot.language
+
+  language = try all.upstream(slot.language)
+  above = counterpart(all, language, slot.form)
+  if language == source_id or shown(phrase, all, above) != "" { return above }
+  reference(phrase, all, Slot { language, form: slot.form })
+}
+
+// Whether a cell's own wording in `after` was approved against its reference as that was in
+// `before`.
+pub spec fn was_approved(before: Phrase, after: Phrase, all: Languages, slot: Slot) -> Bool {
+  wording = after.wordings.get(slot) else return false
+  against = wording.against else return slot.language == source_id
+  reference(before, all, slot) == against.slot and against.text == shown(before, all, against.slot)
 }

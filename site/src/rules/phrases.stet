@@ -89,6 +89,7 @@ pub fn Phrase.stale_at(self, all: Languages, slot: Slot) -> Slot? {
 // The cell that a translator works from, which is none in the source. A language in between that
 // has no text yet is passed over, or a translation that was made meanwhile would never go stale.
 pub fn Phrase.reference(self, all: Languages, slot: Slot) -> Slot? {
+  claim result == meaning.reference(self, all, slot)
   claim (result is none) == (slot.language == source_id)
   claim if result is some(found) { found.language < slot.language }
   claim if result is some(found) {
@@ -98,6 +99,9 @@ pub fn Phrase.reference(self, all: Languages, slot: Slot) -> Slot? {
   if slot.language == source_id { return none }
   var language = slot.language
   loop {
+    invariant meaning.reference(self, all, Slot { ..slot, language })
+      == meaning.reference(self, all, slot)
+
     language = all.upstream(language) else panic("there's no such language")
     form = if all.at(language).plurals.forms().has(slot.form) { slot.form } else { Form.other }
     candidate = Slot { language, form }
@@ -111,6 +115,7 @@ pub fn Phrase.write(edit self, all: Languages, slot: Slot, text: Str) {
   claim promises.differ_only_at(old self, self, slot)
   claim @note == old @note and @is_counted == old @is_counted
   claim if text == "" { not @wordings.has(slot) } else { meaning.shown(self, all, slot) == text }
+  claim if text != "" { meaning.was_approved(old self, self, all, slot) }
 
   // Editing a parent never overwrites regional wording, or any other.
   claim every other, wording in old @wordings {

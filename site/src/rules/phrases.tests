@@ -1,4 +1,5 @@
 import ./fixtures { ca, en, es, fr, fr_ca, ht, pl, seven_languages }
+import ./languages { Language }
 
 fn Phrase.put(edit self, language: LanguageId, text: Str, form: Form = :other) {
   @write(seven_languages(), Slot { language, form }, text)
@@ -86,4 +87,27 @@ test "a plural form follows the same form upstream, or else `other`" {
   expect phrase.stale(form: :one) == [] and phrase.stale(form: :few) == [pl]
   expect phrase.forms(seven_languages(), pl) == [:one, :few, :many, :other]
   expect greeting().forms(seven_languages(), pl) == [:other]
+}
+
+test "a form that the source lacks follows the same form in the language in between" {
+  var all = seven_languages()
+  cs = all.add(Language { code: "cs", name: "Czech", plurals: :czech, origin: :translated(pl) })
+  czech_few = Slot { language: cs, form: :few }
+  var phrase = Phrase(is_counted: true)
+  phrase.write(all, Slot { language: en }, "# maps")
+  phrase.write(all, Slot { language: pl }, "# mapy")
+  phrase.write(all, Slot { language: pl, form: :few }, "# mapy")
+  phrase.write(all, czech_few, "# mapy")
+  phrase.write(all, Slot { language: pl }, "# planu")
+  expect phrase.stale_at(all, czech_few) is none
+  phrase.write(all, Slot { language: pl, form: :few }, "# plany")
+  expect phrase.stale_at(all, czech_few) == czech_few
+}
+
+test "typing over inherited wording marks what was translated from it" {
+  var phrase = greeting()
+  phrase.put(fr_ca, "Allô")
+  expect phrase.stale() == [ht]
+  phrase.put(fr_ca, "Bonjour")
+  expect phrase.stale() == []
 }

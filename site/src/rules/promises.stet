@@ -31,6 +31,30 @@ pub proof fn change_is_noticed(
   }
 }
 
+// Someone translates a text that the language above shows, and then that text is reworded. The
+// translation never stays up to date, even if the text was only inherited or is a form that the
+// source lacks. This leaves out `meaning.reference`, so that it can't share a mistake there.
+// Nothing calls it: it's a function only because a lemma can't edit.
+pub fn rewording_is_noticed(
+  edit phrase: Phrase,
+  all: Languages,
+  original: Slot,
+  slot: Slot,
+  translation: Str,
+  reworded: Str,
+) {
+  spec text = shown(old phrase, all, original)
+  spec is_above = all.upstream(slot.language) == original.language
+    and original.form == slot.form
+    and meaning.is_open(old phrase, all, original)
+  claim if is_above and text != "" and translation != "" and reworded != "" and reworded != text {
+    meaning.has_changed(phrase, all, slot) and shown(phrase, all, slot) == translation
+  }
+
+  phrase.write(all, slot, translation)
+  phrase.write(all, original, reworded)
+}
+
 // A cell that inherits from the edited one shows the same text as it, before and afterward.
 pub proof fn heirs_follow(before: Phrase, after: Phrase, all: Languages, edited: Slot, slot: Slot) {
   require differ_only_at(before, after, edited) and mirrors(before, all, slot, edited)
