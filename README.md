@@ -18,7 +18,7 @@ It's written in Stet, whose pages are experimental, and has only been tried in C
 ## Its rules
 
 1. **A translation is stale exactly when the text it was approved against has changed or is itself stale.** Each translation keeps a copy of that text, and staleness is worked out from the copy. So changing a source back clears its marks, and approving Spanish unchanged clears the Catalan that was made from it.
-2. **Editing a parent never overwrites regional wording.** It marks that wording stale instead.
+2. **Editing a parent never overwrites regional wording.** Whether that wording goes stale is up to rule 1. It does if it was approved against the parent's text. If it was typed while the parent had none, it was approved against a language further up, and follows that one until it's typed or approved again.
 3. **Exported text matches what the grid shows, character for character.** Inherited and stale texts are included, and missing cells are left out. Nothing is trimmed, and the grid tints spaces that are easy to miss.
 
 Where the brief is silent, the page does this:

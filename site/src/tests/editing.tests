@@ -20,6 +20,27 @@ test "typing over inherited wording keeps it from the parent's edits, until it's
   expect text_in(tab, canadian) == "Garder" and mark_in(tab, canadian) == "Inherited"
 }
 
+test "regional wording that came before its parent's follows the source, until it's approved again" {
+  tab = open_tab("/")
+  (french, canadian) = (at("account.sign_out", fr), at("account.sign_out", fr_ca))
+  enter(tab, canadian, "Fermer la session")
+  for text in ["Déconnexion", "Se déconnecter"] {
+    enter(tab, french, text)
+    expect text_in(tab, canadian) == "Fermer la session" and mark_in(tab, canadian) == "Regional"
+  }
+
+  enter(tab, at("account.sign_out", en), "Log out")
+  expect mark_in(tab, canadian) == "Stale"
+  for cell in [french, canadian] {
+    select(tab, cell)
+    tab.click("Still right")
+  }
+
+  expect mark_in(tab, canadian) == "Regional"
+  enter(tab, french, "Quitter")
+  expect text_in(tab, canadian) == "Fermer la session" and mark_in(tab, canadian) == "Stale"
+}
+
 test "editing a source marks Catalan through Spanish, and approving Spanish clears both" {
   tab = open_tab("/")
   enter(tab, at("trail.parking", en), "Parking area")
