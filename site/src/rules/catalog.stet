@@ -59,6 +59,13 @@ pub fn Catalog.write(edit self, place: Place, text: Str) {
       }
   }
 
+  claim every key, _ in @phrases { (old @phrases).has(key) }
+  claim every key, before in old @phrases {
+    @phrases.get(key) is some(after)
+      and after.note == before.note
+      and after.is_counted == before.is_counted
+  }
+
   claim every key, before in old @phrases {
     @phrases.get(key) is some(after) and every slot: Slot {
       place == Place { phrase: key, slot } or after.wordings.get(slot) == before.wordings.get(slot)

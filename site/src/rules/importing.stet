@@ -1,6 +1,7 @@
 // Reads one language's JSON file into its column.
 import json
 import ./catalog { Catalog, Place }
+import ./import_meaning { keeps_other_columns }
 import ./languages { LanguageId, source_id }
 import ./phrases { Slot }
 import ./plurals { Form }
@@ -31,8 +32,16 @@ fn collect(object: json.Node, prefix: Str, edit texts: Map<Text, Text>) {
 // A text that its cell already shows is left alone. So a file that went out and came back neither
 // approves stale cells nor turns inherited wording into regional. Only the source adds phrases.
 pub fn merge(edit table: Catalog, language: LanguageId, texts: Map<Text, Text>) -> Outcome {
+  // Importing a parent's file never overwrites regional wording, or any other language's.
+  claim keeps_other_columns(old table, table, language)
+  claim language == source_id or every key, _ in table.phrases { (old table).phrases.has(key) }
+
   var outcome = Outcome {}
   for name, text in texts {
+    invariant keeps_other_columns(old table, table, language)
+    invariant language == source_id
+      or every key, _ in table.phrases { (old table).phrases.has(key) }
+
     if text.is_empty() { continue }
     if language == source_id and place_named(table, language, name) is none {
       add_phrase_for(edit table, name, texts)

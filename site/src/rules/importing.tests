@@ -1,11 +1,21 @@
 import ./exporting
-import ./fixtures { en, fr, place, pl, two_phrases }
+import ./fixtures { en, fr, fr_ca, place, pl, two_phrases }
 
 test "importing what was just exported changes nothing" {
   language = each(0..7)
   var table = two_phrases()
   outcome = merge(edit table, language, read(exporting.file_of(two_phrases(), language)))
   expect table == two_phrases() and outcome.changed == 0 and outcome.skipped.is_empty()
+}
+
+test "a parent's file keeps regional wording, and marks it stale" {
+  var table = two_phrases()
+  table.write(place("hello", fr_ca), "Allô")
+  expect merge(edit table, fr, read(`{"hello": "Salut", "maps_one": "1 plan"}`)).changed == 2
+  expect table.cell(place("hello", fr))?.state == :current
+  expect table.cell(place("hello", fr_ca))?.text == "Allô"
+  expect table.cell(place("hello", fr_ca))?.state == :changed
+  expect table.cell(place("maps", fr_ca, form: :one))?.text == "1 plan"
 }
 
 test "the source's file adds phrases, and tells plural forms from keys that look like them" {
