@@ -1,7 +1,8 @@
 // Reads one language's JSON file into its column.
 import json
 import ./catalog { Catalog, Place }
-import ./import_meaning { keeps_other_columns }
+import ./export_meaning { has_only_cells }
+import ./import_meaning { is_name_of, keeps_other_columns }
 import ./languages { LanguageId, source_id }
 import ./phrases { Slot }
 import ./plurals { Form }
@@ -36,8 +37,13 @@ pub fn merge(edit table: Catalog, language: LanguageId, texts: Map<Text, Text>) 
   claim keeps_other_columns(old table, table, language)
   claim language == source_id or every key, _ in table.phrases { (old table).phrases.has(key) }
 
+  // An export's texts are like this, so they change nothing when they come back.
+  spec is_from_grid = has_only_cells(texts, old table, language)
+  claim if is_from_grid { identical(table, old table) and result.changed == 0 }
+
   var outcome = Outcome {}
   for name, text in texts {
+    invariant if is_from_grid { identical(table, old table) and outcome.changed == 0 }
     invariant keeps_other_columns(old table, table, language)
     invariant language == source_id
       or every key, _ in table.phrases { (old table).phrases.has(key) }
@@ -64,6 +70,19 @@ pub fn merge(edit table: Catalog, language: LanguageId, texts: Map<Text, Text>) 
 }
 
 fn place_named(table: Catalog, language: LanguageId, name: Str) -> Place? {
+  claim if result is some(place) {
+    place.slot.language == language and is_name_of(name, table, place)
+  }
+
+  claim every key, _ in table.phrases {
+    every form: Form {
+      place = Place { phrase: key, slot: Slot { language, form } }
+      if is_name_of(name, table, place) { result == place }
+    }
+  }
+
+  // Another tab may have removed the language while its file was being chosen.
+  if not table.languages.by_id.has(language) { return none }
   if table.phrases.get(name)?.is_counted == false {
     return Place { phrase: name, slot: Slot { language } }
   }
@@ -93,6 +112,11 @@ fn has_every_form(table: Catalog, stem: Str, texts: Map<Text, Text>) -> Bool {
 }
 
 fn split_name(name: Str) -> (Str, Form)? {
+  claim if result is some((stem, form)) { name.strip_suffix(form.suffix) == stem }
+  claim every form: Form {
+    if name.strip_suffix(form.suffix) is some(stem) { result == (stem, form) }
+  }
+
   for form in Form.all {
     if name.strip_suffix(form.suffix) is some(stem) { return (stem, form) }
   }

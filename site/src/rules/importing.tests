@@ -8,6 +8,37 @@ test "importing what was just exported changes nothing" {
   expect table == two_phrases() and outcome.changed == 0 and outcome.skipped.is_empty()
 }
 
+test "a file comes back unchanged whatever its keys and texts are" (
+  rows: List<(Text, Bool, Text)>,
+) {
+  var table = two_phrases()
+  for (key, is_counted, text) in rows {
+    if table.key_problem(key, is_counted) is none { table.add_phrase(key, is_counted: is_counted) }
+    for language in [fr, en] { table.write(place(key, language), text) }
+  }
+
+  before = copy table
+  for language in [en, fr, fr_ca] {
+    outcome = merge(edit table, language, read(exporting.file_of(before, language)))
+    expect table == before
+    expect outcome == Outcome { unchanged: exporting.texts_of(before, language).size }
+  }
+}
+
+test "names and texts are read character for character, nested or not" {
+  text = each(" a ", " ", "a  b", "\ta\r\nb\n", "\u{a0}A\u{202f}", "\u{feff}e\u{301}", `"\<&amp;`)
+  quoted = json.quote(text)
+  texts = read("{each("", "\u{feff}")}\{{quoted}: {quoted}, \"in\": \{{quoted}: {quoted}}}")
+  expect texts.keys() == [text, "in.{text}"] and texts.values() == [text, text]
+}
+
+test "a file for a language that has been removed is skipped, and not reported as saved" {
+  var table = two_phrases()
+  table.remove_language(pl)
+  expect merge(edit table, pl, read(`{"hello": "Hej", "maps_few": "# plany"}`))
+    == Outcome { skipped: ["hello", "maps_few"] }
+}
+
 test "a parent's file keeps regional wording, and marks it stale" {
   var table = two_phrases()
   table.write(place("hello", fr_ca), "Allô")
