@@ -1,6 +1,6 @@
 // What an import may change, and what it has to. None of this runs.
 import ./catalog { Catalog, Place }
-import ./languages { LanguageId }
+import ./languages { LanguageId, Languages }
 import ./meaning
 import ./phrases { Phrase, Slot }
 
@@ -20,9 +20,113 @@ spec fn differ_only_in(before: Phrase, after: Phrase, language: LanguageId) -> B
 // Whether there's a cell at this place, and a file has this name for it.
 pub spec fn is_name_of(name: Str, table: Catalog, place: Place) -> Bool {
   phrase = table.phrases.get(place.phrase) else return false
-  meaning.has_cell(table, place) and if phrase.is_counted {
-    name.strip_suffix(place.slot.form.suffix) == place.phrase
+  meaning.has_cell(table, place)
+    and if phrase.is_counted {
+      name.strip_suffix(place.slot.form.suffix) == place.phrase
+    } else {
+      name == place.phrase
+    }
+}
+
+// What a file's text does to its cell. A cell that the file doesn't name is given an empty one.
+pub spec fn was_given(before: Catalog, after: Catalog, place: Place, text: Str) -> Bool {
+  opaque
+
+  if text == "" or text == shown(before, place) {
+    is_untouched(before, after, place)
   } else {
-    name == place.phrase
+    was_typed(before, after, place, text)
   }
+}
+
+// Whether a cell has this text as its own wording, approved just as if it had been typed.
+spec fn was_typed(before: Catalog, after: Catalog, place: Place, text: Str) -> Bool {
+  earlier = before.phrases.get(place.phrase) else return false
+  later = after.phrases.get(place.phrase) else return false
+  later.wordings.get(place.slot)?.text == text
+    and meaning.was_approved(earlier, later, before.languages, place.slot)
+}
+
+// Whether a cell has the wording and the approval that it had, or still has none.
+pub spec fn is_untouched(before: Catalog, after: Catalog, place: Place) -> Bool {
+  earlier = before.phrases.get(place.phrase) else return false
+  later = after.phrases.get(place.phrase) else return false
+  later.wordings.get(place.slot) == earlier.wordings.get(place.slot)
+}
+
+spec fn shown(table: Catalog, place: Place) -> Text {
+  phrase = table.phrases.get(place.phrase) else return ""
+  meaning.shown(phrase, table.languages, place.slot)
+}
+
+// What a cell was given outlasts the writing of others.
+pub proof fn others_are_kept(first: Catalog, before: Catalog, after: Catalog) {
+  claim every place: Place {
+    every text: Text {
+      if was_given(first, before, place, text) and is_untouched(before, after, place) {
+        was_given(first, after, place, text)
+      }
+    }
+  }
+}
+
+// No cell draws on another in its own column, so the order of a file's texts doesn't matter.
+pub proof fn order_is_ignored(before: Catalog, after: Catalog, place: Place) {
+  require keeps_other_columns(before, after, place.slot.language)
+  claim if is_untouched(before, after, place) { shown(after, place) == shown(before, place) }
+  claim if before.phrases.get(place.phrase) is some(earlier)
+      and after.phrases.get(place.phrase) is some(later) {
+    meaning.reference(later, before.languages, place.slot)
+        == meaning.reference(earlier, before.languages, place.slot)
+      and every above: Slot {
+        if above.language < place.slot.language {
+          meaning.shown(later, before.languages, above)
+            == meaning.shown(earlier, before.languages, above)
+        }
+      }
+  }
+
+  earlier = before.phrases.get(place.phrase) else return
+  later = after.phrases.get(place.phrase) else return
+  all = before.languages
+  reference_is_kept(earlier, later, all, place.slot.language, place.slot)
+  prove every above: Slot {
+    if above.language < place.slot.language {
+      meaning.shown(later, all, above) == meaning.shown(earlier, all, above)
+    }
+  } by {
+    text_above_is_kept(earlier, later, all, place.slot.language, above)
+  }
+}
+
+proof fn text_above_is_kept(
+  before: Phrase,
+  after: Phrase,
+  all: Languages,
+  edited: LanguageId,
+  slot: Slot,
+) {
+  require differ_only_in(before, after, edited) and slot.language < edited
+  claim meaning.shown(after, all, slot) == meaning.shown(before, all, slot)
+  decreases slot.language
+
+  if all.parent(slot.language) is some(language) {
+    text_above_is_kept(before, after, all, edited, Slot { ..slot, language })
+  }
+}
+
+proof fn reference_is_kept(
+  before: Phrase,
+  after: Phrase,
+  all: Languages,
+  edited: LanguageId,
+  slot: Slot,
+) {
+  require differ_only_in(before, after, edited) and slot.language <= edited
+  claim meaning.reference(after, all, slot) == meaning.reference(before, all, slot)
+  decreases slot.language
+
+  language = all.upstream(slot.language) else return
+  text_above_is_kept(before, after, all, edited, meaning.counterpart(all, language, slot.form))
+  reference_is_kept(before, after, all, edited, Slot { ..slot, language })
 }

@@ -2,7 +2,9 @@
 import json
 import ./catalog { Catalog, Place }
 import ./export_meaning { has_only_cells }
-import ./import_meaning { is_name_of, keeps_other_columns }
+import ./import_meaning {
+  is_name_of, is_untouched, keeps_other_columns, order_is_ignored, others_are_kept, was_given,
+}
 import ./languages { LanguageId, source_id }
 import ./phrases { Slot }
 import ./plurals { Form }
@@ -37,6 +39,15 @@ pub fn merge(edit table: Catalog, language: LanguageId, texts: Map<Text, Text>) 
   claim keeps_other_columns(old table, table, language)
   claim language == source_id or every key, _ in table.phrases { (old table).phrases.has(key) }
 
+  // Each text that's new to its cell is typed there, and no other cell is touched.
+  claim every at: Place {
+    every its_name: Text {
+      if at.slot.language == language and is_name_of(its_name, old table, at) {
+        was_given(old table, table, at, texts.get(its_name) else "")
+      }
+    }
+  }
+
   // An export's texts are like this, so they change nothing when they come back.
   spec is_from_grid = has_only_cells(texts, old table, language)
   claim if is_from_grid { identical(table, old table) and result.changed == 0 }
@@ -47,10 +58,40 @@ pub fn merge(edit table: Catalog, language: LanguageId, texts: Map<Text, Text>) 
     invariant keeps_other_columns(old table, table, language)
     invariant language == source_id
       or every key, _ in table.phrases { (old table).phrases.has(key) }
+    invariant every at: Place {
+      every its_name: Text {
+        if at.slot.language == language and is_name_of(its_name, old table, at) {
+          was_given(
+            old table,
+            table,
+            at,
+            if _rest.has(its_name) { "" } else { texts.get(its_name) else "" },
+          )
+        }
+      }
+    }
 
     if text.is_empty() { continue }
+    spec before = table
     if language == source_id and place_named(table, language, name) is none {
       add_phrase_for(edit table, name, texts)
+    }
+
+    proof others_are_kept(old table, before, table)
+    prove every at: Place {
+      every its_name: Text {
+        if (old table).phrases.has(at.phrase) {
+          is_name_of(its_name, old table, at) == is_name_of(its_name, table, at)
+        }
+      }
+    }
+
+    prove every at: Place {
+      every its_name: Text {
+        if at.slot.language == language and is_name_of(its_name, old table, at) {
+          is_untouched(before, table, at)
+        }
+      }
     }
 
     place = place_named(table, language, name) else {
@@ -58,12 +99,29 @@ pub fn merge(edit table: Catalog, language: LanguageId, texts: Map<Text, Text>) 
       continue
     }
 
+    proof order_is_ignored(old table, table, place)
+    prove if (old table).phrases.has(place.phrase) {
+      is_name_of(name, old table, place) and was_given(old table, before, place, "")
+    }
+
+    prove if (old table).phrases.has(place.phrase) { is_untouched(old table, table, place) }
     if table.cell(place)?.text == text {
       outcome.unchanged += 1
     } else {
       table.write(place, text)
       outcome.changed += 1
     }
+
+    prove if (old table).phrases.has(place.phrase) { was_given(old table, table, place, text) }
+    prove every its_name: Text {
+      if is_name_of(its_name, old table, place) { its_name == name }
+    }
+
+    prove every at: Place {
+      if (old table).phrases.has(at.phrase) and at != place { is_untouched(before, table, at) }
+    }
+
+    proof others_are_kept(old table, before, table)
   }
 
   outcome
@@ -98,6 +156,11 @@ fn place_named(table: Catalog, language: LanguageId, name: Str) -> Place? {
 
 // "step_one" is only taken for a plural form if the file has "step_other" too.
 fn add_phrase_for(edit table: Catalog, name: Str, texts: Map<Text, Text>) {
+  claim identical(table.languages, old table.languages)
+  claim every key, phrase in old table.phrases {
+    table.phrases.get(key) is some(kept) and identical(kept, phrase)
+  }
+
   (key, is_counted) = match split_name(name) {
     some((stem, _)) if has_every_form(table, stem, texts) => (stem, true)
     else => (name, false)

@@ -49,6 +49,14 @@ test "a parent's file keeps regional wording, and marks it stale" {
   expect table.cell(place("maps", fr_ca, form: :one))?.text == "1 plan"
 }
 
+test "a regional file types over only the cells that it changes" {
+  var table = two_phrases(), typed = two_phrases()
+  expect merge(edit table, fr_ca, read(`{"hello": "Bonjour", "maps_one": "1 carte "}`))
+    == Outcome { changed: 1, unchanged: 1 }
+  typed.write(place("maps", fr_ca, form: :one), "1 carte ")
+  expect table == typed
+}
+
 test "the source's file adds phrases, and tells plural forms from keys that look like them" {
   var table = two_phrases()
   file = `{"a": {"b": "B"}, "cats_one": "cat", "cats_other": "cats", "step_one": "1", "kind_other": "?", "maps": "x"}`
