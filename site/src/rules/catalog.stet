@@ -90,7 +90,10 @@ pub fn Catalog.key_problem(self, key: Str, is_counted: Bool, current: Str? = non
 }
 
 pub fn Catalog.add_phrase(edit self, key: Str, note: Str = "", is_counted: Bool = false) {
-  claim every other, phrase in old @phrases { @phrases.get(other) == phrase }
+  claim identical(@languages, old @languages)
+  claim every other, phrase in old @phrases {
+    @phrases.get(other) is some(kept) and identical(kept, phrase)
+  }
 
   if @key_problem(key, is_counted) is some(problem) { fail problem }
   @phrases[key] = Phrase(note, is_counted)

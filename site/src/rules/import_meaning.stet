@@ -59,19 +59,73 @@ spec fn shown(table: Catalog, place: Place) -> Text {
   meaning.shown(phrase, table.languages, place.slot)
 }
 
-// What a cell was given outlasts the writing of others.
-pub proof fn others_are_kept(first: Catalog, before: Catalog, after: Catalog) {
-  claim every place: Place {
-    every text: Text {
-      if was_given(first, before, place, text) and is_untouched(before, after, place) {
-        was_given(first, after, place, text)
-      }
+// Whether one text was given to the cell that it names, and nothing else changed.
+pub spec fn took_text(
+  before: Catalog,
+  after: Catalog,
+  language: LanguageId,
+  name: Str,
+  text: Str,
+) -> Bool {
+  keeps_other_columns(before, after, language) and every place: Place {
+    if place.slot.language == language and is_name_of(name, before, place) {
+      was_given(before, after, place, text)
+    } else {
+      is_untouched(before, after, place) or not before.phrases.has(place.phrase)
     }
   }
 }
 
+// An import began at `first`, and has reached `before`. It may add a phrase, and then it takes one
+// more text. That does to its cell what it would have done at first, and the other cells keep what
+// they were given.
+pub proof fn texts_add_up(
+  first: Catalog,
+  before: Catalog,
+  between: Catalog,
+  after: Catalog,
+  language: LanguageId,
+  name: Str,
+  text: Str,
+) {
+  require keeps_other_columns(first, before, language)
+    and identical(between.languages, before.languages)
+  require every key, phrase in before.phrases {
+    between.phrases.get(key) is some(kept) and identical(kept, phrase)
+  }
+
+  require took_text(between, after, language, name, text)
+  claim every place: Place {
+    if place.slot.language == language
+        and is_name_of(name, first, place)
+        and was_given(first, before, place, "") {
+      was_given(first, after, place, text)
+    }
+  } by {
+    prove keeps_other_columns(first, between, language)
+    order_is_ignored(first, between, place)
+    prove is_name_of(name, between, place) and is_untouched(first, between, place)
+    prove was_given(between, after, place, text)
+  }
+
+  claim every place: Place {
+    every other: Text {
+      every given: Text {
+        if other != name
+            and is_name_of(other, first, place)
+            and was_given(first, before, place, given) {
+          was_given(first, after, place, given)
+        }
+      }
+    }
+  } by {
+    prove not is_name_of(name, between, place)
+    prove is_untouched(before, after, place)
+  }
+}
+
 // No cell draws on another in its own column, so the order of a file's texts doesn't matter.
-pub proof fn order_is_ignored(before: Catalog, after: Catalog, place: Place) {
+proof fn order_is_ignored(before: Catalog, after: Catalog, place: Place) {
   require keeps_other_columns(before, after, place.slot.language)
   claim if is_untouched(before, after, place) { shown(after, place) == shown(before, place) }
   claim if before.phrases.get(place.phrase) is some(earlier)

@@ -2,9 +2,7 @@
 import json
 import ./catalog { Catalog, Place }
 import ./export_meaning { has_only_cells }
-import ./import_meaning {
-  is_name_of, is_untouched, keeps_other_columns, order_is_ignored, others_are_kept, was_given,
-}
+import ./import_meaning { is_name_of, keeps_other_columns, texts_add_up, took_text, was_given }
 import ./languages { LanguageId, source_id }
 import ./phrases { Slot }
 import ./plurals { Form }
@@ -61,12 +59,8 @@ pub fn merge(edit table: Catalog, language: LanguageId, texts: Map<Text, Text>) 
     invariant every at: Place {
       every its_name: Text {
         if at.slot.language == language and is_name_of(its_name, old table, at) {
-          was_given(
-            old table,
-            table,
-            at,
-            if _rest.has(its_name) { "" } else { texts.get(its_name) else "" },
-          )
+          given = if _rest.has(its_name) { "" } else { texts.get(its_name) else "" }
+          was_given(old table, table, at, given)
         }
       }
     }
@@ -77,54 +71,31 @@ pub fn merge(edit table: Catalog, language: LanguageId, texts: Map<Text, Text>) 
       add_phrase_for(edit table, name, texts)
     }
 
-    proof others_are_kept(old table, before, table)
-    prove every at: Place {
-      every its_name: Text {
-        if (old table).phrases.has(at.phrase) {
-          is_name_of(its_name, old table, at) == is_name_of(its_name, table, at)
-        }
-      }
-    }
-
-    prove every at: Place {
-      every its_name: Text {
-        if at.slot.language == language and is_name_of(its_name, old table, at) {
-          is_untouched(before, table, at)
-        }
-      }
-    }
-
-    place = place_named(table, language, name) else {
-      outcome.skipped.push(name)
-      continue
-    }
-
-    proof order_is_ignored(old table, table, place)
-    prove if (old table).phrases.has(place.phrase) {
-      is_name_of(name, old table, place) and was_given(old table, before, place, "")
-    }
-
-    prove if (old table).phrases.has(place.phrase) { is_untouched(old table, table, place) }
-    if table.cell(place)?.text == text {
-      outcome.unchanged += 1
-    } else {
-      table.write(place, text)
-      outcome.changed += 1
-    }
-
-    prove if (old table).phrases.has(place.phrase) { was_given(old table, table, place, text) }
-    prove every its_name: Text {
-      if is_name_of(its_name, old table, place) { its_name == name }
-    }
-
-    prove every at: Place {
-      if (old table).phrases.has(at.phrase) and at != place { is_untouched(before, table, at) }
-    }
-
-    proof others_are_kept(old table, before, table)
+    spec between = table
+    merge_text(edit table, language, name, text, edit outcome)
+    proof texts_add_up(old table, before, between, table, language, name, text)
   }
 
   outcome
+}
+
+fn merge_text(
+  edit table: Catalog,
+  language: LanguageId,
+  name: Str,
+  text: Str,
+  edit outcome: Outcome,
+) {
+  require text != ""
+  claim took_text(old table, table, language, name, text)
+
+  place = place_named(table, language, name) else return outcome.skipped.push(name)
+  if table.cell(place)?.text == text {
+    outcome.unchanged += 1
+  } else {
+    table.write(place, text)
+    outcome.changed += 1
+  }
 }
 
 fn place_named(table: Catalog, language: LanguageId, name: Str) -> Place? {
