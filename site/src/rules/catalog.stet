@@ -90,6 +90,14 @@ pub fn Catalog.key_problem(self, key: Str, is_counted: Bool, current: Str? = non
 }
 
 pub fn Catalog.add_phrase(edit self, key: Str, note: Str = "", is_counted: Bool = false) {
+  claim if fails {
+    identical(self, old self)
+  } else {
+    @phrases.get(key) is some(added)
+      and added.is_counted == is_counted
+      and added.wordings.is_empty()
+  }
+
   claim identical(@languages, old @languages)
   claim every other, phrase in old @phrases {
     @phrases.get(other) is some(kept) and identical(kept, phrase)
@@ -102,6 +110,15 @@ pub fn Catalog.add_phrase(edit self, key: Str, note: Str = "", is_counted: Bool 
 // The phrase keeps its row and all its wording. If it stops being counted, its other forms are only
 // hidden, and come back when it's counted again.
 pub fn Catalog.describe_phrase(edit self, current: Str, key: Str, note: Str, is_counted: Bool) {
+  claim if fails { identical(self, old self) } else { identical(@languages, old @languages) }
+  claim every other, phrase in old @phrases { other == current or @phrases.get(other) == phrase }
+  claim if succeeds and (old @phrases).get(current) is some(before) {
+    @phrases.get(key) is some(after)
+      and after.wordings == before.wordings
+      and after.note == note
+      and after.is_counted == is_counted
+  }
+
   if @key_problem(key, is_counted, current: current) is some(problem) { fail problem }
   var described = Map<Text, Phrase>()
   for other, phrase in @phrases {
@@ -111,6 +128,15 @@ pub fn Catalog.describe_phrase(edit self, current: Str, key: Str, note: Str, is_
       } else {
         name != current and @phrases.get(name) == kept
       }
+    }
+
+    invariant every name, before in @phrases {
+      _rest.has(name)
+        or if name == current {
+          described.get(key) == before.described(note, is_counted)
+        } else {
+          described.get(name) == before
+        }
     }
 
     if other == current {
@@ -123,13 +149,33 @@ pub fn Catalog.describe_phrase(edit self, current: Str, key: Str, note: Str, is_
   @phrases = described
 }
 
-pub fn Catalog.remove_phrase(edit self, key: Str) { @phrases.retain((other, _) => other != key) }
+pub fn Catalog.remove_phrase(edit self, key: Str) {
+  claim identical(@languages, old @languages) and not @phrases.has(key)
+  claim every other, phrase in old @phrases { other == key or @phrases.get(other) == phrase }
+
+  @phrases.retain((other, _) => other != key)
+}
 
 pub fn Catalog.add_language(edit self, take language: Language) -> LanguageId {
+  claim identical(@phrases, old @phrases)
+  claim every id, other in old @languages.by_id { @languages.by_id.get(id) == other }
+
   @languages.add(language)
 }
 
 pub fn Catalog.remove_language(edit self, id: LanguageId) {
+  claim if fails { identical(self, old self) } else { not @languages.by_id.has(id) }
+  claim every other, language in old @languages.by_id {
+    other == id or @languages.by_id.get(other) == language
+  }
+
+  claim every key, before in old @phrases {
+    @phrases.get(key) is some(after) and every slot: Slot {
+      after.wordings.get(slot)
+        == if succeeds and slot.language == id { none } else { before.wordings.get(slot) }
+    }
+  }
+
   @languages.remove(id)
   for _, edit phrase in @phrases { phrase.forget(id) }
 }

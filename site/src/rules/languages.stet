@@ -102,6 +102,11 @@ pub fn Languages.has_dependents(self, id: LanguageId) -> Bool {
 pub fn Languages.add(edit self, take language: Language) -> LanguageId {
   claim if fails { identical(self, old self) } else { not (old @by_id).has(result) }
   claim every id, other in old @by_id { @by_id.get(id) == other }
+  claim if succeeds {
+    @by_id.get(result) is some(added)
+      and added.origin == old language.origin
+      and (added.origin is :regional(_) or added.plurals == old language.plurals)
+  }
 
   up = language.origin.upstream() else fail Refusal.no_upstream
   upstream = @by_id.get(up) else fail Refusal.no_upstream
@@ -116,6 +121,7 @@ pub fn Languages.add(edit self, take language: Language) -> LanguageId {
 
 pub fn Languages.remove(edit self, id: LanguageId) {
   claim if fails { identical(self, old self) } else { not @by_id.has(id) }
+  claim fails == (id == source_id or any _, other in old @by_id { other.origin.upstream() == id })
   claim every other, language in old @by_id { other == id or @by_id.get(other) == language }
 
   if id == source_id { fail Refusal.is_source }
