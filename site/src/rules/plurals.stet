@@ -54,6 +54,12 @@ pub fn PluralRule.form_for(self, count: Size) -> Form {
   choose_form(self, count, count % 100, count % 10)
 }
 
+// A test compares the counts up to 199 with CLDR, and this carries that to all the rest.
+pub proof fn larger_counts_repeat(rule: PluralRule, count: Size) {
+  require count >= 100
+  claim rule.form_for(count) == rule.form_for(100 + count % 100)
+}
+
 table choose_form(rule: PluralRule, count: Int, last_two_digits: Int, last_digit: Int) -> Form {
   :japanese           | _      | _       | _     => :other
   _                   | 1      | _       | _     => :one

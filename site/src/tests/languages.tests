@@ -16,6 +16,17 @@ test "a known regional language inherits from its parent at once" {
   expect text_in(tab, at("trail.parking", added)) == "Aparcamiento"
 }
 
+test "a suggested language opens its own plural forms" {
+  tab = open_tab("/")
+  tab.click("Add a language")
+  tab.type("Name", "russ")
+  tab.click(role(:option, "Russian"))
+  tab.click("Add")
+  expect tab.texts(css("[id^='cell-{added}-'] .form")) == ["one", "few", "many", "other"]
+  tab.click(css(at("trail.nearby", added, form: :one)))
+  expect tab.texts(css(".counts")) == ["The form one is for 1, 21, 31, 41, 51…"]
+}
+
 test "a language can be entered by hand, and translated through another" {
   tab = open_tab("/")
   tab.click("Add a language")
