@@ -35,6 +35,15 @@ pub spec fn has_changed(phrase: Phrase, all: Languages, slot: Slot) -> Bool {
     and shown(phrase, all, against.slot) != against.text
 }
 
+// A cell needs work if its own wording has to be reviewed, or it has none and can't inherit any.
+pub spec fn needs_work(phrase: Phrase, all: Languages, slot: Slot) -> Bool {
+  if phrase.wordings.has(slot) {
+    has_changed(phrase, all, slot)
+  } else {
+    all.parent(slot.language) is none
+  }
+}
+
 // Counted phrases open a cell for each plural form that's defined for the language.
 pub spec fn is_open(phrase: Phrase, all: Languages, slot: Slot) -> Bool {
   if not phrase.is_counted { return slot.form == :other }

@@ -1,6 +1,7 @@
 // Where the keys take the cursor, among the rows and columns that are showing.
 import ./catalog { Catalog, Place }
 import ./languages { LanguageId }
+import ./meaning
 import ./phrases { Slot }
 
 pub data Area { phrases: List<Text>, languages: List<LanguageId> }
@@ -23,6 +24,13 @@ pub fn Area.nearest(self, table: Catalog, to: Place) -> Place? {
 // Every cell, row by row. A language comes after the one that it's translated from, so in this
 // order a text is put right before its translations are.
 pub fn Area.places(self, table: Catalog) -> List<Place> {
+  // The jump can't miss a cell that's showing, or land on one that isn't.
+  claim every place: Place {
+    if @has(place) and meaning.has_cell(table, place) { result.has(place) }
+  }
+
+  claim every place in result { @has(place) }
+
   var places = List<Place>()
   for key in @phrases {
     phrase = table.phrases.get(key) else continue
@@ -50,6 +58,11 @@ pub fn Area.beside(self, table: Catalog, from: Place, direction: Direction) -> P
 }
 
 pub fn needs_work(table: Catalog, place: Place) -> Bool {
+  claim result
+    == (meaning.has_cell(table, place)
+      and table.phrases.get(place.phrase) is some(phrase)
+      and meaning.needs_work(phrase, table.languages, place.slot))
+
   table.cell(place) is some(cell) and cell.needs_work()
 }
 

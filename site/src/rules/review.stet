@@ -14,6 +14,15 @@ pub fn change_behind(phrase: Phrase, all: Languages, slot: Slot) -> Change? {
   claim (result is not none) == meaning.is_stale(phrase, all, slot)
   claim if result is some(change) { change.before != change.after }
 
+  // They're from the text that a translation was approved against, to what that cell shows now.
+  claim if meaning.has_changed(phrase, all, slot) { result?.unreviewed == slot }
+  claim if result is some(change) {
+    phrase.wordings.get(change.unreviewed)?.against is some(approval)
+      and change.edited == approval.slot.language
+      and change.before == approval.text
+      and change.after == meaning.shown(phrase, all, approval.slot)
+  }
+
   unreviewed = try phrase.stale_at(all, slot)
   against = try phrase.wordings.get(unreviewed)?.against
   after = phrase.shown(all, against.slot)
