@@ -18,6 +18,11 @@ pub type Catalog { pub readonly languages: Languages, pub readonly phrases: Map<
 
 pub Catalog is Json
 
+// A table that's saved, in the browser or in a file, reads back with all its wording and approvals.
+pub proof fn reads_back(table: Catalog) {
+  claim json.try_decode<Catalog>(json.encode(table)) == table
+}
+
 // The key of the counted phrase that would export this form under `name`, if there is one.
 fn counted_stem(all: Map<Text, Phrase>, name: Str, form: Form) -> Str? {
   stem = try name.strip_suffix(form.suffix)

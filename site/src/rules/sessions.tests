@@ -1,0 +1,176 @@
+// Generated sessions of work on one phrase, beside a model that shares none of the rules' code.
+import json
+import ./catalog { Catalog }
+import ./fixtures { place }
+import ./importing
+import ./languages { Code, Language, LanguageId, Languages }
+import ./navigation { Area }
+import ./plurals { Form, PluralRule }
+import ./progress
+import ./cells
+
+// With so few texts, an edit often brings back an earlier one.
+table Word | text: Str {
+  plain    | "a"
+  spaced   | "a "
+  capital  | "A"
+  empty    | ""
+}
+
+table Grammar | rule: PluralRule | forms: Str {
+  polish      | :polish          | "one few many other"
+  english     | :english         | "one other"
+  japanese    | :japanese        | "other"
+}
+
+type Action =
+  | write(Form, Word)
+  | fill(Word)
+  | import_file(Word, Word)
+  | add_translation(Grammar)
+  | add_region
+  | remove
+  | toggle_counted
+
+// The number picks the language that the action is on.
+type Steps = List<(u8, Action)> where 20 <= it.size <= 40
+
+data Column { above: LanguageId?, inherits: Bool, grammar: Grammar }
+data Typed { text: Text, against: (LanguageId, Form, Text)? }
+
+data Model {
+  columns: Map<LanguageId, Column> = Map(),
+  typed: Map<(LanguageId, Form), Typed> = Map(),
+  is_counted: Bool = true,
+}
+
+fn Model.forms(self, id: LanguageId) -> List<Form> {
+  if not @is_counted { return [:other] }
+  Form.all.filter(form => @columns[id].grammar.forms.contains(form.name))
+}
+
+fn Model.parent(self, id: LanguageId) -> LanguageId? {
+  if @columns[id].inherits { @columns[id].above } else { none }
+}
+
+fn Model.text(self, id: LanguageId, form: Form) -> Text {
+  if @typed.get((id, form)) is some(typed) { return typed.text }
+  @text(@parent(id) else return "", form)
+}
+
+fn Model.is_stale(self, id: LanguageId, form: Form) -> Bool {
+  typed = @typed.get((id, form)) else return @is_stale(@parent(id) else return false, form)
+  (above, its_form, text) = typed.against else return false
+  @text(above, its_form) != text or @is_stale(above, its_form)
+}
+
+fn Model.original(self, id: LanguageId, form: Form) -> (LanguageId, Form, Text)? {
+  above = try @columns[id].above
+  its_form = if @forms(above).has(form) { form } else { Form.other }
+  text = @text(above, its_form)
+  if text == "" and above != 0 { @original(above, form) } else { (above, its_form, text) }
+}
+
+fn Model.write(edit self, id: LanguageId, form: Form, text: Str) {
+  if not @forms(id).has(form) { return }
+  @typed[(id, form)] = Typed { text, against: @original(id, form) }
+  if text == "" { _ = @typed.swap_remove((id, form)) }
+}
+
+data Session { table: Catalog, model: Model }
+
+fn Session.new(source: Grammar) -> Session {
+  var table = Catalog(Languages("source", "Source", source.rule)), model = Model {}
+  table.add_phrase("key", is_counted: true)
+  model.columns[0] = Column { above: none, inherits: false, grammar: source }
+  Session { table, model }
+}
+
+fn Session.act(edit self, pick: u8, action: Action) {
+  id = @model.columns.keys()[Int(pick) % @model.columns.size]
+  match action {
+    :write(form, word) => @write(id, form, word.text)
+    :fill(word) => for form in Form.all { @write(id, form, word.text) }
+    :import_file(few, other) => @import_file(id, [(:few, few), (:other, other)])
+    :add_translation(grammar) => @add(id, false, grammar)
+    :add_region => @add(id, true, @model.columns[id].grammar)
+    :remove => if id == 0 or @model.columns.any((_, column) => column.above == id) {
+      expect @table.remove_language(id) fails _
+    } else {
+      @table.remove_language(id)
+      _ = @model.columns.swap_remove(id)
+    }
+    :toggle_counted => {
+      @model.is_counted = not @model.is_counted
+      @table.describe_phrase("key", "key", "", @model.is_counted)
+    }
+  }
+}
+
+fn Session.write(edit self, id: LanguageId, form: Form, text: Str) {
+  @table.write(place("key", id, form: form), text)
+  @model.write(id, form, text)
+}
+
+fn Session.import_file(edit self, id: LanguageId, words: [(Form, Word)]) {
+  var file = Map<Text, Text>()
+  for (form, word) in words {
+    name: Text = if @model.is_counted or form != :other { "key_{form.name}" } else { "key" }
+    file[name] = word.text
+    if word != :empty and word.text != @model.text(id, form) { @model.write(id, form, word.text) }
+  }
+
+  _ = importing.merge(edit @table, id, importing.read(json.encode(file)))
+
+  // In the source's file, a name that has no cell is a new phrase. The model has only the one.
+  is_added = id == 0 and not @model.is_counted and file["key_few"] != ""
+  expect @table.phrases.has("key_few") == is_added
+  @table.remove_phrase("key_few")
+}
+
+fn Session.add(edit self, above: LanguageId, inherits: Bool, grammar: Grammar) {
+  newest = @model.columns.keys().max() else panic("there's a source")
+  id = @table.add_language(Language {
+    code: Code.of("after-{newest}") else panic("that's a code"),
+    name: "Added",
+    plurals: grammar.rule,
+    origin: if inherits { :regional(above) } else { :translated(above) },
+  })
+
+  @model.columns[id] = Column { above, inherits, grammar }
+}
+
+test "after each step, every cell and tally is the model's" (source: Grammar, steps: Steps) {
+  var session = Session(source)
+  for (pick, action) in steps {
+    session.act(pick, action)
+    (table, model) = (session.table, session.model)
+    for id, _ in model.columns {
+      expected = model.forms(id).map(form => (form, model.text(id, form), model.is_stale(id, form)))
+      column = cells.in_language(table.phrases["key"], table.languages, id)
+      expect column.map(cell => (cell.slot.form, cell.text, cell.is_stale())) == expected
+      tally = progress.of_language(table, id)
+      expect (tally.total(), tally.missing, tally.stale)
+        == (expected.size, expected.count(cell => cell.1 == ""), expected.count(cell => cell.2))
+    }
+  }
+}
+
+test "after any session, one round of the jump leaves nothing stale or missing" (
+  source: Grammar,
+  steps: Steps,
+) {
+  var session = Session(source)
+  for (pick, action) in steps { session.act(pick, action) }
+
+  edit table = session.table
+  places = Area { phrases: ["key"], languages: table.languages.in_order() }.places(table)
+  var start: Size = 0
+  while navigation.next_work(table, places, start) is some(found) {
+    expect found >= start
+    table.write(places[found], "done")
+    start = found + 1
+  }
+
+  for id, _ in table.languages.by_id { expect progress.of_language(table, id).percent() == 100 }
+}
