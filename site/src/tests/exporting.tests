@@ -1,7 +1,8 @@
 import json
-import test_tabs { css, open_tab, role }
-import ../rules/sample { fr, fr_ca }
-import ./steps { at, enter, start_typing }
+import test_tabs { BrowserTab, css, open_tab, role }
+import ../rules/plurals { Form }
+import ../rules/sample { en, fr, fr_ca }
+import ./steps { at, enter, import_into, select, start_typing }
 
 with test_tabs
 
@@ -35,6 +36,53 @@ test "each language is downloaded separately" {
   expect tab.is_visible("Complete and up to date") and tab.has_text(role(:tabpanel), "Car park")
   tab.click("Download en-GB.json")
   expect json.parse(tab.downloads()[0].body).at("trail.parking").text() == "Car park"
+}
+
+// What a column has on the page, by the names that a file should give it. Unlike `texts`, `name_of`
+// keeps the spaces and line breaks inside a text.
+fn drawn_texts(tab: BrowserTab, language: Int) -> Map<Text, Text> {
+  var drawn = Map<Text, Text>()
+  for key in tab.texts(css(".phrase-key")) {
+    is_counted = tab.count(css("{at(key, language)} .form")) == 1
+    for form in Form.all.filter(form => is_counted or form == :other) {
+      wording = css("{at(key, language, form: form)} .wording")
+      name = if is_counted { "{key}_{form.name}" } else { key }
+      if tab.count(wording) == 1 { drawn[name] = tab.name_of(wording) }
+    }
+  }
+
+  drawn
+}
+
+test "every language's download has just the characters that its column draws" {
+  set_time_limit(120s)
+  tab = open_tab("/")
+  odd = "A  b\tc\r\n\nd\u{a0}e\u{202f}e\u{301} <b>&amp; \"\\ \{n} \{\{n}} \u{200f}🥾"
+  import_into(tab, "English", json.fill(`{"account.sign_out": ?}`, odd))
+  columns = List.filled_by(8, language => drawn_texts(tab, language))
+  expect columns[en].get("account.sign_out") == odd
+  codes = tab.texts(css("th code"))
+  tab.click("Export")
+  for code in codes {
+    tab.click(role(:tab, code))
+    tab.click("Download {code}.json")
+  }
+
+  expect tab.downloads().map(file => json.decode<Map<Text, Text>>(file.body)) == columns
+}
+
+test "spaces at a text's ends are exported, however its edit began or ended" {
+  tab = open_tab("/")
+  select(tab, at("trail.favorite", en))
+  tab.paste(css(at("trail.favorite", en)), " pasted ")
+  tab.click("Add a phrase")
+  tab.type("Key", "new")
+  tab.type("English text", " added ")
+  tab.click("Save")
+  tab.click("Export")
+  tab.click("Download en.json")
+  texts = json.decode<Map<Text, Text>>(tab.downloads()[0].body)
+  expect texts.get("trail.favorite") == " pasted " and texts.get("new") == " added "
 }
 
 test "the grid gives room to every space that an export would have" {

@@ -1,13 +1,8 @@
-import test_tabs { BrowserTab, css, open_tab }
-import ../rules/sample { en, fr }
-import ./steps { at, enter, mark_in, text_in }
+import test_tabs { css, open_tab }
+import ../rules/sample { en, fr, fr_ca }
+import ./steps { at, drop, enter, import_into, mark_in, text_in }
 
 with test_tabs
-
-fn drop(tab: BrowserTab, name: Str, contents: [u8]) {
-  tab.add_file(name, "application/json", contents)
-  tab.drop_files(css(".drop-zone"), [name])
-}
 
 test "a new source file adds phrases and marks what it changed, after a bad one is refused" {
   tab = open_tab("/")
@@ -23,6 +18,26 @@ test "a new source file adds phrases and marks what it changed, after a bad one 
   expect tab.is_visible("2 cells changed, 1 already the same.")
   expect mark_in(tab, at("trail.parking", fr)) == "Stale"
     and text_in(tab, at("trail.map", en)) == "Map"
+}
+
+test "importing a parent's file keeps regional wording, and reaches what's inherited" {
+  tab = open_tab("/")
+  import_into(tab, "French", `{"trail.parking": "Aire", "trail.favorite": "Favori"}`)
+  canadian = [at("trail.parking", fr_ca), at("trail.favorite", fr_ca)]
+  expect canadian.map(cell => text_in(tab, cell)) == ["Stationnement", "Favori"]
+  expect canadian.map(cell => mark_in(tab, cell)) == ["Stale", "Inherited"]
+}
+
+test "a download that's imported again changes nothing, even with spaces at a text's ends" {
+  tab = open_tab("/")
+  enter(tab, at("trail.parking", fr_ca), " Aire\n")
+  saved = tab.stored(:unsent, "catalog") else panic("the edit was saved")
+  tab.click("Export")
+  tab.click("Download fr-CA.json")
+  tab.click("Close")
+  import_into(tab, "French (Canada)", tab.downloads()[0].body)
+  expect tab.is_visible("0 cells changed, 9 already the same.")
+  expect tab.stored(:unsent, "catalog") == saved
 }
 
 test "a saved table opens for another translator with its marks and changed words" {

@@ -30,3 +30,14 @@ pub fn enter(tab: BrowserTab, cell: Str, text: Str) {
   start_typing(tab, cell, text)
   tab.press("enter")
 }
+
+pub fn drop(tab: BrowserTab, name: Str, contents: [u8]) {
+  tab.add_file(name, "application/json", contents)
+  tab.drop_files(css(".drop-zone"), [name])
+}
+
+pub fn import_into(tab: BrowserTab, language: Str, contents: [u8]) {
+  tab.click("Options for {language}")
+  tab.click("Import {language}…")
+  drop(tab, "texts.json", contents)
+}
