@@ -103,6 +103,37 @@ test "two tabs that edit one row at the same time keep both edits" {
   }
 }
 
+test "if two tabs edit one cell, the later save wins, but an editor that was only open doesn't" {
+  (first, second) = (open_tab("/"), open_tab("/"))
+  cell = at("trail.parking", fr)
+  start_typing(first, cell, "Aire")
+  enter(second, cell, "Garage")
+  first.press("enter")
+  expect [first, second].map(tab => text_in(tab, cell)) == ["Aire", "Aire"]
+
+  first.press("enter")
+  enter(second, cell, "Parc")
+  first.press(each("enter", "tab"))
+  expect [first, second].map(tab => text_in(tab, cell)) == ["Parc", "Parc"]
+}
+
+test "regional wording is kept even if it was typed the same as its parent's" {
+  tab = open_tab("/")
+  canadian = at("trail.favorite", fr_ca)
+  enter(tab, canadian, "Ajouter aux favoris")
+  enter(tab, at("trail.favorite", fr), each("Favori", ""))
+  expect text_in(tab, canadian) == "Ajouter aux favoris" and mark_in(tab, canadian) == "Stale"
+}
+
+test "Ctrl+Enter on a stale inherited cell doesn't make its wording regional" {
+  tab = open_tab("/")
+  canadian = at("map.download", fr_ca)
+  select(tab, canadian)
+  tab.press("ctrl+enter")
+  enter(tab, at("map.download", fr), "Téléchargez")
+  expect text_in(tab, canadian) == "Téléchargez" and mark_in(tab, canadian) == "Inherited"
+}
+
 test "holding Enter opens a stale cell without approving it" {
   tab = open_tab("/")
   tab.key_down("enter")

@@ -1,4 +1,7 @@
+import json
 import test_tabs { open_tab }
+import ../rules/catalog { Catalog }
+import ../rules/fixtures { place }
 import ../rules/sample { en, es, fr }
 import ./steps { at, enter, is_selected, mark_in, select, text_in }
 
@@ -29,4 +32,33 @@ test "undo doesn't erase another tab's work" {
   enter(second, at("trail.parking", es), "Zona")
   first.press("ctrl+z")
   expect [fr, es].map(id => text_in(first, at("trail.parking", id))) == ["Aire", "Zona"]
+}
+
+test "a tab that missed the news of another's save doesn't erase it, by an undo or an edit" {
+  tab = open_tab("/")
+  enter(tab, at("trail.parking", fr), "Aire")
+  var theirs = json.decode<Catalog>(tab.stored(:unsent, "catalog") else panic("the edit was saved"))
+  theirs.write(place("trail.parking", es), "Zona")
+  tab.store(:unsent, "catalog", json.encode(theirs), is_heard: false)
+  if each(false, true) { enter(tab, at("trail.parking", fr), "Garage") }
+  tab.press("ctrl+z")
+  tab.reload()
+  expect [fr, es].map(id => text_in(tab, at("trail.parking", id))) == ["Aire", "Zona"]
+}
+
+test "undo has 50 steps, and forgets them at a reload" {
+  set_time_limit(120s)
+  tab = open_tab("/")
+  cell = at("trail.parking", es)
+  enter(tab, cell, "first")
+  for step in 0..50 {
+    tab.press("{step % 10}")
+    tab.press("enter")
+  }
+
+  for _ in 0..50 { tab.press("ctrl+z") }
+  expect text_in(tab, cell) == "first" and tab.is_disabled("Undo")
+  tab.click("Redo")
+  tab.reload()
+  expect text_in(tab, cell) == "0" and tab.is_disabled("Undo") and tab.is_disabled("Redo")
 }
