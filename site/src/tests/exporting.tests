@@ -91,3 +91,13 @@ test "the grid gives room to every space that an export would have" {
   spaces = tab.bounding_boxes(css("{at("trail.parking", fr)} .odd-space"))
   expect spaces.size == 3 and spaces.all(space => space.width > 2.0)
 }
+
+test "no style changes a text's capitals or joins its lines" {
+  tab = open_tab("/")
+
+  // Placeholders are elements of their own, so they can be measured.
+  enter(tab, at("trail.parking", fr), "\{rr}\n\{Rr}")
+  [lower, upper] = tab.bounding_boxes(css("{at("trail.parking", fr)} .placeholder"))
+    else panic("there are two placeholders")
+  expect upper.width > lower.width and upper.y > lower.y
+}

@@ -1,4 +1,5 @@
 import test_tabs { css, open_tab }
+import ../rules/languages { source_id }
 import ../rules/sample { en, fr, fr_ca }
 import ./steps { at, drop, enter, import_into, mark_in, text_in }
 
@@ -63,6 +64,17 @@ test "an empty table can have any source language, and Undo brings the old one b
     and tab.has_text(css("#grid"), "There are no phrases yet.")
   tab.click("Undo")
   expect tab.count(css("th code")) == 8
+}
+
+test "a new table's source has its own plural forms" {
+  tab = open_tab("/")
+  tab.click("Table")
+  tab.click("Start an empty table…")
+  tab.type("Name", "Hebrew")
+  tab.press("enter")
+  import_into(tab, "Hebrew", `{"days_one": "יום", "days_two": "יומיים", "days_other": "ימים"}`)
+  expect tab.texts(css(".cell .form")) == ["one", "two", "other"]
+  expect text_in(tab, at("days", source_id, form: :two)) == "יומיים"
 }
 
 test "a saved table that can't be read is reported" {

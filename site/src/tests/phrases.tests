@@ -45,3 +45,11 @@ test "a renamed phrase keeps its marks, and a deleted one can be brought back" {
   tab.click("Undo")
   expect mark_in(tab, at("map.save", fr)) == "Stale"
 }
+
+test "a renamed counted phrase keeps its plural cells" {
+  tab = open_tab("/")
+  tab.click(css(".phrase-key", text: "trail.nearby"))
+  tab.type("Key", "trails")
+  tab.click("Save")
+  expect text_in(tab, at("trails", pl, form: :few)) == `{count} szlaki w pobliżu`
+}
