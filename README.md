@@ -27,7 +27,7 @@ Where the brief is silent, the page does this:
 - A plural form is translated from the same form upstream, or from `other` if there's no such form. A regional language has its parent's forms. The `many` that French and Spanish have for round millions is left out.
 - If the language in between has no text yet, a translation is approved against the nearest one that has, or else the source.
 - The jump keeps to the rows and columns that show. It passes over cells that inherit, or that only wait on another language, since their work is elsewhere.
-- An import leaves alone a text that its cell already shows. Any other counts as typed and approved, even if the file is an old one.
+- An import leaves alone a text that its cell already shows. Any other counts as typed and approved, even if the file is an old one. Nested names are joined with dots, and a file that then has a name twice is refused.
 - A language's origin and plural forms are fixed when it's added.
 - Undo has 50 steps, and forgets them at a reload or when another tab changes the table. If two tabs edit the same cell, or save within a few milliseconds of each other, the later save wins.
 - The browser has room for about 5 MB, and the page says if a save fails. It's been tried with 1,000 phrases in eight languages, where a save took about a quarter of a second.

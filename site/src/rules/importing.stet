@@ -24,6 +24,7 @@ fn collect(object: json.Node, prefix: Str, edit texts: Map<Text, Text>) {
   for entry in object.entries() {
     name = "{prefix}{entry.name}"
     match entry.value.as_text() {
+      some(_) if texts.has(name) => fail NotTranslations {}
       some(text) => texts[name] = text
       none => collect(entry.value, "{name}.", edit texts)
     }

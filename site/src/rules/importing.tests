@@ -79,3 +79,9 @@ test "a translation's file skips what has no cell, and an empty text clears noth
 test "other files are refused" {
   expect read(each("", "[]", `"a"`, `{"a": 1}`, `{"a": ["b"]}`)) fails NotTranslations {}
 }
+
+test "a file that has a name twice is refused, so that neither text is dropped unseen" {
+  expect read(
+    each(`{"a": "x", "a": "y"}`, `{"a": {"b": "x"}, "a.b": "y"}`)
+  ) fails NotTranslations {}
+}
