@@ -24,7 +24,7 @@ It's written in Stet, whose pages are experimental, and has only been tried in C
 Where the brief is silent, the page does this:
 
 - Only a regional language falls back. An empty cell in any other is missing.
-- A plural form is translated from the same form upstream, or from `other` if there's no such form. A regional language has its parent's forms. The `many` that French and Spanish have for round millions is left out.
+- A plural form is translated from the same form upstream, or from `other` if there's no such form. A regional language has its parent's forms. The `many` that French, Spanish, Catalan, Italian and Portuguese have for round millions is left out.
 - If the language in between has no text yet, a translation is approved against the nearest one that has, or else the source.
 - The jump keeps to the rows and columns that show. It passes over cells that inherit, or that only wait on another language, since their work is elsewhere.
 - An import leaves alone a text that its cell already shows. Any other counts as typed and approved, even if the file is an old one. Nested names are joined with dots, and a file that then has a name twice is refused.
@@ -34,19 +34,24 @@ Where the brief is silent, the page does this:
 
 ## What's proved, and what's only tested
 
-These are proved of the code in site/src/rules, for every table, and for calls that return. It isn't proved that they never panic.
+The proofs are of the code in site/src/rules, for every table, and for calls that return. It isn't proved that they never panic.
 
-- A cell's text and its stale mark follow rule 1 and inheritance, as meaning.stet words them.
-- Changing a text makes stale every up-to-date translation that was made from it, through any number of languages, and changes no text or mark upstream. A translation that was just written is stale only if the text that it was made from is.
-- What's written in a cell is approved against the nearest language above it that shows a text, its own or inherited, or else the source. It takes the same plural form there if that language has it, and otherwise `other`.
-- Writing in a cell gives it that text, and leaves every other cell's own wording as it was.
-- An exported file, read back as JSON, has each text of its column under that cell's name, and nothing else.
-- Splitting a text to color its placeholders adds and drops no character.
-- A counted phrase has a cell for each of its language's forms and no other, and every whole count takes one of them. That it's the form a speaker would use is only tested.
-- Every stale cell has an old and a new text to compare, and they differ.
-- Among the cells that it's given, the jump finds the next that needs work and skips none. Listing those cells is only tested.
+| | Proved | Only tested |
+|-|-|-|
+| Staleness | A cell's text and its stale mark follow rule 1 and inheritance, as meaning.stet words them. Changing a cell's text makes stale every up-to-date translation that was made from it, through any number of languages, and changes no text or mark upstream. | The counts and percentages in the headings. |
+| Approval | What's written in a cell is approved against the nearest language above it that shows a text, its own or inherited, or else the source. It takes the same plural form there if that language has it, and otherwise `other`. It's then stale only if that text is. | Which keys and buttons approve. |
+| Editing | Writing in a cell gives it that text, or clears it, and leaves every other cell's own wording as it was. | That the editor passes on what was typed, to the right cell. |
+| Importing | An import changes no other language's own wording, so a parent's file never overwrites a region's. Each cell that was already there takes the file's text as if it were typed, and is left alone if the file's is absent, empty or what it shows already. So an export's texts change nothing when they come straight back. Only the source's file adds phrases. | Reading the names and texts from a file, character for character. Which phrases the source's file adds, and their texts. The counts in the report. |
+| Exporting | An exported file, read back as JSON, has each text of its column under that cell's name, and nothing else. Splitting a text to color its placeholders adds and drops no character. | That the page draws those characters and downloads that file. The spelling of `_one` and the other suffixes. |
+| Phrases and languages | Adding or renaming a phrase, or adding a language, loses no wording or approval. Removing either loses only its own. A language can be removed exactly when it isn't the source and none depends on it. | Which keys and codes are accepted. The order of rows and columns. |
+| Plural forms | A counted phrase has a cell for each of its language's forms and no other, and every whole count takes one of them. From 100 up, only the last two digits matter. | That they're the forms a speaker would use. Every suggested language is compared with Unicode's CLDR 48 for the counts from 0 to 199. |
+| Changed words | Every stale cell has an old and a new text to compare, and they differ. If it's the cell's own original that changed, they're that text as it was approved and as it is now. | That a cell which waits on another shows that one's change. Marking the words. |
+| The jump | It's given every cell of the rows and columns that show. It finds the next that's missing or whose original changed, unless that inherits, and skips none. | Which rows and columns show, their order, and where it starts. That one round leaves nothing stale or missing. |
+| Saving | A table that's written as JSON reads back with the same languages, phrases, wording and approvals. | The browser's storage, undo, and sharing between tabs. |
 
-Everything else is only tested: what the views draw, the keys and the editor, the marking of changed words, progress, filters, imports, renaming, undo, saving and sharing between tabs. The page's tests are in site/src/tests. No native speaker has checked the sample's translations.
+Nothing in site/src/state or site/src/views is proved. The tests in site/src/tests drive them through the page. site/src/rules/sessions.tests also runs generated sessions beside a plain model, in case the claims and the code share a mistake. No native speaker has checked the sample's translations.
+
+One thing is checked at run time. A saved table is refused as it's read if it breaks what the proofs rely on, as when its languages go round in a circle.
 
 ## The code
 
