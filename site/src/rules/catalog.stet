@@ -170,6 +170,7 @@ pub fn Catalog.add_language(edit self, take language: Language) -> LanguageId {
 
 pub fn Catalog.remove_language(edit self, id: LanguageId) {
   claim if fails { identical(self, old self) } else { not @languages.by_id.has(id) }
+  claim fails == (id == languages.source_id or (old @languages).has_dependents(id))
   claim every other, language in old @languages.by_id {
     other == id or @languages.by_id.get(other) == language
   }
