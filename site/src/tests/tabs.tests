@@ -1,0 +1,35 @@
+// Another tab changes the table between what someone sees and what they save.
+import json
+import test_tabs { open_tab }
+import ../rules/fixtures { place }
+import ../rules/sample { en, fr }
+import ./steps { at, enter, mark_in, start_typing, text_in }
+
+with test_tabs
+
+test "a translation that was typed before its source changed is saved as stale" {
+  (typist, other) = (open_tab("/"), open_tab("/"))
+  french = at("account.sign_out", fr)
+  start_typing(typist, french, "Déconnexion")
+  enter(other, at("account.sign_out", en), "Delete account")
+  if each(false, true) { typist.reload() } else { typist.press("enter") }
+  expect text_in(other, french) == "Déconnexion" and mark_in(other, french) == "Stale"
+}
+
+test "Still right doesn't put an old text back over an edit that its tab hasn't heard of" {
+  tab = open_tab("/")
+  var theirs = sample.hiking_app()
+  theirs.write(place("map.download", fr), "Téléchargez")
+  tab.store(:unsent, "catalog", json.encode(theirs), is_heard: false)
+  tab.click("Still right")
+  expect text_in(tab, at("map.download", fr)) == "Téléchargez"
+}
+
+test "Still right doesn't approve against a source that its tab hasn't heard of" {
+  tab = open_tab("/")
+  var theirs = sample.hiking_app()
+  theirs.write(place("map.download", en), "Delete this map")
+  tab.store(:unsent, "catalog", json.encode(theirs), is_heard: false)
+  tab.click("Still right")
+  expect mark_in(tab, at("map.download", fr)) == "Stale"
+}
