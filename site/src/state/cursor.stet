@@ -3,19 +3,22 @@ import widgets/toasts
 import ../rules/catalog { Place }
 import ../rules/navigation { Direction }
 import ../rules/sample
+import ../rules/sightings { Sighting }
 import ./listing
 import ./store
 
-pub data Draft { place: Place, original: Text, text: Text, is_typed_in: Bool }
+// `seen` is the cell as it was when the edit began.
+pub data Draft { seen: Sighting, text: Text, is_typed_in: Bool }
 
 var chosen = sample.first_place
 var draft: Draft? = none
 
 pub live place = listing.area.nearest(store.table, @chosen)
 pub live cell = store.table.cell(try @place)
+live sighting = sightings.of(store.table, try @place)
 
 // Another tab can take the draft's cell away, and the editor mustn't then open in a different one.
-pub live editing = if @draft?.place == @place { @draft } else { none }
+pub live editing = if @draft?.seen.place == @place { @draft } else { none }
 
 // An edit isn't ended by a blur, since that also comes when someone turns to a dictionary in
 // another window.
@@ -57,7 +60,7 @@ pub fn move(direction: Direction) {
 
 // A press selects a cell, and a second one edits it.
 pub fn point_at(target: Place, event: PointerEvent) {
-  if @draft?.place == target or event.button != 0 { return }
+  if @draft?.seen.place == target or event.button != 0 { return }
   event.prevent_default()
   if @place == target { begin() } else { go_to(target) }
 }
@@ -65,11 +68,10 @@ pub fn point_at(target: Place, event: PointerEvent) {
 // Opens the editor on the cell's text, or on `typed` in its place.
 pub fn begin(typed: Str? = none) {
   keep()
-  at = copy (@place else return)
-  original = copy (@cell else return).text
-  text: Text = typed else original
-  go_to(at)
-  @draft = Draft { place: at, original, text, is_typed_in: typed is not none }
+  seen = copy (@sighting else return)
+  text: Text = typed else seen.text()
+  go_to(seen.place)
+  @draft = Draft { seen, text, is_typed_in: typed is not none }
   Window.focus("editor")
   Window.place_caret("editor", text)
 }
@@ -84,14 +86,14 @@ pub fn set_text(text: Str) {
 // Leaving the editor saves a text that's different, but never approves one that's the same.
 pub fn keep() {
   ended = @draft.take() else return
-  if ended.text != ended.original { write(ended.place, ended.text) }
+  if ended.text != ended.seen.text() { write(ended.seen, ended.text) }
 }
 
 // Enter saves what was typed. If nothing was, it approves a stale text, and an inherited one goes
 // on being inherited.
 pub fn confirm() {
   ended = @draft.take() else return
-  if ended.is_typed_in { write(ended.place, ended.text) } else { approve() }
+  if ended.is_typed_in { write(ended.seen, ended.text) } else { approve() }
   refocus()
 }
 
@@ -101,17 +103,21 @@ pub fn cancel() {
 }
 
 pub fn approve() {
-  if @cell is some(cell) and cell.state == :changed { set_wording(copy cell.text) }
+  if @cell?.state != :changed { return }
+  keep()
+  seen = copy (@sighting else return)
+  store.change(table => sightings.approve(edit table, seen))
+  refocus()
 }
 
 pub fn set_wording(text: Str) {
   keep()
-  write(copy (@place else return), text)
+  write(copy (@sighting else return), text)
   refocus()
 }
 
-fn write(at: Place, text: Str) {
-  if store.table.cell(at) is none {
+fn write(seen: Sighting, text: Str) {
+  if not seen.is_in(store.table) {
     return toasts.show(
       "Another tab removed that cell, so this wasn’t saved: {text}",
       kind: :error,
@@ -119,5 +125,5 @@ fn write(at: Place, text: Str) {
     )
   }
 
-  store.change(table => table.write(at, text))
+  store.change(table => sightings.save(edit table, seen, text))
 }

@@ -37,14 +37,14 @@ pub view CellView(place: Place, phrase: Phrase, cell: Cell) {
 }
 
 view Editor(draft: cursor.Draft) {
-  language = store.languages.by_id.get(draft.place.slot.language) else return
+  language = store.languages.by_id.get(draft.seen.place.slot.language) else return
 
   <textarea
     id="editor"
     rows="1"
     dir="auto"
     lang={language.code}
-    aria-label="{draft.place.phrase} in {language.name}"
+    aria-label="{draft.seen.place.phrase} in {language.name}"
     value={draft.text}
     on.input={cursor.set_text(value)}
     on.keydown={keys.press_in_editor(event)}

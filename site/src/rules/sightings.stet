@@ -1,0 +1,78 @@
+// Saving what someone decided about a cell. Another tab may have changed the table since they saw
+// it, and they can only vouch for what they saw.
+import ./catalog { Catalog, Place }
+import ./languages { Languages }
+import ./meaning
+import ./phrases { Phrase, Wording }
+
+// A cell and the rest of its row, as a tab showed them.
+pub data Sighting { place: Place, phrase: Phrase, languages: Languages }
+
+pub fn of(table: Catalog, place: Place) -> Sighting? {
+  Sighting { place, phrase: try table.phrases.get(place.phrase), languages: table.languages }
+}
+
+pub fn Sighting.text(self) -> Text { @phrase.shown(@languages, @place.slot) }
+
+// Whether the table still has the cell that was seen.
+pub fn Sighting.is_in(self, table: Catalog) -> Bool {
+  claim result == meaning.has_cell(table, @place)
+
+  table.cell(@place) is not none
+}
+
+// Gives the cell this text, or clears it. It does nothing if the cell has gone.
+pub fn save(edit table: Catalog, seen: Sighting, text: Str) {
+  claim if seen.is_in(old table) {
+    (wording_at(table, seen.place)?.text else "") == text
+  } else {
+    identical(table, old table)
+  }
+
+  claim every place: Place {
+    place == seen.place or wording_at(table, place) == wording_at(old table, place)
+  }
+
+  claim if seen.is_in(old table) and text != "" { is_approved_as_seen(table, seen) }
+
+  // A translation of a text that has since been reworded never passes for up to date.
+  claim if seen.is_in(old table)
+      and text != ""
+      and table.phrases.get(seen.place.phrase) is some(now)
+      and meaning.reference(seen.phrase, seen.languages, seen.place.slot) is some(original)
+      and meaning.shown(now, table.languages, original)
+        != meaning.shown(seen.phrase, seen.languages, original) {
+    meaning.is_stale(now, table.languages, seen.place.slot)
+  }
+
+  table.write(seen.place, text)
+}
+
+// Says that the cell's own wording is still right. It does nothing if someone else has edited or
+// approved that since.
+pub fn approve(edit table: Catalog, seen: Sighting) {
+  // Approving changes nobody's words.
+  claim every place: Place {
+    wording_at(table, place)?.text == wording_at(old table, place)?.text
+  }
+
+  spec wording = seen.phrase.wordings.get(seen.place.slot)
+  claim if seen.is_in(old table)
+      and wording is not none
+      and wording == wording_at(old table, seen.place) {
+    is_approved_as_seen(table, seen)
+  } else {
+    identical(table, old table)
+  }
+
+  save(edit table, seen, seen.text())
+}
+
+spec fn wording_at(table: Catalog, place: Place) -> Wording? {
+  (try table.phrases.get(place.phrase)).wordings.get(place.slot)
+}
+
+spec fn is_approved_as_seen(table: Catalog, seen: Sighting) -> Bool {
+  table.phrases.get(seen.place.phrase) is some(now)
+    and meaning.was_approved(seen.phrase, now, seen.languages, seen.place.slot)
+}
