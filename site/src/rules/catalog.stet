@@ -81,6 +81,10 @@ pub fn Catalog.write(edit self, place: Place, text: Str) {
   if edit @phrases.get(place.phrase) is some(phrase) { phrase.write(@languages, place.slot, text) }
 }
 
+pub fn Catalog.copy_wording(edit self, place: Place, from: Phrase) {
+  if edit @phrases.get(place.phrase) is some(phrase) { phrase.copy_wording(place.slot, from) }
+}
+
 // Why a phrase can't have this key. `current` is the key that it has now, if it isn't new.
 pub fn Catalog.key_problem(self, key: Str, is_counted: Bool, current: Str? = none) -> KeyProblem? {
   if key.is_blank() { return :blank }

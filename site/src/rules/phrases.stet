@@ -140,6 +140,18 @@ pub fn Phrase.write(edit self, all: Languages, slot: Slot, text: Str) {
   }
 }
 
+// Gives a cell the wording and the approval that it has in another version of this phrase.
+pub fn Phrase.copy_wording(edit self, slot: Slot, from: Phrase) {
+  claim @wordings.get(slot) == from.wordings.get(slot)
+  claim promises.differ_only_at(old self, self, slot)
+  claim @note == old @note and @is_counted == old @is_counted
+
+  match from.wordings.get(slot) {
+    some(wording) => @wordings[slot] = wording
+    none => _ = @wordings.swap_remove(slot)
+  }
+}
+
 pub fn Phrase.forget(edit self, language: LanguageId) {
   claim every slot: Slot {
     @wordings.get(slot) == if slot.language == language { none } else { (old @wordings).get(slot) }

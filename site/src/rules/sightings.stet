@@ -45,7 +45,10 @@ pub fn save(edit table: Catalog, seen: Sighting, text: Str) {
     meaning.is_stale(now, table.languages, seen.place.slot)
   }
 
-  table.write(seen.place, text)
+  if not seen.is_in(table) { return }
+  var edited = copy seen.phrase
+  edited.write(seen.languages, seen.place.slot, text)
+  table.copy_wording(seen.place, edited)
 }
 
 // Says that the cell's own wording is still right. It does nothing if someone else has edited or
@@ -65,7 +68,8 @@ pub fn approve(edit table: Catalog, seen: Sighting) {
     identical(table, old table)
   }
 
-  save(edit table, seen, seen.text())
+  current = table.phrases.get(seen.place.phrase)?.wordings.get(seen.place.slot) else return
+  if seen.phrase.wordings.get(seen.place.slot) == current { save(edit table, seen, seen.text()) }
 }
 
 spec fn wording_at(table: Catalog, place: Place) -> Wording? {
