@@ -1,7 +1,9 @@
 // Another tab changes the table between what someone sees and what they save.
 import json
 import test_tabs { open_tab }
+import ../rules/catalog { Catalog }
 import ../rules/fixtures { place }
+import ../rules/languages { Language, Languages }
 import ../rules/sample { en, fr }
 import ./steps { at, enter, mark_in, start_typing, text_in }
 
@@ -32,4 +34,22 @@ test "Still right doesn't approve against a source that its tab hasn't heard of"
   tab.store(:unsent, "catalog", json.encode(theirs), is_heard: false)
   tab.click("Still right")
   expect mark_in(tab, at("map.download", fr)) == "Stale"
+}
+
+test "a French edit isn't saved over the German of a table that another tab has opened" {
+  tab = open_tab("/")
+  start_typing(tab, at("trail.parking", fr), "Aire")
+  var theirs = Catalog(Languages("en", "English", :english))
+  de = theirs.add_language(Language {
+    code: "de",
+    name: "German",
+    plurals: :english,
+    origin: :translated(en),
+  })
+
+  theirs.add_phrase("trail.parking")
+  theirs.write(place("trail.parking", de), "Parkplatz")
+  tab.store(:unsent, "catalog", json.encode(theirs))
+  tab.reload()
+  expect text_in(tab, at("trail.parking", de)) == "Parkplatz"
 }
