@@ -2,10 +2,10 @@
 import json
 import test_tabs { open_tab }
 import ../rules/catalog { Catalog }
-import ../rules/fixtures { place }
+import ../rules/fixtures { pl, place }
 import ../rules/languages { Language, Languages }
 import ../rules/sample { en, fr }
-import ./steps { at, enter, mark_in, start_typing, text_in }
+import ./steps { at, drop, enter, mark_in, start_typing, text_in }
 
 with test_tabs
 
@@ -52,4 +52,29 @@ test "a French edit isn't saved over the German of a table that another tab has 
   tab.store(:unsent, "catalog", json.encode(theirs))
   tab.reload()
   expect text_in(tab, at("trail.parking", de)) == "Parkplatz"
+}
+
+type Step = typing | importing | removing
+
+test "whatever was begun on Polish changes no other language, though the table was replaced" {
+  set_time_limit(120s)
+  (step, is_heard) = (each(Step.typing, Step.importing, Step.removing), each(true, false))
+  tab = open_tab("/")
+  if step == :typing {
+    start_typing(tab, at("trail.parking", pl), "Postój")
+  } else {
+    tab.click("Options for Polish")
+    tab.click(if step == :importing { "Import Polish…" } else { "Remove…" })
+  }
+
+  // In their table, Czech has the number that Polish had.
+  theirs = json.encode(sample.hiking_app()).replace(`"pl"`, `"cs"`).replace("Polish", "Czech")
+  tab.store(:unsent, "catalog", theirs, is_heard: is_heard)
+  match step {
+    :typing => tab.press("enter")
+    :importing => drop(tab, "pl.json", `{"trail.parking": "Postój"}`)
+    :removing => tab.click("Remove")
+  }
+
+  expect tab.stored(:unsent, "catalog") == theirs
 }
