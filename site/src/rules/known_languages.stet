@@ -16,7 +16,7 @@ pub fn named(name: Str) -> Known? {
 // The language in the table that a code such as fr-CA is a region of.
 pub fn likely_parent(code: Str, present: Languages) -> LanguageId? {
   (base, some(_)) = code.cut_last('-') else return none
-  present.in_order().first_where(id => languages.is_same_code(present.at(id).code, base))
+  present.id_of(base)
 }
 
 const all: List<Known> = [

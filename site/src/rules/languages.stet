@@ -90,9 +90,13 @@ pub fn Languages.in_order(self) -> List<LanguageId> {
   @by_id.keys().sorted_by(id => @lineage(id))
 }
 
-pub fn Languages.has_code(self, code: Str) -> Bool {
-  @by_id.any((_, language) => is_same_code(language.code, code))
+// An id means something only in its own table, and another tab can replace that. So anything that
+// waits for the person keeps its language's code.
+pub fn Languages.id_of(self, code: Str) -> LanguageId? {
+  @by_id.keys().first_where(id => is_same_code(@at(id).code, code))
 }
+
+pub fn Languages.has_code(self, code: Str) -> Bool { @id_of(code) is not none }
 
 pub fn Languages.has_dependents(self, id: LanguageId) -> Bool {
   @by_id.any((_, language) => language.origin.upstream() == id)

@@ -14,11 +14,11 @@ pub fn of(table: Catalog, place: Place) -> Sighting? {
 
 pub fn Sighting.text(self) -> Text { @phrase.shown(@languages, @place.slot) }
 
-// Whether the table still has the cell that was seen.
+// Whether the table still has the cell that was seen. One that has replaced it may have given that
+// language's id to another.
 pub fn Sighting.is_in(self, table: Catalog) -> Bool {
-  claim result == meaning.has_cell(table, @place)
-
-  table.cell(@place) is not none
+  id = @place.slot.language
+  table.cell(@place) is not none and table.languages.by_id.get(id) == @languages.by_id.get(id)
 }
 
 // Gives the cell this text, or clears it. It does nothing if the cell has gone.

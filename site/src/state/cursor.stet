@@ -18,7 +18,13 @@ pub live cell = store.table.cell(try @place)
 live sighting = sightings.of(store.table, try @place)
 
 // Another tab can take the draft's cell away, and the editor mustn't then open in a different one.
-pub live editing = if @draft?.seen.place == @place { @draft } else { none }
+pub live editing = if @draft is some(draft)
+    and draft.seen.place == @place
+    and draft.seen.is_in(store.table) {
+  @draft
+} else {
+  none
+}
 
 // An edit isn't ended by a blur, since that also comes when someone turns to a dictionary in
 // another window.

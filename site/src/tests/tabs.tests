@@ -77,4 +77,7 @@ test "whatever was begun on Polish changes no other language, though the table w
   }
 
   expect tab.stored(:unsent, "catalog") == theirs
+  if step == :importing {
+    expect tab.is_visible("Another tab removed Polish, so nothing was imported.")
+  }
 }

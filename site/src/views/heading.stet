@@ -16,7 +16,7 @@ pub view Heading(id: LanguageId, width: Int) {
     <div class="title">
       <strong>{language.name}</strong>
       <code>{language.code}</code>
-      <LanguageMenu id={id} name={language.name}/>
+      <LanguageMenu id={id} code={language.code} name={language.name}/>
     </div>
     <small class="origin">
       <Icon
@@ -32,7 +32,7 @@ pub view Heading(id: LanguageId, width: Int) {
   </th>
 }
 
-view LanguageMenu(id: LanguageId, name: Str) {
+view LanguageMenu(id: LanguageId, code: Str, name: Str) {
   <menus.Menu class="ghost icon small more" aria-label="Options for {name}">
     view label() { <Icon name={icons.ellipsis}/> }
     <menus.MenuItem on.click={dialogs.open(:export(id))}>
@@ -43,7 +43,7 @@ view LanguageMenu(id: LanguageId, name: Str) {
     </menus.MenuItem>
     if id != source_id {
       is_needed = store.languages.has_dependents(id)
-      <menus.MenuItem disabled={is_needed} on.click={remove(id, name)}>
+      <menus.MenuItem disabled={is_needed} on.click={remove(code, name)}>
         <Icon name={icons.trash}/>
         if is_needed { "Remove (others depend on it)" } else { "Remove…" }
       </menus.MenuItem>
@@ -51,7 +51,7 @@ view LanguageMenu(id: LanguageId, name: Str) {
   </menus.Menu>
 }
 
-action remove(id: LanguageId, name: Text) {
+action remove(code: Text, name: Text) {
   skip if running
 
   if await dialog.confirm(
@@ -60,7 +60,7 @@ action remove(id: LanguageId, name: Text) {
     accept: "Remove",
     is_destructive: true,
   ) {
-    store.change(table => table.remove_language(id)) catch _ {
+    store.change(table => table.remove_language(table.languages.id_of(code) else return)) catch _ {
       toasts.show("Another language now depends on {name}.", kind: :error)
     }
   }

@@ -9,6 +9,7 @@ import ../state/dialogs
 import ../state/store
 
 pub view ImportDialog(id: LanguageId) {
+  var language = store.languages.at(id)
   var problem = ""
 
   fn merge(file: Str) {
@@ -17,8 +18,14 @@ pub view ImportDialog(id: LanguageId) {
       return
     }
 
-    language = copy id
-    outcome = store.change(table => importing.merge(edit table, language, texts))
+    code = copy @language.code
+    outcome = store.change(
+      table => some(importing.merge(edit table, try table.languages.id_of(code), texts))
+    ) else {
+      @problem = "Another tab removed {@language.name}, so nothing was imported."
+      return
+    }
+
     toasts.show(
       summary(outcome),
       kind: if outcome.skipped.is_empty() { :success } else { :warning },
@@ -27,9 +34,7 @@ pub view ImportDialog(id: LanguageId) {
     dialogs.close()
   }
 
-  name = store.languages.by_id.get(id)?.name else return
-
-  <FileDialog title="Import {name}" problem={@problem} on.read={merge(value)}>
+  <FileDialog title="Import {@language.name}" problem={@problem} on.read={merge(value)}>
     if id == source_id {
       "New keys become phrases, and a changed text marks its translations stale."
     } else {
