@@ -81,3 +81,23 @@ test "whatever was begun on Polish changes no other language, though the table w
     expect tab.is_visible("Another tab removed Polish, so nothing was imported.")
   }
 }
+
+test "a note for a phrase that another tab has deleted isn't dropped as if it were saved" {
+  (typist, other) = (open_tab("/"), open_tab("/"))
+  typist.click("Phrase settings")
+  typist.type("Note for translators", "Keep it short")
+  other.click("Phrase settings")
+  other.click("Delete phrase")
+  typist.press("enter")
+  expect typist.is_visible("Another tab has renamed or deleted this phrase.")
+  expect typist.value("Note for translators") == "Keep it short"
+}
+
+test "an edit to a phrase that another tab renames is quoted at once" {
+  (typist, other) = (open_tab("/"), open_tab("/"))
+  start_typing(typist, at("map.download", fr), "Téléchargez")
+  other.click("Phrase settings")
+  other.type("Key", "map.save")
+  other.click("Save")
+  expect typist.is_visible("Another tab removed that cell, so this wasn’t saved: Téléchargez")
+}
