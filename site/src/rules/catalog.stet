@@ -121,8 +121,9 @@ pub fn Catalog.add_phrase(edit self, key: Str, note: Str = "", is_counted: Bool 
 pub fn Catalog.describe_phrase(edit self, current: Str, key: Str, note: Str, is_counted: Bool) {
   claim if fails { identical(self, old self) } else { identical(@languages, old @languages) }
   claim every other, phrase in old @phrases { other == current or @phrases.get(other) == phrase }
-  claim if succeeds and (old @phrases).get(current) is some(before) {
-    @phrases.get(key) is some(after)
+  claim if succeeds {
+    (old @phrases).get(current) is some(before)
+      and @phrases.get(key) is some(after)
       and after.wordings == before.wordings
       and after.note == note
       and after.is_counted == is_counted

@@ -101,3 +101,21 @@ test "an edit to a phrase that another tab renames is quoted at once" {
   other.click("Save")
   expect typist.is_visible("Another tab removed that cell, so this wasn’t saved: Téléchargez")
 }
+
+test "typing that has nowhere to be saved stays on the screen, even if the news was missed" {
+  set_time_limit(120s)
+  (is_note, is_heard) = (each(false, true), each(false, true))
+  tab = open_tab("/")
+  if is_note {
+    tab.click("Phrase settings")
+    tab.type("Note for translators", "Hard to think of")
+  } else {
+    start_typing(tab, at("map.download", fr), "Hard to think of")
+  }
+
+  var theirs = sample.hiking_app()
+  theirs.remove_phrase("map.download")
+  tab.store(:unsent, "catalog", json.encode(theirs), is_heard: is_heard)
+  tab.press("enter")
+  expect tab.screen().contains("Hard to think of") and tab.screen().contains("Another tab")
+}
