@@ -8,7 +8,7 @@ import ./plurals { Form }
 
 pub data Place { phrase: Text, slot: Slot }
 
-pub type KeyProblem = blank | taken | clashes(other: Text)
+pub type KeyProblem = blank | taken | clashes(other: Text) | phrase_is_gone
 
 pub type Catalog { pub readonly languages: Languages, pub readonly phrases: Map<Text, Phrase> }
   // No two cells of a language are exported under the same name.
@@ -87,6 +87,7 @@ pub fn Catalog.copy_wording(edit self, place: Place, from: Phrase) {
 
 // Why a phrase can't have this key. `current` is the key that it has now, if it isn't new.
 pub fn Catalog.key_problem(self, key: Str, is_counted: Bool, current: Str? = none) -> KeyProblem? {
+  if current is some(old_key) and not @phrases.has(old_key) { return :phrase_is_gone }
   if key.is_blank() { return :blank }
   if key != current and @phrases.has(key) { return :taken }
   for form in Form.all {

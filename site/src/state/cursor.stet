@@ -42,6 +42,12 @@ task keep_on_leaving {
   keep()
 }
 
+task keep_on_losing_cell {
+  run while @draft is not none and @editing is none
+
+  keep()
+}
+
 pub fn go_to(target: Place) {
   keep()
   @chosen = target
@@ -123,6 +129,7 @@ pub fn set_wording(text: Str) {
 }
 
 fn write(seen: Sighting, text: Str) {
+  store.catch_up()
   if not seen.is_in(store.table) {
     return toasts.show(
       "Another tab removed that cell, so this wasn’t saved: {text}",

@@ -18,8 +18,11 @@ pub live is_unreadable = @saved.is_unreadable
 pub live can_undo = @history.can_undo()
 pub live can_redo = @history.can_redo()
 
+// A tab can miss the news of another's save, so call this before asking whether a change can be made.
+pub fn catch_up() { @saved.read_again() }
+
 pub fn change<R: Owned, E>(make_change: pure fn(edit Catalog) -> R fails E) -> R fails E {
-  @saved.read_again()
+  catch_up()
   before = copy @table
   outcome = @saved.change(make_change)
   if @table != before { @history.record(before) }
@@ -29,7 +32,7 @@ pub fn change<R: Owned, E>(make_change: pure fn(edit Catalog) -> R fails E) -> R
 pub type Step = back | forward
 
 pub fn travel(step: Step) {
-  @saved.read_again()
+  catch_up()
   var version = copy @table
   has_moved = if step == :back { @history.undo(edit version) } else { @history.redo(edit version) }
   if has_moved { @saved.set(version) }

@@ -27,6 +27,7 @@ pub view LanguageDialog() {
   }
 
   fn add() {
+    store.catch_up()
     if not @is_ready { return }
     origin: Origin = if @is_regional { :regional(@upstream) } else { :translated(@upstream) }
     language = Language {

@@ -21,6 +21,7 @@ pub view PhraseDialog(current: Text?) {
   live problem = store.table.key_problem(@typed_key.trim(), @is_counted, current: current)
 
   fn save() {
+    store.catch_up()
     if @problem is not none { return }
     (key, new_note, counted) = (Text(@typed_key.trim()), Text(@note.trim()), @is_counted)
     if copy current is some(old_key) {
@@ -59,7 +60,7 @@ pub view PhraseDialog(current: Text?) {
           spellcheck="false"
           value={edit @typed_key}
         />
-        <small class.danger={@problem is some(:taken | :clashes(_))}>{hint(@problem)}</small>
+        <small class.danger={@problem is not none and @problem != :blank}>{hint(@problem)}</small>
       </label>
       <label>
         <input type="checkbox" checked={edit @is_counted}/>
@@ -80,7 +81,7 @@ pub view PhraseDialog(current: Text?) {
       }
       <label>"Note for translators" <input value={edit @note}/></label>
       <footer>
-        if current is some(key) {
+        if current is some(key) and @problem != :phrase_is_gone {
           <button type="button" class="danger apart" on.click={delete(key)}>"Delete phrase"</button>
         }
         <button type="button" on.click={dialogs.close()}>"Cancel"</button>
@@ -94,6 +95,7 @@ fn hint(problem: KeyProblem?) -> Text {
   match problem {
     some(:taken) => "Another phrase has this key."
     some(:clashes(other)) => "This and {other} would be exported under the same name."
+    some(:phrase_is_gone) => "Another tab has renamed or deleted this phrase."
     else => "The name that your code looks it up by."
   }
 }
