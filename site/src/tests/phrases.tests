@@ -1,6 +1,7 @@
-import test_tabs { css, open_tab }
+import json
+import test_tabs { css, open_tab, role }
 import ../rules/sample { en, fr, pl }
-import ./steps { at, mark_in, text_in }
+import ./steps { at, import_into, mark_in, text_in }
 
 with test_tabs
 
@@ -52,4 +53,16 @@ test "a renamed counted phrase keeps its plural cells" {
   tab.type("Key", "trails")
   tab.click("Save")
   expect text_in(tab, at("trails", pl, form: :few)) == `{count} szlaki w pobliżu`
+}
+
+test "adding a note doesn't rename a key that ends in a space" {
+  tab = open_tab("/")
+  import_into(tab, "English", `{"Name: ": "Name: "}`)
+  tab.click(css(".phrase-key", text: "Name:"))
+  tab.type("Note for translators", "A label")
+  tab.click("Save")
+  tab.click("Export")
+  tab.click(role(:tab, "en"))
+  tab.click("Download en.json")
+  expect json.decode<Map<Text, Text>>(tab.downloads()[0].body).has("Name: ")
 }
