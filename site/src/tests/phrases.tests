@@ -66,3 +66,28 @@ test "adding a note doesn't rename a key that ends in a space" {
   tab.click("Download en.json")
   expect json.decode<Map<Text, Text>>(tab.downloads()[0].body).has("Name: ")
 }
+
+test "saving the settings changes just the one that was touched, whatever the others now are" {
+  set_time_limit(120s)
+  tab = open_tab("/")
+  var table = sample.hiking_app()
+  table.describe_phrase("map.download", " map ", "", false)
+  tab.store(:unsent, "catalog", json.encode(table))
+  tab.click(css(".phrase-key", text: "map"))
+
+  // Another tab changes the settings while they're open here.
+  var key = " map ", note = " Theirs "
+  table.describe_phrase(" map ", key, note, true)
+  tab.store(:unsent, "catalog", json.encode(table), is_heard: each(true, false))
+  if each(true, false) {
+    key = "map.save"
+    tab.type("Key", key)
+  } else {
+    note = "Ours"
+    tab.type("Note for translators", note)
+  }
+
+  tab.click("Save")
+  table.describe_phrase(" map ", key, note, true)
+  expect tab.stored(:unsent, "catalog") == json.encode(table)
+}
