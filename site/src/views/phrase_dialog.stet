@@ -12,18 +12,23 @@ import ../state/store
 pub view PhraseDialog(current: Text?) {
   live existing = store.table.phrases.get(current else "") else Phrase()
   var typed_key: Text = current else ""
-  var note = @existing.note
-  var is_counted = @existing.is_counted
+  var typed_note: Text? = none
+  var ticked: Bool? = none
   var texts = Map<Form, Text>()
+
+  // A setting that wasn't touched stays just as the table has it, which another tab may change.
+  live new_key: Text = if @typed_key == current { @typed_key } else { @typed_key.trim() }
+  live note: Text = if @typed_note is some(typed) { typed.trim() } else { @existing.note }
+  live is_counted = @ticked else @existing.is_counted
 
   live source = store.languages.at(source_id)
   live forms = Phrase(is_counted: @is_counted).forms(store.languages, source_id)
-  live problem = store.table.key_problem(@typed_key.trim(), @is_counted, current: current)
+  live problem = store.table.key_problem(@new_key, @is_counted, current: current)
 
   fn save() {
     store.catch_up()
     if @problem is not none { return }
-    (key, new_note, counted) = (Text(@typed_key.trim()), Text(@note.trim()), @is_counted)
+    (key, new_note, counted) = (copy @new_key, copy @note, @is_counted)
     if copy current is some(old_key) {
       language = cursor.place?.slot.language else source_id
       store.change(table => table.describe_phrase(old_key, key, new_note, counted))
@@ -63,7 +68,7 @@ pub view PhraseDialog(current: Text?) {
         <small class.danger={@problem is not none and @problem != :blank}>{hint(@problem)}</small>
       </label>
       <label>
-        <input type="checkbox" checked={edit @is_counted}/>
+        <input type="checkbox" checked={@is_counted} on.change={@ticked = checked}/>
         "Counted, with a cell for each plural form"
       </label>
       if current is none {
@@ -79,7 +84,7 @@ pub view PhraseDialog(current: Text?) {
           </label>
         }
       }
-      <label>"Note for translators" <input value={edit @note}/></label>
+      <label>"Note for translators" <input value={@typed_note else @existing.note} on.input={@typed_note = value}/></label>
       <footer>
         if current is some(key) and @problem != :phrase_is_gone {
           <button type="button" class="danger apart" on.click={delete(key)}>"Delete phrase"</button>
