@@ -101,3 +101,14 @@ test "no style changes a text's capitals or joins its lines" {
     else panic("there are two placeholders")
   expect upper.width > lower.width and upper.y > lower.y
 }
+
+test "the grid shows a final line break, or a character with no width, since an export has it" {
+  tab = open_tab("/")
+  cell = at("trail.parking", fr)
+  for pasted in ["Aire\r\n", "Ai\u{200b}re", "\u{feff}Aire"] {
+    select(tab, cell)
+    tab.paste(css(cell), pasted)
+    tab.press("enter")
+    expect tab.bounding_box(css("{cell} .odd-space")).width > 2.0
+  }
+}
