@@ -1,17 +1,16 @@
-// Splits a text so that the grid can point out its placeholders, and the spaces that would
-// otherwise go unseen. No character is added, dropped or replaced.
+// Splits a text so that the grid can point out its placeholders, and the spaces and other
+// characters that would otherwise go unseen. No character is added, dropped or replaced.
+import unicode
 
 pub type Kind = plain | placeholder | odd_space
 pub data Piece { kind: Kind, text: Str }
-
-const no_break_spaces: List<Text> = ["\u{a0}", "\u{202f}"]
 
 pub fn split(text: Str) -> List<Piece> {
   claim result.flat_map(piece => piece.text.bytes) == text.bytes
 
   var pieces = List<Piece>(), done = 0
   while done < text.size {
-    (kind, end) = piece_at(text.bytes, done)
+    (kind, end) = piece_at(text, done)
     pieces.push(Piece { kind, text: text[done..end] })
     done = end
   }
@@ -20,19 +19,33 @@ pub fn split(text: Str) -> List<Piece> {
 }
 
 // The kind of the piece that begins at `start`, and where it ends.
-fn piece_at(text: [u8], start: Int) -> (Kind, Int) {
-  if marked_at(text, start) is some(marked) { return marked }
-  var end = start + 1
-  while end < text.size and marked_at(text, end) is none { end += 1 }
-  (:plain, end)
+fn piece_at(text: Str, start: Int) -> (Kind, Int) {
+  for (offset, c) in unicode.char_indices(text[start..]) {
+    marked = marked_at(text.bytes, start + offset, c) else continue
+    return if offset == 0 { marked } else { (:plain, start + offset) }
+  }
+
+  (:plain, text.size)
 }
 
-fn marked_at(text: [u8], at: Int) -> (Kind, Int)? {
+fn marked_at(text: [u8], at: Int, c: Char) -> (Kind, Int)? {
   if placeholder_size(text[at..]) is some(size) { return (:placeholder, at + size) }
-  is_extra = at == 0 or at + 1 == text.size or text[at - 1] == ' '
-  if text[at] == '\t' or (text[at] is ' ' | '\n' and is_extra) { return (:odd_space, at + 1) }
-  space = try no_break_spaces.first_where(space => text[at..].starts_with(space))
-  (:odd_space, at + space.size)
+  is_odd = if c == ' ' {
+    at == 0 or text[at - 1] is ' ' | '\n' or at + 1 == text.size or text[at + 1] == '\n'
+  } else {
+    is_unseen(c)
+  }
+
+  if is_odd { (:odd_space, at + c.utf8_size()) } else { none }
+}
+
+fn is_unseen(c: Char) -> Bool {
+  // Joiners, variation selectors and a flag's tags show in the shapes of their neighbors, which a
+  // mark would break.
+  shapes_others = c is '\u{200c}' | '\u{200d}' | '\u{180e}' | '\u{e0020}'..='\u{e007f}'
+    or unicode.mark_category(c) is not none
+  unicode.category(c) is :space_separator | :line_separator | :paragraph_separator | :control
+    or (unicode.is_default_ignorable(c) and not shapes_others)
 }
 
 // A placeholder is a name in single or double braces, as in {name} or {{name}}.

@@ -1,5 +1,3 @@
-import unicode
-
 fn marked(text: Str) -> Text {
   split(text)
     .map(piece => if piece.kind == :plain { "{piece.text}" } else { "[{piece.text}]" })

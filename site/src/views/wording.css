@@ -10,6 +10,7 @@
 }
 
 .odd-space {
+  padding-inline-start: 0.2rem; /* A line break, for one, has no width to tint. */
   border-radius: 2px;
   background: color-mix(in srgb, var(--regional) 22%, transparent);
 }
