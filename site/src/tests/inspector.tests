@@ -1,4 +1,6 @@
+import json
 import test_tabs { css, open_tab }
+import ../rules/fixtures { place }
 import ../rules/sample { ar, ca, en, es, fr, fr_ca, pl }
 import ./steps { at, enter, is_selected, mark_in, select, start_typing, text_in }
 
@@ -65,4 +67,27 @@ test "trying a count picks each language's own form" {
   ]
   tab.type("Try a count", "-1")
   expect tab.is_visible("Enter a whole number, from 0 up.")
+}
+
+test "the side pane marks a change that's only in spaces or line breaks" {
+  tab = open_tab("/")
+  select(tab, at("trail.parking", fr))
+  for (before, after, mark) in [
+    ("a", "a\n", Text("Blank line added")),
+    ("a\n", "a", Text("Blank line removed")),
+    ("a", "\na", Text("Blank line added")),
+    ("a\r\nb", "a\nb", css("aside del")),
+    ("a b", "a\nb", Text("Paragraph split")),
+    ("a", "a ", Text("Space added")),
+    ("a b", "a\u{a0}b", Text("Kind of space changed")),
+    ("", "a", css("aside ins")),
+    ("a", "", css("aside del")),
+  ] {
+    var table = sample.hiking_app()
+    table.write(place("trail.parking", en), before)
+    table.write(place("trail.parking", fr), "Parking")
+    table.write(place("trail.parking", en), after)
+    tab.store(:unsent, "catalog", json.encode(table))
+    expect tab.is_visible(mark)
+  }
 }
