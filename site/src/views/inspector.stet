@@ -1,7 +1,7 @@
 // The pane that explains the selected cell.
 import icons { Icon }
 import extra/diff_view
-import extra/prose_diff
+import extra/prose_diff { Paragraph, Span }
 import ../rules/catalog { Place }
 import ../rules/cells { Cell }
 import ../rules/languages { LanguageId }
@@ -66,8 +66,8 @@ view Status(place: Place, phrase: Phrase, cell: Cell) {
     if @change is some(change) {
       <diff_view.Prose
         class="changes"
-        before={prose_diff.from_text(change.before)}
-        after={prose_diff.from_text(change.after)}
+        before={paragraphs(change.before)}
+        after={paragraphs(change.after)}
         whole_text={true}
       />
     }
@@ -76,6 +76,12 @@ view Status(place: Place, phrase: Phrase, cell: Cell) {
       <small><kbd>"Enter"</kbd> " saves and approves. " <kbd>"Esc"</kbd> " cancels."</small>
     }
   </section>
+}
+
+// `prose_diff.from_text` would drop a final line break or a carriage return, which may be the change.
+fn paragraphs(text: Str) -> List<Paragraph> {
+  if text.is_empty() { return [] }
+  text.split('\n').list().map(line => Paragraph { spans: [Span { text: line }] })
 }
 
 fn explain(phrase: Phrase, cell: Cell, change: Change?) -> Text {
