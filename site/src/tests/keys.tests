@@ -23,3 +23,36 @@ test "Alt+D, which goes to the address bar, doesn't type over a cell" {
   tab.reload()
   expect text_in(tab, at("map.download", fr)) == "Téléchargez cette carte avant de partir"
 }
+
+test "a key that's held saves nothing after its first press" {
+  set_time_limit(120s)
+  key = each("backspace", "delete", "enter", "space", "x")
+  tab = open_tab("/")
+  tab.type("Search", "this")
+  select(tab, at("map.download", en))
+  tab.key_down(key)
+  saved = tab.stored(:unsent, "catalog")
+  for _ in 0..3 { tab.key_repeat(key) }
+  tab.key_up(key)
+  expect tab.stored(:unsent, "catalog") == saved
+}
+
+test "no letter or digit begins an edit as part of a shortcut" {
+  set_time_limit(120s)
+  tab = open_tab("/")
+  for modifier in ["alt", "ctrl", "meta"] {
+    for key in "adefhsx019".chars {
+      tab.press("{modifier}+{key}")
+      expect tab.count(css("#editor")) == 0
+    }
+  }
+}
+
+test "a character that's typed with AltGr or Option does begin one" {
+  tab = open_tab("/")
+  for (keys, typed) in [("ctrl+alt+ł", "ł"), ("alt+œ", "œ"), ("alt+@", "@")] {
+    tab.press(keys)
+    expect tab.value(css("#editor")) == typed
+    tab.press("escape")
+  }
+}
