@@ -4,8 +4,7 @@ import ./commands
 import ./cursor
 
 pub fn press_on_cell(event: KeyEvent) {
-  // Windows reports AltGr, which types letters such as ł, as Ctrl and Alt together.
-  is_command = event.meta or (event.ctrl and not event.alt)
+  is_command = is_shortcut(event)
   if is_command and event.key == "c" { return copy_cell() }
   if is_command or event.key == " " { return commands.press(event, true) }
   match event.key {
@@ -14,12 +13,19 @@ pub fn press_on_cell(event: KeyEvent) {
     "ArrowLeft" => cursor.move(:left)
     "ArrowRight" => cursor.move(:right)
     "Enter" | "F2" => if not event.repeat { cursor.begin() }
-    "Delete" | "Backspace" => cursor.set_wording("")
+    "Delete" | "Backspace" => if not event.repeat { cursor.set_wording("") }
     key if key.char_count() == 1 => cursor.begin(typed: key)
     else => return
   }
 
   event.prevent_default()
+}
+
+// Windows reports AltGr, which types letters such as ł, as Ctrl and Alt together. A Mac types œ or @
+// with Alt alone, but not a plain letter or digit.
+fn is_shortcut(event: KeyEvent) -> Bool {
+  is_plain = event.key.size == 1 and event.key[0] is 'a'..='z' | 'A'..='Z' | '0'..='9'
+  event.meta or if event.alt { is_plain } else { event.ctrl }
 }
 
 pub fn press_in_editor(event: KeyEvent) {
