@@ -4,9 +4,8 @@ import ./commands
 import ./cursor
 
 pub fn press_on_cell(event: KeyEvent) {
-  is_command = is_shortcut(event)
-  if is_command and event.key == "c" { return copy_cell() }
-  if is_command or event.key == " " { return commands.press(event, true) }
+  if is_copy(event) { return copy_cell() }
+  if is_shortcut(event) or event.key == " " { return commands.press(event, true) }
   match event.key {
     "ArrowUp" => cursor.move(:up)
     "ArrowDown" => cursor.move(:down)
@@ -21,12 +20,14 @@ pub fn press_on_cell(event: KeyEvent) {
   event.prevent_default()
 }
 
-// Windows reports AltGr, which types letters such as ł, as Ctrl and Alt together. A Mac types œ or @
-// with Alt alone, but not a plain letter or digit.
+// Windows reports AltGr, which types letters such as ł, as Ctrl and Alt together. A Mac types œ or
+// @ with Alt alone, but not a plain letter or digit.
 fn is_shortcut(event: KeyEvent) -> Bool {
   is_plain = event.key.size == 1 and event.key[0] is 'a'..='z' | 'A'..='Z' | '0'..='9'
   event.meta or if event.alt { is_plain } else { event.ctrl }
 }
+
+fn is_copy(event: KeyEvent) -> Bool { is_shortcut(event) and event.key == "c" }
 
 pub fn press_in_editor(event: KeyEvent) {
   match event.key {
