@@ -1,5 +1,6 @@
 // What the keys do in a cell. They're a spreadsheet's.
 import browser
+import widgets/shortcuts
 import ./commands
 import ./cursor
 
@@ -27,7 +28,7 @@ fn is_shortcut(event: KeyEvent) -> Bool {
   event.meta or if event.alt { is_plain } else { event.ctrl }
 }
 
-fn is_copy(event: KeyEvent) -> Bool { is_shortcut(event) and event.key == "c" }
+fn is_copy(event: KeyEvent) -> Bool { shortcuts.keys_of(event) == "mod+c" }
 
 pub fn press_in_editor(event: KeyEvent) {
   match event.key {
