@@ -18,7 +18,8 @@ pub live is_unreadable = @saved.is_unreadable
 pub live can_undo = @history.can_undo()
 pub live can_redo = @history.can_redo()
 
-// A tab can miss the news of another's save, so call this before asking whether a change can be made.
+// A tab can miss the news of another's save, so call this before asking whether a change can be
+// made.
 pub fn catch_up() { @saved.read_again() }
 
 pub fn change<R: Owned, E>(make_change: pure fn(edit Catalog) -> R fails E) -> R fails E {

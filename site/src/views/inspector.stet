@@ -78,7 +78,8 @@ view Status(place: Place, phrase: Phrase, cell: Cell) {
   </section>
 }
 
-// `prose_diff.from_text` would drop a final line break or a carriage return, which may be the change.
+// `prose_diff.from_text` would drop a final line break or a carriage return, which may be the
+// change.
 fn paragraphs(text: Str) -> List<Paragraph> {
   if text.is_empty() { return [] }
   text.split('\n').list().map(line => Paragraph { spans: [Span { text: line }] })

@@ -84,7 +84,10 @@ pub view PhraseDialog(current: Text?) {
           </label>
         }
       }
-      <label>"Note for translators" <input value={@typed_note else @existing.note} on.input={@typed_note = value}/></label>
+      <label>
+        "Note for translators"
+        <input value={@typed_note else @existing.note} on.input={@typed_note = value}/>
+      </label>
       <footer>
         if current is some(key) and @problem != :phrase_is_gone {
           <button type="button" class="danger apart" on.click={delete(key)}>"Delete phrase"</button>
