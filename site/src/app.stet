@@ -46,10 +46,19 @@ const stacked = [
   Pane { label: "Selected cell", size: 250, least: 80, collapses: true },
 ]
 
+// The panes have no `key`, since drawing them afresh would take the focus from the grid.
 view Workspace() {
+  var sizes = List<Int>()
+
+  task forget_sizes {
+    restart on screen.is_narrow
+
+    @sizes = []
+  }
+
   <div class="workspace">
     <Panes
-      key={screen.is_narrow}
+      sizes={edit @sizes}
       panes={if screen.is_narrow { stacked } else { side_by_side }}
       is_stacked={screen.is_narrow}
     >

@@ -52,9 +52,12 @@ pub fn go_to(target: Place) {
   keep()
   @chosen = target
   listing.set_cursor_row(target.phrase)
-  Window.reveal_row("grid", target.phrase)
-  Window.focus(listing.cell_id(target))
-  Window.scroll_into_view(listing.cell_id(target))
+
+  // The edit that was just saved may have taken the target out of the search.
+  reached = copy (@place else return)
+  Window.reveal_row("grid", reached.phrase)
+  Window.focus(listing.cell_id(reached))
+  Window.scroll_into_view(listing.cell_id(reached))
 }
 
 // Goes to a cell that a filter may be hiding.

@@ -59,3 +59,15 @@ test "nothing that a person presses at random makes the page panic" {
   set_time_limit(120s)
   open_tab("/").run_random_steps(80)
 }
+
+test "the side pane goes below the grid and back, and a dragged width doesn't become its height" {
+  tab = open_tab("/")
+  width = tab.bounding_box(css("aside")).width
+  tab.press_in(css("[role=separator][aria-label=Grid]"), "home")
+  expect tab.bounding_box(css("aside")).width > width
+  tab.resize(700, 800)
+  (grid, pane) = (tab.bounding_box(css("#grid")), tab.bounding_box(css("aside")))
+  expect pane.y >= grid.y + grid.height and pane.y == 800.0 - 250.0
+  tab.resize(1280, 800)
+  expect tab.bounding_box(css("aside")).width == width
+}

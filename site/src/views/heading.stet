@@ -4,6 +4,7 @@ import widgets/menus
 import widgets/toasts
 import ../rules/languages { LanguageId, source_id }
 import ../rules/progress { Tally }
+import ../state/cursor
 import ../state/dialogs
 import ../state/store
 import ../state/work
@@ -63,6 +64,8 @@ action remove(code: Text, name: Text) {
     store.change(table => table.remove_language(table.languages.id_of(code) else return)) catch _ {
       toasts.show("Another language now depends on {name}.", kind: :error)
     }
+
+    cursor.refocus()
   }
 }
 
