@@ -91,3 +91,10 @@ test "the side pane marks a change that's only in spaces or line breaks" {
     expect tab.is_visible(mark)
   }
 }
+
+test "Inherit again works in the middle of an edit" {
+  tab = open_tab("/")
+  start_typing(tab, at("share.email", fr_ca), "Parta")
+  tab.click("Inherit again")
+  expect text_in(tab, at("share.email", fr_ca)) == "Partager par e-mail"
+}
