@@ -98,3 +98,36 @@ test "Inherit again works in the middle of an edit" {
   tab.click("Inherit again")
   expect text_in(tab, at("share.email", fr_ca)) == "Partager par e-mail"
 }
+
+test "a button in the pane or the grid saves an open edit, and then does its own job" {
+  set_time_limit(120s)
+  (cell, button, outcome) = each(
+    (at("share.email", fr_ca), Text("Still right"), css(".selected .regional")),
+    (at("share.email", fr_ca), Text("Edit"), css("#editor")),
+    (at("map.download", fr_ca), Text("Go to French"), css("{at("map.download", fr)}.selected")),
+    (
+      at("account.sign_out", fr_ca),
+      Text("Go to French"),
+      css("{at("account.sign_out", fr)}.selected"),
+    ),
+    (at("trail.parking", en), Text("Phrase settings"), css("dialog")),
+    (at("trail.parking", en), css(".phrase-key", text: "share.email"), css("dialog")),
+  )
+  tab = open_tab("/")
+  start_typing(tab, cell, "Something else entirely")
+  tab.click(button)
+  expect tab.is_visible(outcome)
+  tab.press("escape")
+  expect text_in(tab, cell) == "Something else entirely"
+}
+
+test "a button acts on the cell that was being edited, even if that takes it out of the search" {
+  tab = open_tab("/")
+  enter(tab, at("trail.parking", fr_ca), "Stationnement, courriel")
+  tab.type("Search", "courriel")
+  start_typing(tab, at("share.email", fr_ca), "Parta")
+  tab.click("Inherit again")
+  tab.type("Search", "")
+  expect text_in(tab, at("trail.parking", fr_ca)) == "Stationnement, courriel"
+  expect mark_in(tab, at("share.email", fr_ca)) == "Inherited"
+}
