@@ -27,11 +27,12 @@ pub live editing = if @draft is some(draft)
 }
 
 // An edit isn't ended by a blur, since that also comes when someone turns to a dictionary in
-// another window.
+// another window. The buttons in the grid and the side pane end it themselves, or they'd move
+// between the press and the click.
 task keep_on_press_outside {
   run while @draft is not none
 
-  await Window.wait_for_press_outside(".cell")
+  await Window.wait_for_press_outside(".cell, .phrase-key, aside button")
   keep()
 }
 
@@ -119,15 +120,16 @@ pub fn cancel() {
 
 pub fn approve() {
   if @cell?.state != :changed { return }
-  keep()
   seen = copy (@sighting else return)
+  keep()
   store.change(table => sightings.approve(edit table, seen))
   refocus()
 }
 
-pub fn set_wording(text: Str) {
+pub fn clear() {
+  seen = copy (@sighting else return)
   keep()
-  write(copy (@sighting else return), text)
+  write(seen, "")
   refocus()
 }
 

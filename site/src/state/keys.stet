@@ -13,7 +13,7 @@ pub fn press_on_cell(event: KeyEvent) {
     "ArrowLeft" => cursor.move(:left)
     "ArrowRight" => cursor.move(:right)
     "Enter" | "F2" => if not event.repeat { cursor.begin() }
-    "Delete" | "Backspace" => if not event.repeat { cursor.set_wording("") }
+    "Delete" | "Backspace" => if not event.repeat { cursor.clear() }
     key if key.char_count() == 1 => cursor.begin(typed: key)
     else => return
   }

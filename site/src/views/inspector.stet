@@ -131,7 +131,7 @@ view Actions(place: Place, phrase: Phrase, cell: Cell, change: Change?) {
       if cell.is_inherited { "Type over" } else { "Edit" }
     </button>
     if not cell.is_inherited and store.languages.parent(cell.slot.language) is not none {
-      <button class="small" on.click={cursor.set_wording("")}>
+      <button class="small" on.click={cursor.clear()}>
         <Icon name={icons.corner_down_right}/>"Inherit again"
       </button>
     }
