@@ -1,6 +1,6 @@
 import test_tabs { css, open_tab }
 import ../rules/sample { ca, en, es, fr, fr_ca, pl }
-import ./steps { at, enter, is_selected, mark_in, select, start_typing, text_in }
+import ./steps { at, enter, import_into, is_selected, mark_in, select, start_typing, text_in }
 
 with test_tabs
 
@@ -155,4 +155,25 @@ test "an edit that can't be saved is reported" {
   tab.set_storage_full(true)
   enter(tab, at("trail.parking", fr), "Aire")
   expect tab.is_visible("Your changes couldn't be saved on this device.")
+}
+
+test "the browser asks before leaving just while there's work that couldn't be saved" {
+  set_time_limit(120s)
+  tab = open_tab("/")
+  tab.set_storage_full(true)
+  if each(true, false) {
+    enter(tab, at("trail.parking", fr), "Aire")
+  } else {
+    import_into(tab, "French", `{"trail.parking": "Aire"}`)
+  }
+
+  is_saved_later = each(false, true)
+  if is_saved_later {
+    tab.set_storage_full(false)
+    enter(tab, at("trail.parking", es), "Zona")
+  }
+
+  tab.reload()
+  expect tab.browser_messages().has("Leave site?") == not is_saved_later
+  expect (text_in(tab, at("trail.parking", fr)) == "Aire") == is_saved_later
 }
