@@ -1,4 +1,5 @@
 // The table, which is saved in the browser and is the same in every tab.
+import router
 import storage
 import extra/undo
 import ../rules/catalog { Catalog }
@@ -17,6 +18,12 @@ pub live languages = @table.languages
 pub live is_unreadable = @saved.is_unreadable
 pub live can_undo = @history.can_undo()
 pub live can_redo = @history.can_redo()
+
+task guard_unsaved_work {
+  run while @saved.has_failed
+
+  await router.ask_before_leaving("Leave without saving?")
+}
 
 // A tab can miss the news of another's save, so call this before asking whether a change can be
 // made.
