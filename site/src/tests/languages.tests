@@ -63,3 +63,12 @@ test "removing a language that another tab is typing in doesn't put that text el
   expect text_in(typist, at("trail.parking", en)) == "Parking lot"
   expect typist.is_visible("Another tab removed that cell, so this wasn’t saved: Postój")
 }
+
+test "typing a language's name doesn't replace the code that was typed for it" {
+  tab = open_tab("/")
+  tab.click("Add a language")
+  tab.type("Code", "pt-PT")
+  tab.type("Name", "Portuguese (Portugal)")
+  tab.click("Add")
+  expect tab.texts(css("th code")).last() == "pt-PT"
+}
