@@ -1,5 +1,9 @@
+import json
 import test_tabs { css, open_tab, role }
-import ../rules/sample { en, pl }
+import ../rules/catalog { Catalog }
+import ../rules/languages { Origin }
+import ../rules/plurals { PluralRule }
+import ../rules/sample { en, es, pl }
 import ./steps { at, enter, mark_in, start_typing, text_in }
 
 with test_tabs
@@ -71,4 +75,22 @@ test "typing a language's name doesn't replace the code that was typed for it" {
   tab.type("Name", "Portuguese (Portugal)")
   tab.click("Add")
   expect tab.texts(css("th code")).last() == "pt-PT"
+}
+
+test "a name that's recognized fills in only the fields that weren't set by hand" {
+  set_time_limit(120s)
+  (field, choice, code, plurals, origin) = each(
+    ("Code", "es-419", "es-419", PluralRule.english, Origin.regional(es)),
+    ("Translated from", "Polish", "es-MX", PluralRule.english, Origin.translated(pl)),
+    ("Plural forms", "Like Japanese: other", "tr", PluralRule.japanese, Origin.translated(en)),
+    ("Name", "French (Belgium)", "tr", PluralRule.english, Origin.translated(en)),
+  )
+  tab = open_tab("/")
+  tab.click("Add a language")
+  tab.type(field, choice)
+  tab.type("Name", if code == "tr" { "Turkish" } else { "Spanish (Mexico)" })
+  tab.press_in("Code", "enter")
+  saved = json.decode<Catalog>(tab.stored(:unsent, "catalog") else panic("it was added"))
+  language = saved.languages.at(added)
+  expect language.code == code and language.plurals == plurals and language.origin == origin
 }
