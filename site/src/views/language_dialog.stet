@@ -12,6 +12,7 @@ pub view LanguageDialog() {
   var typed = language_fields.blank
   var is_regional = false
   var upstream: LanguageId = source_id
+  var is_origin_chosen = false
 
   live code = Code.of(@typed.code.trim())
   live is_taken = store.languages.has_code(@typed.code.trim())
@@ -21,6 +22,7 @@ pub view LanguageDialog() {
     and store.languages.by_id.has(@upstream)
 
   fn suggest_origin() {
+    if @is_origin_chosen { return }
     parent = known_languages.likely_parent(@typed.code, store.languages)
     if parent is not none or @is_regional { @upstream = parent else source_id }
     @is_regional = parent is not none
@@ -47,13 +49,13 @@ pub view LanguageDialog() {
     <form on.submit={add()}>
       <NameAndCode typed={edit @typed} is_taken={@is_taken} on.recognize={suggest_origin()}/>
       <label>
-        <input type="checkbox" checked={edit @is_regional}/>
+        <input type="checkbox" checked={edit @is_regional} on.change={@is_origin_chosen = true}/>
         "Regional, so it inherits until typed over"
       </label>
       relation = if @is_regional { "Inherits from" } else { "Translated from" }
       <label>
         {relation}
-        <select aria-label={relation} value={edit @upstream}>
+        <select aria-label={relation} value={edit @upstream} on.change={@is_origin_chosen = true}>
           for id in store.languages.in_order() {
             <option value="{id}">{store.languages.at(id).name}</option>
           }

@@ -7,8 +7,14 @@ import ../rules/plurals { PluralRule }
 pub const blank = Known { code: "", name: "", plurals: :english }
 
 pub view NameAndCode(edit typed: Known, is_taken: Bool = false, on.recognize) {
+  var suggested = blank
+
+  // A field that differs from the last suggestion was set by hand, and stays.
   fn fill_in(known: Known) {
-    @typed = known
+    @typed.name = known.name
+    if @typed.code == @suggested.code or @typed.code.is_blank() { @typed.code = known.code }
+    if @typed.plurals == @suggested.plurals { @typed.plurals = known.plurals }
+    @suggested = known
     on.recognize()
   }
 
