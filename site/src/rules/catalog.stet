@@ -170,6 +170,11 @@ pub fn Catalog.remove_phrase(edit self, key: Str) {
 pub fn Catalog.add_language(edit self, take language: Language) -> LanguageId {
   claim identical(@phrases, old @phrases)
   claim every id, other in old @languages.by_id { @languages.by_id.get(id) == other }
+  claim if succeeds {
+    not (old @languages).by_id.has(result)
+      and @languages.by_id.get(result) is some(added)
+      and added.origin == old language.origin
+  }
 
   @languages.add(language)
 }
