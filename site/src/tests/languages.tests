@@ -94,3 +94,12 @@ test "a name that's recognized fills in only the fields that weren't set by hand
   language = saved.languages.at(added)
   expect language.code == code and language.plurals == plurals and language.origin == origin
 }
+
+test "ticking Regional first still lets the name suggest the parent" {
+  tab = open_tab("/")
+  tab.click("Add a language")
+  tab.click("Regional, so it inherits until typed over")
+  tab.type("Name", "Spanish (Mexico)")
+  tab.press_in("Code", "enter")
+  expect text_in(tab, at("trail.parking", added)) == "Aparcamiento"
+}

@@ -12,7 +12,8 @@ pub view LanguageDialog() {
   var typed = language_fields.blank
   var is_regional = false
   var upstream: LanguageId = source_id
-  var is_origin_chosen = false
+  var is_regional_chosen = false
+  var is_upstream_chosen = false
 
   live code = Code.of(@typed.code.trim())
   live is_taken = store.languages.has_code(@typed.code.trim())
@@ -22,10 +23,10 @@ pub view LanguageDialog() {
     and store.languages.by_id.has(@upstream)
 
   fn suggest_origin() {
-    if @is_origin_chosen { return }
+    if @is_upstream_chosen { return }
     parent = known_languages.likely_parent(@typed.code, store.languages)
     if parent is not none or @is_regional { @upstream = parent else source_id }
-    @is_regional = parent is not none
+    if not @is_regional_chosen { @is_regional = parent is not none }
   }
 
   fn add() {
@@ -49,13 +50,13 @@ pub view LanguageDialog() {
     <form on.submit={add()}>
       <NameAndCode typed={edit @typed} is_taken={@is_taken} on.recognize={suggest_origin()}/>
       <label>
-        <input type="checkbox" checked={edit @is_regional} on.change={@is_origin_chosen = true}/>
+        <input type="checkbox" checked={edit @is_regional} on.change={@is_regional_chosen = true}/>
         "Regional, so it inherits until typed over"
       </label>
       relation = if @is_regional { "Inherits from" } else { "Translated from" }
       <label>
         {relation}
-        <select aria-label={relation} value={edit @upstream} on.change={@is_origin_chosen = true}>
+        <select aria-label={relation} value={edit @upstream} on.change={@is_upstream_chosen = true}>
           for id in store.languages.in_order() {
             <option value="{id}">{store.languages.at(id).name}</option>
           }
