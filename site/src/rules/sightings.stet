@@ -1,6 +1,7 @@
 // Saving what someone decided about a cell. Another tab may have changed the table since they saw
 // it, and they can only vouch for what they saw.
 import ./catalog { Catalog, Place }
+import ./import_meaning { keeps_other_columns }
 import ./languages { Languages }
 import ./meaning
 import ./phrases { Phrase, Wording }
@@ -9,6 +10,15 @@ import ./phrases { Phrase, Wording }
 pub data Sighting { place: Place, phrase: Phrase, languages: Languages }
 
 pub fn of(table: Catalog, place: Place) -> Sighting? {
+  // Every cell of the grid can be saved to, for as long as its table hasn't changed.
+  claim if meaning.has_cell(table, place) {
+    result is some(seen)
+      and seen.is_in(table)
+      and seen.place == place
+      and table.phrases.get(place.phrase) == seen.phrase
+      and seen.languages == table.languages
+  }
+
   Sighting { place, phrase: try table.phrases.get(place.phrase), languages: table.languages }
 }
 
@@ -29,6 +39,8 @@ pub fn save(edit table: Catalog, seen: Sighting, text: Str) {
     identical(table, old table)
   }
 
+  claim keeps_other_columns(old table, table, seen.place.slot.language)
+  claim every key, _ in table.phrases { (old table).phrases.has(key) }
   claim every place: Place {
     place == seen.place or wording_at(table, place) == wording_at(old table, place)
   }
