@@ -7,9 +7,19 @@ It's written in Stet, whose pages are experimental, and has only been tried in C
     stet run --watch    # serves it, and prints the address
     stet prove && stet test
 
+## Questions for the owner
+
+The brief doesn't settle these, and each can let wrong or missing wording through.
+
+1. **Should an imported text count as approved?** It does, against today's source, since a file doesn't say what it was translated from. So a translation of a source that changed while the file was out shows as up to date, and an old regional export turns its parent's former wording into the region's own. Imported texts could wait for review instead.
+2. **Should a translation that came before the language above it follow that language later?** Catalan that's typed or imported while Spanish is empty follows English, and no edit of the Spanish marks it. It could go stale when the Spanish is first written.
+3. **Should French, Spanish, Catalan, Italian and Portuguese have a `many` cell?** CLDR gives them one for round millions. It's left out, so an export has no `key_many`, and an import skips it. Adding it means one more cell in each counted phrase.
+4. **Should opening a colleague's table merge it with this one?** It replaces it, after a warning, so two people can't work apart at the same time.
+5. **Should a saved table that can't be read be offered as a file?** The page warns, and shows the sample. At the next edit, the old text moves to `catalog.unread` in the browser's storage, where only a developer can get at it.
+
 ## Using it
 
-- **Type over a cell** to replace it, or press Enter to edit it. Enter saves and approves, and Escape cancels. Delete clears a cell, so that a regional one inherits again.
+- **Type over a cell** to replace it, or press Enter to edit it. Enter saves and approves, and Escape cancels. Delete clears a cell, so that a regional one inherits again. With an input method, as for Japanese, press Enter first.
 - **Space jumps to the next cell that needs work.** Ctrl+Enter saves or approves, and then jumps.
 - **The side pane** shows the changed words, the way from the source to the selected cell, and any placeholder that was left out. For a counted phrase, it tries a number in every language.
 - **Export** gives one language as a JSON file, with plural forms named `key_one`, `key_other` and so on. A column's menu imports such a file.
@@ -19,18 +29,19 @@ It's written in Stet, whose pages are experimental, and has only been tried in C
 
 1. **A translation is stale exactly when the text it was approved against has changed or is itself stale.** Each translation keeps a copy of that text, and staleness is worked out from the copy. So changing a source back clears its marks, and approving Spanish unchanged clears the Catalan that was made from it.
 2. **Editing a parent never overwrites regional wording.** Whether that wording goes stale is up to rule 1. It does if it was approved against the parent's text. If it was typed while the parent had none, it was approved against a language further up, and follows that one until it's typed or approved again.
-3. **Exported text matches what the grid shows, character for character.** Inherited and stale texts are included, and missing cells are left out. Nothing is trimmed, and the grid tints spaces that are easy to miss.
+3. **Exported text matches what the grid shows, character for character.** Inherited and stale texts are included, and missing cells are left out. Nothing is trimmed, and the grid tints line breaks, spaces that are easy to miss, and characters that have no width, except joiners and the like, which shape their neighbors.
 
 Where the brief is silent, the page does this:
 
 - Only a regional language falls back. An empty cell in any other is missing.
-- A plural form is translated from the same form upstream, or from `other` if there's no such form. A regional language has its parent's forms. The `many` that French, Spanish, Catalan, Italian and Portuguese have for round millions is left out.
+- A plural form is translated from the same form upstream, or from `other` if there's no such form. A regional language has its parent's forms.
 - If the language in between has no text yet, a translation is approved against the nearest one that has, or else the source.
 - The jump keeps to the rows and columns that show. It passes over cells that inherit, or that only wait on another language, since their work is elsewhere.
 - An import leaves alone a text that its cell already shows. Any other counts as typed and approved, even if the file is an old one. Nested names are joined with dots, and a file that then has a name twice is refused.
-- A language's origin and plural forms are fixed when it's added.
+- A language's name, code, origin and plural forms are fixed when it's added.
+- An edit is approved against its original as that was when the edit began, so it's saved as stale if another tab has reworded that since. If another tab takes its cell away, a notice quotes what was typed.
 - Undo has 50 steps, and forgets them at a reload or when another tab changes the table. If two tabs edit the same cell, or save within a few milliseconds of each other, the later save wins.
-- The browser has room for about 5 MB, and the page says if a save fails. It's been tried with 1,000 phrases in eight languages, where a save took about a quarter of a second.
+- The browser has room for about 5 MB, and if a save fails, the page says so and asks before it's closed. It's been tried with 1,000 phrases in eight languages, where a save took about a quarter of a second.
 
 ## What's proved, and what's only tested
 
@@ -39,11 +50,11 @@ The proofs are of the code in site/src/rules, for every table, and for calls tha
 | | Proved | Only tested |
 |-|-|-|
 | Staleness | A cell's text and its stale mark follow rule 1 and inheritance, as meaning.stet words them. Changing a cell's text makes stale every up-to-date translation that was made from it, through any number of languages, and changes no text or mark upstream. | The counts and percentages in the headings. |
-| Approval | What's written in a cell is approved against the nearest language above it that shows a text, its own or inherited, or else the source. It takes the same plural form there if that language has it, and otherwise `other`. It's then stale only if that text is. | Which keys and buttons approve. |
+| Approval | What's written in a cell is approved against the nearest language above it that shows a text, its own or inherited, or else the source. It takes the same plural form there if that language has it, and otherwise `other`. It's then stale only if that text is. If the table has changed since the row was seen, the approval is of the text that was seen. Approving alone changes nobody's words. | Which keys and buttons approve, and that they pass on the row that was on the screen. |
 | Editing | Writing in a cell gives it that text, or clears it, and leaves every other cell's own wording as it was. | That the editor passes on what was typed, to the right cell. |
 | Importing | An import changes no other language's own wording, so a parent's file never overwrites a region's. Each cell that was already there takes the file's text as if it were typed, and is left alone if the file's is absent, empty or what it shows already. So an export's texts change nothing when they come straight back. Only the source's file adds phrases. | Reading the names and texts from a file, character for character. Which phrases the source's file adds, and their texts. The counts in the report. |
-| Exporting | An exported file, read back as JSON, has each text of its column under that cell's name, and nothing else. Splitting a text to color its placeholders adds and drops no character. | That the page draws those characters and downloads that file. The spelling of `_one` and the other suffixes. |
-| Phrases and languages | Adding or renaming a phrase, or adding a language, loses no wording or approval. Removing either loses only its own. A language can be removed exactly when it isn't the source and none depends on it. | Which keys and codes are accepted. The order of rows and columns. |
+| Exporting | An exported file, read back as JSON, has each text of its column under that cell's name, and nothing else. Splitting a text to color its placeholders adds and drops no character. | That the page draws those characters, tints the unseen ones and downloads that file. The spelling of `_one` and the other suffixes. |
+| Phrases and languages | Adding or renaming a phrase, or adding a language, loses no wording or approval. Removing either loses only its own. A language can be removed exactly when it isn't the source and none depends on it. | Which keys and codes are accepted, since the claims would let them all be refused. The order of rows and columns. |
 | Plural forms | A counted phrase has a cell for each of its language's forms and no other, and every whole count takes one of them. From 100 up, only the last two digits matter. | That they're the forms a speaker would use. Every suggested language is compared with Unicode's CLDR 48 for the counts from 0 to 199. |
 | Changed words | Every stale cell has an old and a new text to compare, and they differ. If it's the cell's own original that changed, they're that text as it was approved and as it is now. | That a cell which waits on another shows that one's change. Marking the words. |
 | The jump | It's given every cell of the rows and columns that show. It finds the next that's missing or whose original changed, unless that inherits, and skips none. | Which rows and columns show, their order, and where it starts. That one round leaves nothing stale or missing. |
