@@ -1,7 +1,8 @@
-import test_tabs { BrowserTab, css, open_tab }
+import json
+import test_tabs { BrowserTab, css, open_tab, role }
 import ../rules/languages { LanguageId }
 import ../rules/sample { ca, en, es, fr, fr_ca }
-import ./steps { at, drop, select }
+import ./steps { at, drop, import_into, select }
 
 with test_tabs
 
@@ -15,6 +16,21 @@ fn forms_in(tab: BrowserTab, language: LanguageId) -> Text {
 fn try_count(tab: BrowserTab, count: Int) -> Text {
   tab.type("Try a count", "{count}")
   tab.texts(css(".preview dt")).join(", ")
+}
+
+fn exported(tab: BrowserTab, code: Str) -> Map<Text, Text> {
+  tab.click("Export")
+  tab.click(role(:tab, code))
+  tab.click("Download {code}.json")
+  tab.click("Close")
+  files = tab.downloads()
+  json.decode<Map<Text, Text>>(files[files.size - 1].body)
+}
+
+test "a French file's `many` is imported, and exported again" {
+  tab = open_tab("/")
+  import_into(tab, "French", `{"trail.nearby_many": "{count} de chemins"}`)
+  expect exported(tab, "fr").get("trail.nearby_many") == `{count} de chemins`
 }
 
 test "a table that was saved earlier opens with the forms that it had" {
