@@ -2,8 +2,14 @@ import ./fixtures { fr, seven_languages }
 import ./plurals { Form }
 
 // What Intl.PluralRules answers with CLDR 48, so none of it comes from this project's rules. Each
-// paragraph has some language codes, their forms, and a letter for each count from 0 to 199.
+// paragraph has some language codes, their forms, and a letter for each count from 0 to 199. Its
+// last line is Chromium 156's answer for each of `large_counts`.
 const cldr: [u8] = embed "cldr_plurals.txt"
+
+const large_counts: List<Size> = [
+  1000, 100_000, 999_999, 1_000_000, 1_000_001, 1_000_002, 1_000_100, 1_500_000, 2_000_000,
+  10_000_000, 1_000_000_000, 1_000_000_000_000,
+]
 
 table letter(form: Form) -> Str {
   :zero  => "0"
@@ -14,19 +20,16 @@ table letter(form: Form) -> Str {
   :other => "."
 }
 
-// CLDR gives these a `many` for round millions, which the page leaves out.
-const romance: List<Text> = ["ca", "es", "fr", "it", "pt"]
-
 test "every suggested language has CLDR's plural forms, and each count takes CLDR's" {
   known = all[each(0..all.size)]
   lines = cldr.utf8_lossy().lines()
   at = lines.find_where(line => " {line} ".contains(" {known.code} "))
     else panic("this language isn't in cldr_plurals.txt")
-  is_romance = romance.has(known.code.cut('-').0)
-  expect known.plurals.forms().map(form => Text(form.name)).join(" ")
-    == if is_romance { lines[at + 1].replace(" many", "") } else { Text(lines[at + 1]) }
+  expect known.plurals.forms().map(form => Text(form.name)).join(" ") == lines[at + 1]
   expect List.filled_by(200, count => Text(letter(known.plurals.form_for(count)))).join("")
     == "{lines[at + 2]}{lines[at + 3]}"
+  expect large_counts.map(count => Text(letter(known.plurals.form_for(count)))).join("")
+    == lines[at + 4]
 }
 
 test "every plural rule has a suggested language, and so is compared with CLDR" {
