@@ -13,9 +13,8 @@ The brief doesn't settle these, and each can let wrong or missing wording throug
 
 1. **Should an imported text count as approved?** It does, against today's source, since a file doesn't say what it was translated from. So a translation of a source that changed while the file was out shows as up to date, and an old regional export turns its parent's former wording into the region's own. Imported texts could wait for review instead.
 2. **Should a translation that came before the language above it follow that language later?** Catalan that's typed or imported while Spanish is empty follows English, and no edit of the Spanish marks it. It could go stale when the Spanish is first written.
-3. **Should French, Spanish, Catalan, Italian and Portuguese have a `many` cell?** CLDR gives them one for round millions. It's left out, so an export has no `key_many`, and an import skips it. Adding it means one more cell in each counted phrase.
-4. **Should opening a colleague's table merge it with this one?** It replaces it, after a warning, so two people can't work apart at the same time.
-5. **Should a saved table that can't be read be offered as a file?** The page warns, and shows the sample. At the next edit, the old text moves to `catalog.unread` in the browser's storage, where only a developer can get at it.
+3. **Should opening a colleague's table merge it with this one?** It replaces it, after a warning, so two people can't work apart at the same time.
+4. **Should a saved table that can't be read be offered as a file?** The page warns, and shows the sample. At the next edit, the old text moves to `catalog.unread` in the browser's storage, where only a developer can get at it.
 
 ## Using it
 
@@ -35,10 +34,11 @@ Where the brief is silent, the page does this:
 
 - Only a regional language falls back. An empty cell in any other is missing.
 - A plural form is translated from the same form upstream, or from `other` if there's no such form. A regional language has its parent's forms.
+- French, Spanish, Catalan, Italian and Portuguese have `one`, `many` and `other`. Their `many` is for 1,000,000 and its multiples, but not 0. It's an ordinary cell, which never borrows from `other`. If one of them is the source, a file with only `key_one` and `key_other` makes one counted phrase, with `many` missing.
 - If the language in between has no text yet, a translation is approved against the nearest one that has, or else the source.
 - The jump keeps to the rows and columns that show. It passes over cells that inherit, or that only wait on another language, since their work is elsewhere.
 - An import leaves alone a text that its cell already shows. Any other counts as typed and approved, even if the file is an old one. Nested names are joined with dots, and a file that then has a name twice is refused.
-- A language's name, code, origin and plural forms are fixed when it's added.
+- A language's name, code, origin and plural forms are fixed when it's added. So a table that was saved with two French cells still has two, and so does a region of French that's added to it.
 - An edit is approved against its original as that was when the edit began, so it's saved as stale if another tab has reworded that since. If another tab takes its cell away, a notice quotes what was typed.
 - Undo has 50 steps, and forgets them at a reload or when another tab changes the table. If two tabs edit the same cell, or save within a few milliseconds of each other, the later save wins.
 - The browser has room for about 5 MB, and if a save fails, the page says so and asks before it's closed. It's been tried with 1,000 phrases in eight languages, where a save took about a quarter of a second.
@@ -55,7 +55,7 @@ The proofs are of the code in site/src/rules, for every table, and for calls tha
 | Importing | An import changes no other language's own wording, so a parent's file never overwrites a region's. Each cell that was already there takes the file's text as if it were typed, and is left alone if the file's is absent, empty or what it shows already. So an export's texts change nothing when they come straight back. Only the source's file adds phrases. | Reading the names and texts from a file, character for character. Which phrases the source's file adds, and their texts. The counts in the report. |
 | Exporting | An exported file, read back as JSON, has each text of its column under that cell's name, and nothing else. Splitting a text to color its placeholders adds and drops no character. | That the page draws those characters, tints the unseen ones and downloads that file. The spelling of `_one` and the other suffixes. |
 | Phrases and languages | Adding or renaming a phrase, or adding a language, loses no wording or approval. Removing either loses only its own. A language can be removed exactly when it isn't the source and none depends on it. | Which keys and codes are accepted, since the claims would let them all be refused. The order of rows and columns. |
-| Plural forms | A counted phrase has a cell for each of its language's forms and no other, and every whole count takes one of them. From 100 up, only the last two digits matter. | That they're the forms a speaker would use. Every suggested language is compared with Unicode's CLDR 48 for the counts from 0 to 199. |
+| Plural forms | A counted phrase has a cell for each of its language's forms and no other, and every whole count takes one of them. From 100 up, only the last two digits matter, except that round millions take `many` under the French and Spanish rules. | That they're the forms a speaker would use. Every suggested language is compared with Unicode's CLDR 48 for its forms and the counts from 0 to 199, and with Chromium's CLDR for twelve larger counts, millions included. |
 | Changed words | Every stale cell has an old and a new text to compare, and they differ. If it's the cell's own original that changed, they're that text as it was approved and as it is now. | That a cell which waits on another shows that one's change. Marking the words. |
 | The jump | It's given every cell of the rows and columns that show. It finds the next that's missing or whose original changed, unless that inherits, and skips none. | Which rows and columns show, their order, and where it starts. That one round leaves nothing stale or missing. |
 | Saving | A table that's written as JSON reads back with the same languages, phrases, wording and approvals. | The browser's storage, undo, and sharing between tabs. |

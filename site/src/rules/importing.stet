@@ -134,7 +134,7 @@ fn add_phrase_for(edit table: Catalog, name: Str, texts: Map<Text, Text>) {
   }
 
   (key, is_counted) = match split_name(name) {
-    some((stem, _)) if has_every_form(table, stem, texts) => (stem, true)
+    some((stem, _)) if has_usual_forms(table, stem, texts) => (stem, true)
     else => (name, false)
   }
 
@@ -142,8 +142,10 @@ fn add_phrase_for(edit table: Catalog, name: Str, texts: Map<Text, Text>) {
   table.add_phrase(key, is_counted: is_counted) catch _ {}
 }
 
-fn has_every_form(table: Catalog, stem: Str, texts: Map<Text, Text>) -> Bool {
-  table.languages.at(source_id).plurals.forms().all(form => texts.has("{stem}{form.suffix}"))
+// Whether a file has each of the source's forms, though it may leave out the one for millions.
+fn has_usual_forms(table: Catalog, stem: Str, texts: Map<Text, Text>) -> Bool {
+  rule = table.languages.at(source_id).plurals
+  rule.forms().all(form => texts.has("{stem}{form.suffix}") or rule.is_for_millions(form))
 }
 
 fn split_name(name: Str) -> (Str, Form)? {

@@ -1,5 +1,7 @@
 import ./exporting
 import ./fixtures { en, fr, fr_ca, place, pl, two_phrases }
+import ./languages { Languages }
+import ./plurals { PluralRule }
 
 test "importing what was just exported changes nothing" {
   language = each(0..7)
@@ -63,6 +65,21 @@ test "the source's file adds phrases, and tells plural forms from keys that look
   expect merge(edit table, en, read(file)) == Outcome { changed: 5, skipped: ["maps"] }
   expect table.phrases.keys() == ["hello", "maps", "a.b", "cats", "step_one", "kind_other"]
   expect table.cell(place("cats", en, form: :one))?.text == "cat"
+}
+
+test "a source's file may leave out the form for millions, and no other" {
+  (rule, suffixes, keys) = each(
+    (PluralRule.spanish, "one other", "days"),
+    (PluralRule.french_with_many, "other one", "days"),
+    (PluralRule.french_with_many, "many one other", "days"),
+    (PluralRule.french_with_many, "many other", "days_many days_other"),
+    (PluralRule.french_with_many, "one many", "days_one days_many"),
+    (PluralRule.polish, "one few other", "days_one days_few days_other"),
+  )
+  var table = Catalog(Languages("source", "Source", rule))
+  texts = Map.of(suffixes.words().list(), suffix => ("days_{suffix}", Text(suffix)))
+  expect merge(edit table, source_id, texts) == Outcome { changed: texts.size }
+  expect table.phrases.keys().join(" ") == keys and exporting.texts_of(table, source_id) == texts
 }
 
 test "a translation's file skips what has no cell, and an empty text clears nothing" {

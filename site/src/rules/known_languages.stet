@@ -22,7 +22,7 @@ pub fn likely_parent(code: Str, present: Languages) -> LanguageId? {
 const all: List<Known> = [
   Known { code: "ar", name: "Arabic", plurals: :arabic },
   Known { code: "bg", name: "Bulgarian", plurals: :english },
-  Known { code: "ca", name: "Catalan", plurals: :english },
+  Known { code: "ca", name: "Catalan", plurals: :spanish },
   Known { code: "zh", name: "Chinese", plurals: :japanese },
   Known { code: "zh-TW", name: "Chinese (Taiwan)", plurals: :japanese },
   Known { code: "cs", name: "Czech", plurals: :czech },
@@ -33,34 +33,34 @@ const all: List<Known> = [
   Known { code: "en-AU", name: "English (Australia)", plurals: :english },
   Known { code: "en-GB", name: "English (UK)", plurals: :english },
   Known { code: "fi", name: "Finnish", plurals: :english },
-  Known { code: "fr", name: "French", plurals: :french },
-  Known { code: "fr-BE", name: "French (Belgium)", plurals: :french },
-  Known { code: "fr-CA", name: "French (Canada)", plurals: :french },
+  Known { code: "fr", name: "French", plurals: :french_with_many },
+  Known { code: "fr-BE", name: "French (Belgium)", plurals: :french_with_many },
+  Known { code: "fr-CA", name: "French (Canada)", plurals: :french_with_many },
   Known { code: "gl", name: "Galician", plurals: :english },
   Known { code: "de", name: "German", plurals: :english },
   Known { code: "de-AT", name: "German (Austria)", plurals: :english },
   Known { code: "de-CH", name: "German (Switzerland)", plurals: :english },
   Known { code: "el", name: "Greek", plurals: :english },
   Known { code: "he", name: "Hebrew", plurals: :hebrew },
-  Known { code: "hi", name: "Hindi", plurals: :french },
+  Known { code: "hi", name: "Hindi", plurals: :hindi },
   Known { code: "hu", name: "Hungarian", plurals: :english },
   Known { code: "id", name: "Indonesian", plurals: :japanese },
   Known { code: "ga", name: "Irish", plurals: :irish },
-  Known { code: "it", name: "Italian", plurals: :english },
+  Known { code: "it", name: "Italian", plurals: :spanish },
   Known { code: "ja", name: "Japanese", plurals: :japanese },
   Known { code: "ko", name: "Korean", plurals: :japanese },
   Known { code: "nb", name: "Norwegian", plurals: :english },
-  Known { code: "fa", name: "Persian", plurals: :french },
+  Known { code: "fa", name: "Persian", plurals: :hindi },
   Known { code: "pl", name: "Polish", plurals: :polish },
-  Known { code: "pt", name: "Portuguese", plurals: :french },
-  Known { code: "pt-BR", name: "Portuguese (Brazil)", plurals: :french },
+  Known { code: "pt", name: "Portuguese", plurals: :french_with_many },
+  Known { code: "pt-BR", name: "Portuguese (Brazil)", plurals: :french_with_many },
   Known { code: "ro", name: "Romanian", plurals: :romanian },
   Known { code: "ru", name: "Russian", plurals: :russian },
   Known { code: "sk", name: "Slovak", plurals: :czech },
   Known { code: "sl", name: "Slovenian", plurals: :slovenian },
-  Known { code: "es", name: "Spanish", plurals: :english },
-  Known { code: "es-AR", name: "Spanish (Argentina)", plurals: :english },
-  Known { code: "es-MX", name: "Spanish (Mexico)", plurals: :english },
+  Known { code: "es", name: "Spanish", plurals: :spanish },
+  Known { code: "es-AR", name: "Spanish (Argentina)", plurals: :spanish },
+  Known { code: "es-MX", name: "Spanish (Mexico)", plurals: :spanish },
   Known { code: "sw", name: "Swahili", plurals: :english },
   Known { code: "sv", name: "Swedish", plurals: :english },
   Known { code: "th", name: "Thai", plurals: :japanese },

@@ -1,5 +1,5 @@
 // The plural forms that a language has, and which of them a count takes. The names and the rules
-// follow Unicode's CLDR, without the form that some Romance languages have for round millions.
+// follow Unicode's CLDR.
 import json { Json }
 
 // A form is exported under its phrase's key and its suffix, such as "maps_one".
@@ -18,7 +18,9 @@ pub Form is Json
 pub table PluralRule | label: Str {
   japanese           | "Japanese"
   english            | "English"
-  french             | "French"
+  hindi              | "Hindi"
+  spanish            | "Spanish"
+  french_with_many   | "French"
   hebrew             | "Hebrew"
   romanian           | "Romanian"
   czech              | "Czech"
@@ -30,14 +32,23 @@ pub table PluralRule | label: Str {
   welsh              | "Welsh"
 }
 
-pub PluralRule is Json
+// In a saved table, "french" means the two forms that Hindi has.
+pub PluralRule is Json { hindi as "french" }
+
+const million = 1_000_000
+
+// Whether this form is just for 1,000,000 and its multiples.
+pub fn PluralRule.is_for_millions(self, form: Form) -> Bool {
+  self is :spanish | :french_with_many and form == :many
+}
 
 pub fn PluralRule.forms(self) -> List<Form> {
   claim result.has(:other)
 
   match self {
     :japanese => [:other]
-    :english | :french => [:one, :other]
+    :english | :hindi => [:one, :other]
+    :spanish | :french_with_many => [:one, :many, :other]
     :hebrew => [:one, :two, :other]
     :romanian => [:one, :few, :other]
     :czech | :polish | :russian => [:one, :few, :many, :other]
@@ -51,46 +62,53 @@ pub fn PluralRule.form_for(self, count: Size) -> Form {
   // No count is left without a cell to translate it in.
   claim @forms().has(result)
 
+  if @is_for_millions(:many) and count > 0 and count % million == 0 { return :many }
   choose_form(self, count, count % 100, count % 10)
 }
 
-// A test compares the counts up to 199 with CLDR, and this carries that to all the rest.
+// A test compares the counts up to 199, and a million, with CLDR. This carries that to the rest.
 pub proof fn larger_counts_repeat(rule: PluralRule, count: Size) {
   require count >= 100
-  claim rule.form_for(count) == rule.form_for(100 + count % 100)
+  claim if rule is :spanish | :french_with_many and count % 1_000_000 == 0 {
+    rule.form_for(count) == :many
+  } else {
+    rule.form_for(count) == rule.form_for(100 + count % 100)
+  }
 }
 
 table choose_form(rule: PluralRule, count: Int, last_two_digits: Int, last_digit: Int) -> Form {
-  :japanese           | _      | _       | _     => :other
-  _                   | 1      | _       | _     => :one
-  :french             | 0      | _       | _     => :one
-  :arabic or :welsh   | 0      | _       | _     => :zero
-  :hebrew or :irish   | 2      | _       | _     => :two
-  :arabic or :welsh   | 2      | _       | _     => :two
-  :romanian           | 0      | _       | _     => :few
-  :romanian           | _      | 1..=19  | _     => :few
-  :czech              | 2..=4  | _       | _     => :few
-  :polish or :russian | _      | 11..=14 | _     => :many
-  :russian            | _      | _       | 1     => :one
-  :polish or :russian | _      | _       | 2..=4 => :few
-  :polish or :russian | _      | _       | _     => :many
-  :slovenian          | _      | 1       | _     => :one
-  :slovenian          | _      | 2       | _     => :two
-  :slovenian          | _      | 3..=4   | _     => :few
-  :irish              | 3..=6  | _       | _     => :few
-  :irish              | 7..=10 | _       | _     => :many
-  :arabic             | _      | 3..=10  | _     => :few
-  :arabic             | _      | 11..=99 | _     => :many
-  :welsh              | 3      | _       | _     => :few
-  :welsh              | 6      | _       | _     => :many
-  _                   | _      | _       | _     => :other
+  :japanese                   | _      | _       | _     => :other
+  _                           | 1      | _       | _     => :one
+  :hindi or :french_with_many | 0      | _       | _     => :one
+  :arabic or :welsh           | 0      | _       | _     => :zero
+  :hebrew or :irish           | 2      | _       | _     => :two
+  :arabic or :welsh           | 2      | _       | _     => :two
+  :romanian                   | 0      | _       | _     => :few
+  :romanian                   | _      | 1..=19  | _     => :few
+  :czech                      | 2..=4  | _       | _     => :few
+  :polish or :russian         | _      | 11..=14 | _     => :many
+  :russian                    | _      | _       | 1     => :one
+  :polish or :russian         | _      | _       | 2..=4 => :few
+  :polish or :russian         | _      | _       | _     => :many
+  :slovenian                  | _      | 1       | _     => :one
+  :slovenian                  | _      | 2       | _     => :two
+  :slovenian                  | _      | 3..=4   | _     => :few
+  :irish                      | 3..=6  | _       | _     => :few
+  :irish                      | 7..=10 | _       | _     => :many
+  :arabic                     | _      | 3..=10  | _     => :few
+  :arabic                     | _      | 11..=99 | _     => :many
+  :welsh                      | 3      | _       | _     => :few
+  :welsh                      | 6      | _       | _     => :many
+  _                           | _      | _       | _     => :other
 }
 
 // The first few counts that take a form, as a hint for its translator. Some Slavic forms are only
 // for fractions, which no whole count reaches.
 pub fn PluralRule.examples(self, form: Form) -> Text {
   var counts = List<Text>()
-  for count in 0..1000 {
+  step = if @is_for_millions(form) { million } else { 1 }
+  for multiple in 0..1000 {
+    count = multiple * step
     if @form_for(count) != form { continue }
     if counts.size == 5 { return "{counts.join(", ")}…" }
     counts.push("{count}")

@@ -18,10 +18,10 @@ pub const first_place = Place { phrase: "map.download", slot: Slot { language: f
 
 pub fn hiking_app() -> Catalog {
   var app = Catalog(Languages("en", "English", :english))
-  speak(edit app, "fr", "French", :french, :translated(en))
-  speak(edit app, "fr-CA", "French (Canada)", :french, :regional(fr))
-  speak(edit app, "es", "Spanish", :english, :translated(en))
-  speak(edit app, "ca", "Catalan", :english, :translated(es))
+  speak(edit app, "fr", "French", :french_with_many, :translated(en))
+  speak(edit app, "fr-CA", "French (Canada)", :french_with_many, :regional(fr))
+  speak(edit app, "es", "Spanish", :spanish, :translated(en))
+  speak(edit app, "ca", "Catalan", :spanish, :translated(es))
   speak(edit app, "pl", "Polish", :polish, :translated(en))
   speak(edit app, "ar", "Arabic", :arabic, :translated(en))
   speak(edit app, "en-GB", "English (UK)", :english, :regional(en))
@@ -56,14 +56,24 @@ fn add_edited_phrases(edit app: Catalog) {
 
 fn add_counted_phrases(edit app: Catalog) {
   counted(edit app, "trail.nearby", "The heading of the search results.", [
-    (en, :one, `{count} trail nearby`), (en, :other, `{count} trails nearby`),
-    (fr, :one, `{count} sentier proche`), (fr, :other, `{count} sentiers proches`),
-    (es, :one, `{count} ruta cercana`), (es, :other, `{count} rutas cercanas`),
+    (en, :one, `{count} trail nearby`),
+    (en, :other, `{count} trails nearby`),
+    (fr, :one, `{count} sentier proche`),
+    (fr, :other, `{count} sentiers proches`),
+    (fr, :many, `{count} de sentiers proches`),
+    (es, :one, `{count} ruta cercana`),
+    (es, :other, `{count} rutas cercanas`),
+    (es, :many, `{count} de rutas cercanas`),
     (ca, :one, `{count} ruta propera`),
-    (pl, :one, `{count} szlak w pobliżu`), (pl, :few, `{count} szlaki w pobliżu`),
+    (ca, :many, `{count} de rutes properes`),
+    (pl, :one, `{count} szlak w pobliżu`),
+    (pl, :few, `{count} szlaki w pobliżu`),
     (pl, :other, `{count} szlaku w pobliżu`),
-    (ar, :zero, "لا مسارات قريبة"), (ar, :one, "مسار قريب"), (ar, :two, "مساران قريبان"),
-    (ar, :few, `{count} مسارات قريبة`), (ar, :many, `{count} مسارًا قريبًا`),
+    (ar, :zero, "لا مسارات قريبة"),
+    (ar, :one, "مسار قريب"),
+    (ar, :two, "مساران قريبان"),
+    (ar, :few, `{count} مسارات قريبة`),
+    (ar, :many, `{count} مسارًا قريبًا`),
     (ar, :other, `{count} مسار قريب`),
   ])
 }

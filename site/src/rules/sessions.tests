@@ -19,6 +19,7 @@ table Word | text: Str {
 
 table Grammar | rule: PluralRule | forms: Str {
   polish      | :polish          | "one few many other"
+  spanish     | :spanish         | "one many other"
   english     | :english         | "one other"
   japanese    | :japanese        | "other"
 }

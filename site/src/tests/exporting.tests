@@ -21,6 +21,7 @@ test "a regional download has its column's text, with an edit that was still ope
     "map.download=Téléchargez cette carte avant de partir",
     "share.email=Envoyer par courriel",
     `trail.nearby_one={count} sentier proche`,
+    `trail.nearby_many={count} de sentiers proches`,
     `trail.nearby_other={count} sentiers proches`,
     `home.greeting=Bon retour, {name}`,
     "plan.weekend=Prévoir une randonnée cette fin de semaine",

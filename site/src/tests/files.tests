@@ -37,7 +37,7 @@ test "a download that's imported again changes nothing, even with spaces at a te
   tab.click("Download fr-CA.json")
   tab.click("Close")
   import_into(tab, "French (Canada)", tab.downloads()[0].body)
-  expect tab.is_visible("0 cells changed, 9 already the same.")
+  expect tab.is_visible("0 cells changed, 10 already the same.")
   expect tab.stored(:unsent, "catalog") == saved
 }
 

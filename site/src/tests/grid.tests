@@ -21,7 +21,8 @@ test "a regional column shows its own wording, or else its parent's" {
 test "a counted phrase opens the plural forms of each language" {
   tab = open_tab("/")
   forms = [en, fr_ca, pl, ar].map(id => tab.texts(css("[id^='cell-{id}-'] .form")).join(" "))
-  expect forms == ["one other", "one other", "one few many other", "zero one two few many other"]
+  expect forms
+    == ["one other", "one many other", "one few many other", "zero one two few many other"]
   expect text_in(tab, at("trail.nearby", pl, form: :few)) == `{count} szlaki w pobliżu`
   expect mark_in(tab, at("trail.nearby", pl, form: :many)) == "Missing"
 }

@@ -80,8 +80,8 @@ test "typing a language's name doesn't replace the code that was typed for it" {
 test "a name that's recognized fills in only the fields that weren't set by hand" {
   set_time_limit(120s)
   (field, choice, code, plurals, origin) = each(
-    ("Code", "es-419", "es-419", PluralRule.english, Origin.regional(es)),
-    ("Translated from", "Polish", "es-MX", PluralRule.english, Origin.translated(pl)),
+    ("Code", "es-419", "es-419", PluralRule.spanish, Origin.regional(es)),
+    ("Translated from", "Polish", "es-MX", PluralRule.spanish, Origin.translated(pl)),
     ("Plural forms", "Like Japanese: other", "tr", PluralRule.japanese, Origin.translated(en)),
     ("Name", "French (Belgium)", "tr", PluralRule.english, Origin.translated(en)),
   )

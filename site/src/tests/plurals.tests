@@ -1,13 +1,15 @@
 import json
 import test_tabs { BrowserTab, css, open_tab, role }
-import ../rules/languages { LanguageId }
+import ../rules/languages { LanguageId, source_id }
 import ../rules/sample { ca, en, es, fr, fr_ca }
-import ./steps { at, drop, import_into, select }
+import ./steps { at, drop, enter, import_into, mark_in, select }
 
 with test_tabs
 
 // The sample, as the page saved it when the Romance languages had only `one` and `other`.
 const earlier_table: [u8] = embed "sample_without_many.json"
+
+fn many(language: LanguageId) -> Text { at("trail.nearby", language, form: :many) }
 
 fn forms_in(tab: BrowserTab, language: LanguageId) -> Text {
   tab.texts(css("[id^='cell-{language}-'] .form")).join(" ")
@@ -31,6 +33,72 @@ test "a French file's `many` is imported, and exported again" {
   tab = open_tab("/")
   import_into(tab, "French", `{"trail.nearby_many": "{count} de chemins"}`)
   expect exported(tab, "fr").get("trail.nearby_many") == `{count} de chemins`
+}
+
+test "`many` is inherited and exported like any cell, and never borrows from `other`" {
+  tab = open_tab("/")
+  for language in [fr, fr_ca, es, ca] { expect forms_in(tab, language) == "one many other" }
+  expect tab.has_text("Next cell to do", "Next of 9 to do")
+  expect mark_in(tab, many(fr_ca)) == "Inherited"
+  expect exported(tab, "fr-CA").get("trail.nearby_many") == `{count} de sentiers proches`
+
+  select(tab, many(fr))
+  tab.press("delete")
+  expect tab.has_text("Next cell to do", "Next of 10 to do")
+  for code in ["fr", "fr-CA"] { expect not exported(tab, code).has("trail.nearby_many") }
+}
+
+test "round millions take `many`, and the counts near them don't" {
+  tab = open_tab("/")
+  select(tab, many(fr))
+  expect tab.has_text(css(".counts"), "The form many is for 1000000, 2000000,")
+  for count in [1_000_000, 2_000_000] {
+    expect try_count(tab, count)
+      == "en other, fr many, fr-CA many, es many, ca many, pl many, ar other, en-GB other"
+    expect tab.texts(css(".preview dd"))[2..5]
+      == ["{count} de sentiers proches", "{count} de rutas cercanas", "{count} de rutes properes"]
+  }
+
+  for count in [1_000_001, 1_500_000] {
+    expect try_count(tab, count)
+      == "en other, fr other, fr-CA other, es other, ca other, pl many, ar other, en-GB other"
+  }
+
+  expect try_count(tab, 0)
+    == "en other, fr one, fr-CA one, es other, ca other, pl many, ar zero, en-GB other"
+}
+
+test "Italian is added with three cells, and Hindi and German with two" {
+  tab = open_tab("/")
+  for name in ["Italian", "Hindi", "German"] {
+    tab.click("Add a language")
+    tab.type("Name", name)
+    tab.press_in("Code", "enter")
+  }
+
+  added: List<LanguageId> = [8, 9, 10]
+  expect added.map(id => forms_in(tab, id)) == ["one many other", "one other", "one other"]
+}
+
+test "`many` follows English `other`, and Catalan's follows Spanish `many`" {
+  tab = open_tab("/")
+  enter(tab, at("trail.nearby", en), `{count} trails close by`)
+  expect [fr, es, ca].map(id => mark_in(tab, many(id))) == ["Stale", "Stale", "Stale upstream"]
+  expect mark_in(tab, at("trail.nearby", fr, form: :one)) == ""
+  select(tab, many(es))
+  tab.click("Still right")
+  expect mark_in(tab, many(ca)) == "" and mark_in(tab, at("trail.nearby", es)) == "Stale"
+}
+
+test "a Spanish source's file without `many` still makes one counted phrase" {
+  tab = open_tab("/")
+  tab.click("Table")
+  tab.click("Start an empty table…")
+  tab.type("Name", "Spanish")
+  tab.press_in("Code", "enter")
+  import_into(tab, "Spanish", `{"days_one": "un día", "days_other": "{count} días"}`)
+  expect tab.texts(css(".phrase-key")) == ["days"]
+  expect mark_in(tab, at("days", source_id, form: :many)) == "Missing"
 }
 
 test "a table that was saved earlier opens with the forms that it had" {

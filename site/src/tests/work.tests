@@ -47,14 +47,14 @@ test "Ctrl+Enter approves a stale cell as it is, and Space in the editor doesn't
 test "each heading counts its own cells, plural forms included" {
   tab = open_tab("/")
   expect tab.texts(css("th .progress"))
-    == ["100%", "80%", "70%", "90%", "70%", "91%", "85%", "100%"]
+    == ["100%", "81%", "72%", "90%", "72%", "91%", "85%", "100%"]
   canadian = "th:nth-child(3) .progress"
-  expect tab.name_of(css(canadian)) == "7 up to date, 2 stale, 1 missing"
+  expect tab.name_of(css(canadian)) == "8 up to date, 2 stale, 1 missing"
   whole = tab.bounding_box(css("{canadian} .bar")).width
-  tenths = ["current", "stale", "missing"].map(
-    part => (tab.bounding_box(css("{canadian} .{part}")).width * 10.0 / whole).round()
+  elevenths = ["current", "stale", "missing"].map(
+    part => (tab.bounding_box(css("{canadian} .{part}")).width * 11.0 / whole).round()
   )
-  expect tenths == [7.0, 2.0, 1.0]
+  expect elevenths == [8.0, 2.0, 1.0]
 }
 
 test "the help names the jump's key, which works as soon as the help is closed" {
