@@ -1,5 +1,6 @@
 // A saved table that can't be read is offered as a file until its owner discards it.
-import test_tabs { BrowserTab, css, open_tab }
+import random
+import test_tabs { BrowserTab, css, open_tab, wait }
 import ../rules/sample { fr }
 import ./steps { at, enter, text_in }
 
@@ -21,6 +22,7 @@ fn offered(tab: BrowserTab) -> List<Text> {
     tab.click(css(".unreadable:nth-of-type({number}) button", text: "Download it"))
   }
 
+  wait(2s)  // A browser begins only ten downloads at a time.
   tab.downloads()[earlier..].map(file => Text(file.body.utf8() else panic("it's text")))
 }
 
@@ -38,4 +40,55 @@ test "the warning and its file outlast an edit and a reload, until a discard is 
   expect offered(tab) == []
   tab.reload()
   expect text_in(tab, at("trail.parking", fr)) == "Aire" and offered(tab) == []
+}
+
+type Step = type_in | fail_to_save | undo | reload | load_sample | damage | unheard_damage | discard
+
+// These are shuffled and not generated, since hundreds of sessions would take minutes.
+test "after any step, just the texts that haven't been discarded are offered" {
+  set_time_limit(240s)
+  var rng = random.new(each(1, 2, 3, 4)), steps = List<Step>()
+  for _ in 0..2 { steps.extend(Step.all) }
+  rng.shuffle(edit steps)
+  tab = open_with(damaged)
+  var kept: List<Text> = [damaged]
+  for i, step in steps {
+    if step is :damage | :unheard_damage {
+      // The page keeps a text only from its own saves, so one comes before the next damage.
+      enter(tab, at("trail.parking", fr), "Avant {i}")
+      tab.store(:unsent, "catalog", "damage {i}", is_heard: step == :damage)
+      kept.push("damage {i}")
+    }
+
+    tab.set_storage_full(step == :fail_to_save)
+    match step {
+      :damage => {}
+      :type_in | :fail_to_save | :unheard_damage => enter(tab, at("trail.parking", fr), "Aire {i}")
+      :undo => tab.press("ctrl+z")
+      :reload => tab.reload()
+      :load_sample => for button in ["Table", "Load the sample…", "Load"] { tab.click(button) }
+      :discard => if offered(tab).first() is some(first) {
+        shown = text_in(tab, at("trail.parking", fr))
+        tab.click(css(".unreadable:first-of-type button", text: "Discard it…"))
+        tab.click("Discard")
+        kept.retain(text => text != first)
+        expect text_in(tab, at("trail.parking", fr)) == shown
+      }
+    }
+
+    tab.set_storage_full(false)
+    expect offered(tab).sorted() == kept.sorted()
+    if text_in(tab, at("trail.parking", fr)) != "Parking" {
+      expect not tab.screen().contains("this is the sample")
+    }
+  }
+}
+
+test "the file has the stored text, character for character, before and after an edit" {
+  set_time_limit(120s)
+  text = each("", "null", "\u{feff} \{\"a\":\t\"\\u00e9\"}\r\n\u{0}e\u{301} 🥾\n")
+  tab = open_with(text)
+  expect offered(tab) == [text]
+  enter(tab, at("trail.parking", fr), "Aire")
+  expect offered(tab) == [text]
 }
