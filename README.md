@@ -14,7 +14,6 @@ The brief doesn't settle these, and each can let wrong or missing wording throug
 1. **Should an imported text count as approved?** It does, against today's source, since a file doesn't say what it was translated from. So a translation of a source that changed while the file was out shows as up to date, and an old regional export turns its parent's former wording into the region's own. Imported texts could wait for review instead.
 2. **Should a translation that came before the language above it follow that language later?** Catalan that's typed or imported while Spanish is empty follows English, and no edit of the Spanish marks it. It could go stale when the Spanish is first written.
 3. **Should opening a colleague's table merge it with this one?** It replaces it, after a warning, so two people can't work apart at the same time.
-4. **Should a saved table that can't be read be offered as a file?** The page warns, and shows the sample. At the next edit, the old text moves to `catalog.unread` in the browser's storage, where only a developer can get at it.
 
 ## Using it
 
@@ -41,6 +40,7 @@ Where the brief is silent, the page does this:
 - A language's name, code, origin and plural forms are fixed when it's added. So a table that was saved with two French cells still has two, and so does a region of French that's added to it.
 - An edit is approved against its original as that was when the edit began, so it's saved as stale if another tab has reworded that since. If another tab takes its cell away, a notice quotes what was typed.
 - Undo has 50 steps, and forgets them at a reload or when another tab changes the table. If two tabs edit the same cell, or save within a few milliseconds of each other, the later save wins.
+- If the browser's saved table can't be read, the page opens with the sample, and a warning offers the saved text as a file, exactly as it was stored. The warning stays until that text is discarded, which asks first. Each such text has its own warning. If there's no room to keep it beside the new table, it's the new table's save that fails.
 - The browser has room for about 5 MB, and if a save fails, the page says so and asks before it's closed. It's been tried with 1,000 phrases in eight languages, where a save took about a quarter of a second.
 
 ## What's proved, and what's only tested
@@ -58,9 +58,9 @@ The proofs are of the code in site/src/rules, for every table, and for calls tha
 | Plural forms | A counted phrase has a cell for each of its language's forms and no other, and every whole count takes one of them. From 100 up, only the last two digits matter, except that round millions take `many` under the French and Spanish rules. | That they're the forms a speaker would use. Every suggested language is compared with Unicode's CLDR 48 for its forms and the counts from 0 to 199, and with Chromium's CLDR for twelve larger counts, millions included. |
 | Changed words | Every stale cell has an old and a new text to compare, and they differ. If it's the cell's own original that changed, they're that text as it was approved and as it is now. | That a cell which waits on another shows that one's change. Marking the words. |
 | The jump | It's given every cell of the rows and columns that show. It finds the next that's missing or whose original changed, unless that inherits, and skips none. | Which rows and columns show, their order, and where it starts. That one round leaves nothing stale or missing. |
-| Saving | A table that's written as JSON reads back with the same languages, phrases, wording and approvals. | The browser's storage, undo, and sharing between tabs. |
+| Saving | A table that's written as JSON reads back with the same languages, phrases, wording and approvals. The code that discards an unreadable table runs only after a yes in a confirmation. | The browser's storage, undo, and sharing between tabs. That an unreadable table is kept until then, and downloads exactly. |
 
-Nothing in site/src/state or site/src/views is proved. The tests in site/src/tests drive them through the page. site/src/rules/sessions.tests also runs generated sessions beside a plain model, in case the claims and the code share a mistake. No native speaker has checked the sample's translations.
+Apart from that confirmation, nothing in site/src/state or site/src/views is proved. The tests in site/src/tests drive them through the page. site/src/rules/sessions.tests also runs generated sessions beside a plain model, in case the claims and the code share a mistake. No native speaker has checked the sample's translations.
 
 One thing is checked at run time. A saved table is refused as it's read if it breaks what the proofs rely on, as when its languages go round in a circle.
 

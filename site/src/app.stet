@@ -16,6 +16,10 @@ import ./views/inspector { Inspector }
 import ./views/language_dialog { LanguageDialog }
 import ./views/phrase_dialog { PhraseDialog }
 import ./views/table_menu { NewTableDialog, OpenTableDialog }
+import ./views/unreadable { UnreadableTables }
+
+// An unreadable table is discarded only once its owner has confirmed that.
+claim before store.discard_unreadable(_) { dialog.confirm returned true }
 
 view Page() {
   task focus_first_cell { cursor.refocus() }
@@ -23,11 +27,7 @@ view Page() {
   <main class="app" on.keydown={commands.press(event, event.target_is_self)}>
     <Masthead/>
     <Toolbar/>
-    if store.is_unreadable {
-      <p class="alert danger" role="alert">
-        "The table that this browser saved can’t be read, so this is the sample."
-      </p>
-    }
+    <UnreadableTables/>
     <Workspace/>
     <CurrentDialog/>
     <dialog.ConfirmDialog/>

@@ -27,12 +27,12 @@ pub live editing = if @draft is some(draft)
 }
 
 // An edit isn't ended by a blur, since that also comes when someone turns to a dictionary in
-// another window. The buttons in the grid and the side pane end it themselves, or they'd move
-// between the press and the click.
+// another window. The buttons in the grid, the side pane and the warnings end it themselves, or
+// they'd move between the press and the click.
 task keep_on_press_outside {
   run while @draft is not none
 
-  await Window.wait_for_press_outside(".cell, .phrase-key, aside button")
+  await Window.wait_for_press_outside(".cell, .phrase-key, aside button, .unreadable button")
   keep()
 }
 

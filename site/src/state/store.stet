@@ -1,4 +1,5 @@
 // The table, which is saved in the browser and is the same in every tab.
+import json
 import router
 import storage
 import extra/undo
@@ -6,18 +7,26 @@ import ../rules/catalog { Catalog }
 import ../rules/sample
 
 const undo_steps = 50
+const table_key = "catalog"
 
 var history = undo.History<Catalog>.new(max_steps: undo_steps)
 
 // Each step is a whole table, so undoing past another tab's change would erase that tab's work.
 live saved =
-  storage.slot("catalog", sample.hiking_app(), area: :unsent, on.outside_change: @history.clear())
+  storage.slot(table_key, sample.hiking_app(), area: :unsent, on.outside_change: @history.clear())
 
 pub live table = @saved.value
 pub live languages = @table.languages
-pub live is_unreadable = @saved.is_unreadable
+pub live is_sample_standing_in = @saved.is_unreadable and @table == sample.hiking_app()
 pub live can_undo = @history.can_undo()
 pub live can_redo = @history.can_redo()
+
+// The saved texts that can't be read as tables, and haven't been discarded.
+pub var unreadable = List<Text>()
+
+live other_tabs = storage.watch(table_key, on.outside_change: find_unreadable())
+
+task find_unreadable_at_start { find_unreadable() }
 
 task guard_unsaved_work {
   run while @saved.has_failed
@@ -34,6 +43,7 @@ pub fn change<R: Owned, E>(make_change: pure fn(edit Catalog) -> R fails E) -> R
   before = copy @table
   outcome = @saved.change(make_change)
   if @table != before { @history.record(before) }
+  find_unreadable()
   outcome
 }
 
@@ -44,4 +54,44 @@ pub fn travel(step: Step) {
   var version = copy @table
   has_moved = if step == :back { @history.undo(edit version) } else { @history.redo(edit version) }
   if has_moved { @saved.set(version) }
+  find_unreadable()
+}
+
+fn find_unreadable() {
+  @unreadable = []
+  for _, text in unreadable_by_key() {
+    if not @unreadable.has(text) { @unreadable.push(text) }
+  }
+}
+
+// Such a text stays under the table's key until the next save. The slot then copies it to
+// "catalog.unread", or "catalog.unread.2" and so on, and doesn't save if there's no room for that.
+fn unreadable_by_key() -> Map<Text, Text> {
+  var found = Map<Text, Text>()
+  for key in Storage.keys(:unsent) {
+    if key.starts_with("{table_key}.unread") and Storage.get(:unsent, key) is some(text) {
+      found[key] = text
+    }
+  }
+
+  // Decoding is slow, so the slot is asked first. After a failed save, it may be out of date.
+  catch_up()
+  if (@saved.is_unreadable or @saved.has_failed)
+      and Storage.get(:unsent, table_key) is some(text)
+      and json.try_decode<Catalog>(text) is none {
+    found[table_key] = text
+  }
+
+  found
+}
+
+// This goes by the text and not by its key, since another tab may have moved it meanwhile.
+pub fn discard_unreadable(discarded: Str) {
+  for key, text in unreadable_by_key() {
+    if text != discarded { continue }
+    shown = copy @table
+    if Storage.set(:unsent, key, none) and key == table_key { @saved.set(shown) }
+  }
+
+  find_unreadable()
 }

@@ -2,7 +2,7 @@
 import random
 import test_tabs { BrowserTab, css, open_tab, wait }
 import ../rules/sample { fr }
-import ./steps { at, enter, text_in }
+import ./steps { at, enter, start_typing, text_in }
 
 with test_tabs
 
@@ -91,4 +91,46 @@ test "the file has the stored text, character for character, before and after an
   expect offered(tab) == [text]
   enter(tab, at("trail.parking", fr), "Aire")
   expect offered(tab) == [text]
+}
+
+test "a table that's discarded before any edit doesn't come back" {
+  tab = open_with(damaged)
+  for button in ["Discard it…", "Discard"] { tab.click(button) }
+  if each(false, true) { enter(tab, at("trail.parking", fr), "Aire") }
+  tab.reload()
+  expect offered(tab) == []
+}
+
+test "a discard takes nothing that another tab saved while it was asking" {
+  asking = open_with(damaged)
+  other = open_tab("/")
+  asking.click("Discard it…")
+  enter(other, at("trail.parking", fr), "Aire")
+  other.store(:unsent, "catalog", "more damage")
+  enter(other, at("trail.parking", fr), "Garage")
+  asking.click("Discard")
+  for tab in [asking, other] {
+    expect offered(tab) == ["more damage"] and text_in(tab, at("trail.parking", fr)) == "Garage"
+  }
+}
+
+test "one that leaves no room for an edit is kept, and discarding it saves that edit" {
+  set_time_limit(120s)
+  large = "x".repeat(3_500_000)
+  tab = open_with(large)
+  enter(tab, at("trail.parking", fr), "Aire")
+  expect tab.is_visible("Your changes couldn't be saved on this device.")
+  expect offered(tab) == [large] and not tab.has_text(css(".unreadable"), "sample")
+  for button in ["Discard it…", "Discard"] { tab.click(button) }
+  tab.reload()
+  expect text_in(tab, at("trail.parking", fr)) == "Aire" and offered(tab) == []
+}
+
+test "the warning's buttons work in the middle of the first edit, which rewords it" {
+  set_time_limit(120s)
+  tab = open_with(damaged)
+  tab.resize(each(390, 700), 800)
+  start_typing(tab, at("trail.parking", fr), "Aire")
+  expect offered(tab) == [damaged] and text_in(tab, at("trail.parking", fr)) == "Aire"
+  expect not tab.overflows_horizontally(css("html"))
 }
