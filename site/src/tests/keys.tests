@@ -1,7 +1,7 @@
 // A key changes only what it was meant to.
 import test_tabs { css, open_tab }
 import ../rules/sample { en, fr }
-import ./steps { at, select, text_in }
+import ./steps { at, mark_in, select, text_in }
 
 with test_tabs
 
@@ -55,4 +55,14 @@ test "a character that's typed with AltGr or Option does begin one" {
     expect tab.value(css("#editor")) == typed
     tab.press("escape")
   }
+}
+
+test "Ctrl+Enter approves nothing from the search box, but does on the cell" {
+  tab = open_tab("/")
+  tab.type("Search", "download")
+  tab.press_in("Search", "ctrl+enter")
+  expect mark_in(tab, at("map.download", fr)) == "Stale"
+  select(tab, at("map.download", fr))
+  tab.press("ctrl+enter")
+  expect mark_in(tab, at("map.download", fr)) == ""
 }
