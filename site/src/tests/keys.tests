@@ -1,7 +1,7 @@
 // A key changes only what it was meant to.
 import test_tabs { css, open_tab }
 import ../rules/sample { en, fr }
-import ./steps { at, mark_in, select, text_in }
+import ./steps { at, enter, mark_in, select, start_typing, text_in }
 
 with test_tabs
 
@@ -65,4 +65,52 @@ test "Ctrl+Enter approves nothing from the search box, but does on the cell" {
   select(tab, at("map.download", fr))
   tab.press("ctrl+enter")
   expect mark_in(tab, at("map.download", fr)) == ""
+}
+
+test "Ctrl+Enter saves nothing from any other text field, even while an editor is open" {
+  set_time_limit(120s)
+  tab = open_tab("/")
+  french = at("trail.nearby", fr)
+  enter(tab, at("trail.nearby", en), "Trails")
+  saved = tab.stored(:unsent, "catalog")
+  for field in ["Search", "Try a count"] {
+    for is_editing in [false, true] {
+      select(tab, french)
+      if is_editing { tab.press("enter") }
+      tab.focus(field)
+      tab.press("ctrl+enter")
+      expect mark_in(tab, french) == "Stale" and tab.stored(:unsent, "catalog") == saved
+    }
+  }
+
+  for (button, field) in [("Add a phrase", "Key"), ("Add a language", "Code")] {
+    select(tab, french)
+    tab.click(button)
+    tab.press_in(field, "ctrl+enter")
+    tab.click("Cancel")
+    expect tab.stored(:unsent, "catalog") == saved
+  }
+}
+
+test "in the editor, Ctrl+Enter saves just what Enter does" {
+  set_time_limit(120s)
+  leaves_search = each(true, false)
+  french = at("trail.favorite", fr)
+  var saved = List<Text?>()
+  for key in ["enter", "ctrl+enter"] {
+    tab = open_tab("/", browser: key)
+    enter(tab, french, "Garder la carte")
+    tab.type("Search", "carte")
+
+    // Once this is saved, the cursor is on a stale cell whose source the typist hasn't read.
+    start_typing(tab, french, if leaves_search { "Garder" } else { "Ma carte" })
+    if not leaves_search {
+      enter(open_tab("/", browser: key), at("trail.favorite", en), "Forget")
+    }
+
+    tab.press(key)
+    saved.push(tab.stored(:unsent, "catalog"))
+  }
+
+  expect saved[0] is not none and saved[0] == saved[1]
 }
