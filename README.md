@@ -18,7 +18,7 @@ The brief doesn't settle these, and each can let wrong or missing wording throug
 ## Using it
 
 - **Type over a cell** to replace it, or press Enter to edit it. Enter saves and approves, and Escape cancels. Delete clears a cell, so that a regional one inherits again. With an input method, as for Japanese, press Enter first.
-- **Space jumps to the next cell that needs work.** Ctrl+Enter saves or approves, and then jumps.
+- **Space jumps to the next cell that needs work.** Ctrl+Enter saves or approves, and then jumps. In any text field but the cell's editor, it approves nothing.
 - **The side pane** shows the changed words, the way from the source to the selected cell, and any placeholder that was left out. For a counted phrase, it tries a number in every language.
 - **Export** gives one language as a JSON file, with plural forms named `key_one`, `key_other` and so on. A column's menu imports such a file.
 - **To share the table,** save it to a file from the Table menu, which also starts an empty one. Tabs in one browser share it as they go.

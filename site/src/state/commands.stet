@@ -24,14 +24,18 @@ pub fn press(event: KeyEvent, is_space_free: Bool) {
   event.stop_propagation()
   match action {
     :next_work => work.go_to_next()
-    :save_and_next => if not event.repeat { save_and_next() }
+    :save_and_next => if not event.repeat { save_and_next(event) }
     :undo => travel(:back)
     :redo => travel(:forward)
   }
 }
 
-fn save_and_next() {
-  if cursor.editing is none { cursor.approve() } else { cursor.confirm() }
+// From a text field this only jumps. The cell's editor saves on Enter by itself.
+fn save_and_next(event: KeyEvent) {
+  if not event.in_text_field {
+    if cursor.editing is none { cursor.approve() } else { cursor.confirm() }
+  }
+
   work.go_to_next()
 }
 
