@@ -21,6 +21,19 @@ test "a new source file adds phrases and marks what it changed, after a bad one 
     and text_in(tab, at("trail.map", en)) == "Map"
 }
 
+test "a refused file changes nothing, and the message names the first entry at fault" {
+  tab = open_tab("/")
+  import_into(tab, "English", `{"ok": "OK", "week": {"days": ["Mon"]}, "size": 3}`)
+  expect tab.is_visible("“week.days” isn’t a text, so nothing was imported.")
+  drop(tab, "twice.json", `{"a.b": "x", "a": {"b": "y"}}`)
+  expect tab.is_visible("“a.b” is repeated, so nothing was imported.")
+  drop(tab, "list.json", `[{"ok": "OK"}]`)
+  expect tab.is_visible("That isn’t a JSON file of keys and texts.")
+  tab.click("Cancel")
+  expect not tab.texts(css(".phrase-key")).has("ok")
+  expect tab.stored(:unsent, "catalog") is none and tab.is_disabled("Undo")
+}
+
 test "importing a parent's file keeps regional wording, and reaches what's inherited" {
   tab = open_tab("/")
   import_into(tab, "French", `{"trail.parking": "Aire", "trail.favorite": "Favori"}`)
