@@ -7,14 +7,16 @@ import ./languages { LanguageId, source_id }
 import ./phrases { Slot }
 import ./plurals { Form }
 
-pub data NotTranslations {}
+// A name here is the full dotted one of the first entry at fault.
+pub type Refusal = not_an_object | not_a_text(name: Text) | repeated(name: Text)
+
 pub data Outcome { changed: Int = 0, unchanged: Int = 0, skipped: List<Text> = [] }
 
 // The texts in a file, by name. The names in nested objects are joined with dots.
 pub fn read(file: Str) -> Map<Text, Text> {
   var texts = Map<Text, Text>()
   without_mark = file.strip_prefix("\u{feff}") else file
-  collect(json.parse(without_mark).root(), "", edit texts) catch _ { fail NotTranslations {} }
+  collect(json.parse(without_mark).root(), "", edit texts) catch _ { fail Refusal.not_an_object }
   texts
 }
 
@@ -24,7 +26,7 @@ fn collect(object: json.Node, prefix: Str, edit texts: Map<Text, Text>) {
   for entry in object.entries() {
     name = "{prefix}{entry.name}"
     match entry.value.as_text() {
-      some(_) if texts.has(name) => fail NotTranslations {}
+      some(_) if texts.has(name) => fail Refusal.repeated(name)
       some(text) => texts[name] = text
       none => collect(entry.value, "{name}.", edit texts)
     }

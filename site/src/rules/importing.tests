@@ -94,11 +94,69 @@ test "a translation's file skips what has no cell, and an empty text clears noth
 }
 
 test "other files are refused" {
-  expect read(each("", "[]", `"a"`, `{"a": 1}`, `{"a": ["b"]}`)) fails NotTranslations {}
+  expect read(each("", "[]", `"a"`, "null", `{"a": 1`)) fails Refusal.not_an_object
+  expect read(each(`{"a": 1}`, `{"a": ["b"]}`)) fails Refusal.not_a_text("a")
 }
 
 test "a file that has a name twice is refused, so that neither text is dropped unseen" {
-  expect read(
-    each(`{"a": "x", "a": "y"}`, `{"a": {"b": "x"}, "a.b": "y"}`)
-  ) fails NotTranslations {}
+  expect read(`{"a": {"b": "x"}, "a.b": "y"}`) fails Refusal.repeated("a.b")
+  file = each(`{"a": "x", "a": "y"}`, `{"a": "x", "\u0061": "x"}`, `{"a": {"b": "x"}, "a": {}}`)
+  expect read(file) fails Refusal.repeated("a")
+}
+
+test "an object that's nested too deeply to read is refused as not a text" {
+  expect read("{`{"a":`.repeat(200)}\"x\"{"}".repeat(200)}") fails Refusal.not_a_text(_)
+}
+
+table Name | text: Str {
+  short    | "a"
+  other    | "b"
+  dotted   | "a.b"
+  empty    | ""
+}
+
+table Misfit | written: Str {
+  number     | "3"
+  null       | "null"
+  truth      | "true"
+  list       | `["x", {"a": 1, "a": 2}]`
+}
+
+type Part = text(Name) | open(Name) | close | misfit(Name, Misfit)
+
+test "any file is refused for its first fault, or else is read whole" (parts: List<Part>) {
+  var file = `{`, path = List<Text>(), paths = Set<List<Text>>()
+  var names = List<Text>(), faults = List<Refusal>()
+  for part in parts {
+    (name, value) = match part {
+      :text(its_name) => (its_name, `"x"`)
+      :open(its_name) => (its_name, `{`)
+      :misfit(its_name, misfit) => (its_name, misfit.written)
+      :close => {
+        if path.pop() is not none { file.add("}") }
+        continue
+      }
+    }
+
+    if not file.ends_with(`{`) { file.add(",") }
+    file.add("\"{name.text}\": {value}")
+    whole_path = path + [Text(name.text)]
+    dotted = whole_path.join(".")
+    if paths.has(whole_path) or (part is :text(_) and names.has(dotted)) {
+      faults.push(:repeated(dotted))
+    }
+
+    _ = paths.add(whole_path)
+    if part is :text(_) { names.push(dotted) }
+    if part is :misfit(_, _) { faults.push(:not_a_text(dotted)) }
+    if part is :open(_) { path = whole_path }
+  }
+
+  file.add("}".repeat(path.size + 1))
+  texts = read(file) catch refusal {
+    expect faults.first() == refusal
+    return
+  }
+
+  expect faults.is_empty() and texts.keys() == names
 }
