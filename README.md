@@ -36,7 +36,8 @@ Where the brief is silent, the page does this:
 - French, Spanish, Catalan, Italian and Portuguese have `one`, `many` and `other`. Their `many` is for 1,000,000 and its multiples, but not 0. It's an ordinary cell, which never borrows from `other`. If one of them is the source, a file with only `key_one` and `key_other` makes one counted phrase, with `many` missing.
 - If the language in between has no text yet, a translation is approved against the nearest one that has, or else the source.
 - The jump keeps to the rows and columns that show. It passes over cells that inherit, or that only wait on another language, since their work is elsewhere.
-- An import leaves alone a text that its cell already shows. Any other counts as typed and approved, even if the file is an old one. Nested names are joined with dots, and a file that then has a name twice is refused.
+- An import leaves alone a text that its cell already shows. Any other counts as typed and approved, even if the file is an old one.
+- Nested names are joined with dots. If a name is repeated, or an entry isn't a text, the whole file is refused and nothing changes. The message gives the full name of the first such entry, and says which fault it has. An object that's nested over 50 deep counts as not a text.
 - A language's name, code, origin and plural forms are fixed when it's added. So a table that was saved with two French cells still has two, and so does a region of French that's added to it.
 - An edit is approved against its original as that was when the edit began, so it's saved as stale if another tab has reworded that since. If another tab takes its cell away, a notice quotes what was typed.
 - Undo has 50 steps, and forgets them at a reload or when another tab changes the table. If two tabs edit the same cell, or save within a few milliseconds of each other, the later save wins.

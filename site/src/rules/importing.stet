@@ -16,19 +16,25 @@ pub data Outcome { changed: Int = 0, unchanged: Int = 0, skipped: List<Text> = [
 pub fn read(file: Str) -> Map<Text, Text> {
   var texts = Map<Text, Text>()
   without_mark = file.strip_prefix("\u{feff}") else file
-  collect(json.parse(without_mark).root(), "", edit texts) catch _ { fail Refusal.not_an_object }
+
+  // The parser's own refusal of a repeated name would hide an earlier entry that's at fault. What's
+  // nested too deeply is left unparsed, and so is refused as not a text.
+  options = json.Options { allow_duplicates: true, max_depth: 50, keep_deeper_raw: true }
+  document = json.parse_with(without_mark, options) catch _ { fail Refusal.not_an_object }
+  collect(document.root().as_object() else fail Refusal.not_an_object, "", edit texts)
   texts
 }
 
-fn collect(object: json.Node, prefix: Str, edit texts: Map<Text, Text>) {
-  max_depth 50
-
-  for entry in object.entries() {
+fn collect(entries: json.Members, prefix: Str, edit texts: Map<Text, Text>) {
+  var siblings = Set<Text>()
+  for entry in entries {
     name = "{prefix}{entry.name}"
-    match entry.value.as_text() {
-      some(_) if texts.has(name) => fail Refusal.repeated(name)
-      some(text) => texts[name] = text
-      none => collect(entry.value, "{name}.", edit texts)
+    if not siblings.add(name) { fail Refusal.repeated(name) }
+    match entry.value.value() {
+      :text(_) if texts.has(name) => fail Refusal.repeated(name)
+      :text(text) => texts[name] = text
+      :object(inner) => collect(inner, "{name}.", edit texts)
+      else => fail Refusal.not_a_text(name)
     }
   }
 }

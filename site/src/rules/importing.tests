@@ -148,7 +148,8 @@ test "any file is refused for its first fault, or else is read whole" (parts: Li
 
     _ = paths.add(whole_path)
     if part is :text(_) { names.push(dotted) }
-    if part is :misfit(_, _) { faults.push(:not_a_text(dotted)) }
+    is_too_deep = part is :open(_) and whole_path.size == 50
+    if part is :misfit(_, _) or is_too_deep { faults.push(:not_a_text(dotted)) }
     if part is :open(_) { path = whole_path }
   }
 

@@ -34,6 +34,12 @@ test "a refused file changes nothing, and the message names the first entry at f
   expect tab.stored(:unsent, "catalog") is none and tab.is_disabled("Undo")
 }
 
+test "a long name in a refusal isn't cut off" {
+  tab = open_tab("/")
+  import_into(tab, "English", "\{\"{"settings.".repeat(20)}days\": []}")
+  expect not tab.overflows_horizontally(css("dialog .alert"))
+}
+
 test "importing a parent's file keeps regional wording, and reaches what's inherited" {
   tab = open_tab("/")
   import_into(tab, "French", `{"trail.parking": "Aire", "trail.favorite": "Favori"}`)

@@ -3,7 +3,7 @@ import icons { Icon }
 import uploads
 import widgets/dialog
 import widgets/toasts
-import ../rules/importing { Outcome }
+import ../rules/importing { Outcome, Refusal }
 import ../rules/languages { LanguageId, source_id }
 import ../state/dialogs
 import ../state/store
@@ -13,8 +13,8 @@ pub view ImportDialog(id: LanguageId) {
   var problem = ""
 
   fn merge(file: Str) {
-    texts = importing.read(file) catch _ {
-      @problem = "That isn’t a JSON file of keys and texts."
+    texts = importing.read(file) catch refusal {
+      @problem = explain(refusal)
       return
     }
 
@@ -41,6 +41,14 @@ pub view ImportDialog(id: LanguageId) {
       "Each text that differs from the grid replaces it, and counts as approved."
     }
   </FileDialog>
+}
+
+fn explain(refusal: Refusal) -> Text {
+  match refusal {
+    :not_an_object => "That isn’t a JSON file of keys and texts."
+    :not_a_text(name) => "“{name}” isn’t a text, so nothing was imported."
+    :repeated(name) => "“{name}” is repeated, so nothing was imported."
+  }
 }
 
 fn summary(outcome: Outcome) -> Text {
