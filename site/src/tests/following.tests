@@ -1,6 +1,9 @@
 // The side pane never makes a cell seem to follow a language that it doesn't.
+import json
 import test_tabs { BrowserTab, css, open_tab }
-import ../rules/sample { ca, es }
+import ../rules/fixtures { place }
+import ../rules/languages { Language, LanguageId, Origin }
+import ../rules/sample { ca, en, es }
 import ./steps { at, enter, mark_in, select }
 
 with test_tabs
@@ -29,4 +32,33 @@ test "Catalan that came before its Spanish is said not to follow it, until it's 
   expect tab.is_visible("Up to date with Spanish.") and warnings(tab) == []
   enter(tab, at(key, es), "Desconectar")
   expect mark_in(tab, at(key, ca)) == "Stale"
+}
+
+test "in any order of typing, the pane names just the languages whose edits don't reach the cell" {
+  set_time_limit(120s)
+  var empty = sample.hiking_app()
+  origin = each(Origin.translated(ca), Origin.regional(ca))
+  last = empty.add_language(Language { code: "x", name: "Last", plurals: :spanish, origin })
+  for language in [es, ca] { empty.write(place(key, language), "") }
+  tab = open_tab("/")
+  orders: List<List<LanguageId>> = [
+    [es, ca, last], [es, last, ca], [ca, es, last], [ca, last, es], [last, es, ca], [last, ca, es],
+    [es, ca], [ca, es], [es, last], [last, es], [ca, last], [last, ca],
+  ]
+
+  for order in orders {
+    var table = copy empty
+    for language in order { table.write(place(key, language), "First") }
+    cell = table.cell(place(key, last))
+    if cell?.state == :missing { continue }
+    tab.store(:unsent, "catalog", json.encode(table))
+    select(tab, at(key, last))
+    named = warnings(tab).map(warning => Text(warning.cut_text("follow").1 else "")).join("")
+    for language in [en, es, ca].filter(id => id == en or order.has(id)) {
+      var edited = copy table
+      edited.write(place(key, language), "Second")
+      expect named.contains(table.languages.at(language).name)
+        == (edited.cell(place(key, last)) == cell)
+    }
+  }
 }
