@@ -34,7 +34,7 @@ Where the brief is silent, the page does this:
 - Only a regional language falls back. An empty cell in any other is missing.
 - A plural form is translated from the same form upstream, or from `other` if there's no such form. A regional language has its parent's forms.
 - French, Spanish, Catalan, Italian and Portuguese have `one`, `many` and `other`. Their `many` is for 1,000,000 and its multiples, but not 0. It's an ordinary cell, which never borrows from `other`. If one of them is the source, a file with only `key_one` and `key_other` makes one counted phrase, with `many` missing.
-- If the language in between has no text yet, a translation is approved against the nearest one that has, or else the source.
+- If the language in between has no text yet, a translation is approved against the nearest one that has, or else the source. It doesn't follow a nearer language that gets a text later, until it's typed or approved again. The side pane says so, there and in the cells that come from it.
 - The jump keeps to the rows and columns that show. It passes over cells that inherit, or that only wait on another language, since their work is elsewhere.
 - An import leaves alone a text that its cell already shows. Any other counts as typed and approved, even if the file is an old one.
 - Nested names are joined with dots. If a name is repeated, or an entry isn't a text, the whole file is refused and nothing changes. The message gives the full name of the first such entry, and says which fault it has. An object that's nested over 50 deep counts as not a text.
@@ -58,6 +58,7 @@ The proofs are of the code in site/src/rules, for every table, and for calls tha
 | Phrases and languages | Adding or renaming a phrase, or adding a language, loses no wording or approval. Removing either loses only its own. A language can be removed exactly when it isn't the source and none depends on it. | Which keys and codes are accepted, since the claims would let them all be refused. The order of rows and columns. |
 | Plural forms | A counted phrase has a cell for each of its language's forms and no other, and every whole count takes one of them. From 100 up, only the last two digits matter, except that round millions take `many` under the French and Spanish rules. | That they're the forms a speaker would use. Every suggested language is compared with Unicode's CLDR 48 for its forms and the counts from 0 to 199, and with Chromium's CLDR for twelve larger counts, millions included. |
 | Changed words | Every stale cell has an old and a new text to compare, and they differ. If it's the cell's own original that changed, they're that text as it was approved and as it is now. | That a cell which waits on another shows that one's change. Marking the words. |
+| Languages passed over | A cell is found to pass over a language exactly when approving it again would have it follow a nearer one, and that one is among those found. Each that's found has a text. | That the side pane names every language on the way whose edits don't reach the cell, and no other. |
 | The jump | It's given every cell of the rows and columns that show. It finds the next that's missing or whose original changed, unless that inherits, and skips none. | Which rows and columns show, their order, and where it starts. That one round leaves nothing stale or missing. |
 | Saving | A table that's written as JSON reads back with the same languages, phrases, wording and approvals. The code that discards an unreadable table runs only after a yes in a confirmation. | The browser's storage, undo, and sharing between tabs. That an unreadable table is kept until then, and downloads exactly. |
 

@@ -36,6 +36,30 @@ pub fn trail(phrase: Phrase, all: Languages, slot: Slot) -> List<Cell> {
   slots.map(step => cells.at(phrase, all, step))
 }
 
+// The cells on the way to this one that its approval passed over, and that have a text now.
+pub fn passed_over(phrase: Phrase, all: Languages, slot: Slot) -> List<Slot> {
+  // There are some just when approving it again would have it follow a nearer language.
+  claim (not result.is_empty())
+    == (phrase.wordings.get(slot)?.against is some(approval)
+      and meaning.reference(phrase, all, slot) is some(nearest)
+      and nearest.language > approval.slot.language)
+  claim result.is_empty() or result.last() == meaning.reference(phrase, all, slot)
+  claim every passed in result {
+    phrase.wordings.get(slot)?.against is some(approval)
+      and approval.slot.language < passed.language < slot.language
+      and meaning.shown(phrase, all, passed) != ""
+  }
+
+  against = phrase.wordings.get(slot)?.against else return []
+  var slots = List<Slot>()
+  while phrase.reference(all, slots.first() else slot) is some(above)
+      and above.language > against.slot.language {
+    slots.insert(0, above)
+  }
+
+  slots
+}
+
 // A plural form may spell its number out, as Arabic does for two, so the count is never asked for.
 const count_placeholders: List<Text> = [`{count}`, `{{count}}`]
 

@@ -145,6 +145,15 @@ view Trail(place: Place, phrase: Phrase) {
 
   text = cursor.editing?.text else steps[steps.size - 1].text
 
+  for step in steps {
+    passed = review.passed_over(phrase, store.languages, step.slot)
+    if passed.is_empty() { continue }
+    subject: Text = if step.slot == place.slot { "This cell" } else { name_of(step.slot.language) }
+    names = passed.map(slot => name_of(slot.language)).join(" or ")
+    <p class="alert warning">
+      "{subject} doesn’t follow {names}, and won’t until it’s typed or approved again."
+    </p>
+  }
   for warning in review.placeholder_warnings(steps[0].text, text, phrase.is_counted) {
     <p class="alert warning">{warning}</p>
   }
