@@ -2,6 +2,7 @@
 import widgets/toasts
 import ../rules/catalog { Place }
 import ../rules/navigation { Direction }
+import ../rules/review
 import ../rules/sample
 import ../rules/sightings { Sighting }
 import ./listing
@@ -16,6 +17,10 @@ var draft: Draft? = none
 pub live place = listing.area.nearest(store.table, @chosen)
 pub live cell = store.table.cell(try @place)
 live sighting = sightings.of(store.table, try @place)
+
+pub live can_approve = @cell?.state == :changed
+  or (@sighting is some(seen)
+    and not review.passed_over(seen.phrase, seen.languages, seen.place.slot).is_empty())
 
 // Another tab can take the draft's cell away, and the editor mustn't then open in a different one.
 pub live editing = if @draft is some(draft)
@@ -105,8 +110,8 @@ pub fn keep() {
   if ended.text != ended.seen.text() { write(ended.seen, ended.text) }
 }
 
-// Enter saves what was typed. If nothing was, it approves a stale text, and an inherited one goes
-// on being inherited.
+// Enter saves what was typed. If nothing was, it approves a text that needs it, and an inherited one
+// goes on being inherited.
 pub fn confirm() {
   ended = @draft.take() else return
   if ended.is_typed_in { write(ended.seen, ended.text) } else { approve() }
@@ -119,7 +124,7 @@ pub fn cancel() {
 }
 
 pub fn approve() {
-  if @cell?.state != :changed { return }
+  if not @can_approve { return }
   seen = copy (@sighting else return)
   keep()
   store.change(table => sightings.approve(edit table, seen))

@@ -62,3 +62,17 @@ test "in any order of typing, the pane names just the languages whose edits don'
     }
   }
 }
+
+test "each way of approving has it follow Spanish, as the pane says" {
+  set_time_limit(120s)
+  tab = open_with_catalan_first()
+  match each("button", "shortcut", "editor") {
+    "button" => tab.click("Still right")
+    "shortcut" => tab.press("ctrl+enter")
+    else => for _ in 0..2 { tab.press("enter") }
+  }
+
+  select(tab, at(key, ca))
+  expect tab.is_visible("Up to date with Spanish.") and warnings(tab) == []
+  expect not tab.is_visible("Still right")
+}

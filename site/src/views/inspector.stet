@@ -116,11 +116,12 @@ fn explain(phrase: Phrase, cell: Cell, change: Change?) -> Text {
 
 view Actions(place: Place, phrase: Phrase, cell: Cell, change: Change?) {
   <div class="actions">
-    if cell.state == :changed {
+    if cursor.can_approve {
       <button class="small" on.click={cursor.approve()}>
         <Icon name={icons.check}/>"Still right"
       </button>
-    } else if cell.state != :current and not cell.needs_work() {
+    }
+    if cell.state != :current and not cell.needs_work() {
       slot = change?.unreviewed else phrase.owner(store.languages, cell.slot)
       <button class="small" on.click={cursor.seek(Place { ..place, slot })}>
         <Icon name={icons.arrow_left}/>"Go to {name_of(slot.language)}"
