@@ -7,14 +7,6 @@ It's written in Stet, whose pages are experimental, and has only been tried in C
     stet run --watch    # serves it, and prints the address
     stet prove && stet test
 
-## Questions for the owner
-
-The brief doesn't settle these, and each can let wrong or missing wording through.
-
-1. **Should an imported text count as approved?** It does, against today's source, since a file doesn't say what it was translated from. So a translation of a source that changed while the file was out shows as up to date, and an old regional export turns its parent's former wording into the region's own. Imported texts could wait for review instead.
-2. **Should a translation that came before the language above it follow that language later?** Catalan that's typed or imported while Spanish is empty follows English, and no edit of the Spanish marks it. It could go stale when the Spanish is first written.
-3. **Should opening a colleague's table merge it with this one?** It replaces it, after a warning, so two people can't work apart at the same time.
-
 ## Using it
 
 - **Type over a cell** to replace it, or press Enter to edit it. Enter saves and approves, and Escape cancels. Delete clears a cell, so that a regional one inherits again. With an input method, as for Japanese, press Enter first.
@@ -43,6 +35,12 @@ Where the brief is silent, the page does this:
 - Undo has 50 steps, and forgets them at a reload or when another tab changes the table. If two tabs edit the same cell, or save within a few milliseconds of each other, the later save wins.
 - If the browser's saved table can't be read, the page opens with the sample, and a warning offers the saved text as a file, exactly as it was stored. The warning stays until that text is discarded, which asks first. Each such text has its own warning. If there's no room to keep it beside the new table, it's the new table's save that fails.
 - The browser has room for about 5 MB, and if a save fails, the page says so and asks before it's closed. It's been tried with 1,000 phrases in eight languages, where a save took about a quarter of a second.
+
+## Its limits
+
+- **An imported text counts as approved** against today's source, since a file can't say what it was translated from. So a translation of a source that changed while the file was out shows as up to date, and an old regional export turns its parent's former wording into the region's own.
+- **Opening a saved table replaces this one,** after a warning. Nothing is merged, so two people can't work apart at the same time.
+- **An English `key_zero` is skipped and reported** when it's imported for a counted phrase, since English has no such cell.
 
 ## What's proved, and what's only tested
 

@@ -82,6 +82,12 @@ test "a source's file may leave out the form for millions, and no other" {
   expect table.phrases.keys().join(" ") == keys and exporting.texts_of(table, source_id) == texts
 }
 
+test "an English `_zero` is skipped and reported" {
+  var table = two_phrases()
+  expect merge(edit table, en, read(`{"cats_zero": "none", "cats_one": "1", "cats_other": "#"}`))
+    == Outcome { changed: 2, skipped: ["cats_zero"] }
+}
+
 test "a translation's file skips what has no cell, and an empty text clears nothing" {
   var table = two_phrases()
   outcome = merge(
