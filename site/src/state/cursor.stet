@@ -110,8 +110,8 @@ pub fn keep() {
   if ended.text != ended.seen.text() { write(ended.seen, ended.text) }
 }
 
-// Enter saves what was typed. If nothing was, it approves a text that needs it, and an inherited one
-// goes on being inherited.
+// Enter saves what was typed. If nothing was, it approves a text that needs it, and an inherited
+// one goes on being inherited.
 pub fn confirm() {
   ended = @draft.take() else return
   if ended.is_typed_in { write(ended.seen, ended.text) } else { approve() }
