@@ -24,7 +24,7 @@ It's written in Stet, whose pages are experimental, and has only been tried in C
 Where the brief is silent, the page does this:
 
 - Only a regional language falls back. An empty cell in any other is missing.
-- A plural form is translated from the same form upstream, or from `other` if there's no such form. A regional language has its parent's forms.
+- A plural form is translated from the same form upstream, or from `other` if there's no such form. That goes by its name, so Polish `many` that's translated from Spanish follows Spanish `many`, the form for millions. A regional language has its parent's forms.
 - French, Spanish, Catalan, Italian and Portuguese have `one`, `many` and `other`. Their `many` is for 1,000,000 and its multiples, but not 0. It's an ordinary cell, which never borrows from `other`. If one of them is the source, a file with only `key_one` and `key_other` makes one counted phrase, with `many` missing.
 - If the language in between has no text yet, a translation is approved against the nearest one that has, or else the source. It doesn't follow a nearer language that gets a text later, until it's typed or approved again. The side pane says so, there and in the cells that come from it, and it can be approved even if it isn't stale.
 - The jump keeps to the rows and columns that show. It passes over cells that inherit, or that only wait on another language, since their work is elsewhere.
