@@ -14,6 +14,7 @@ It's written in Stet, whose pages are experimental, and has only been tried in C
 - **The side pane** shows the changed words, the way from the source to the selected cell, and any placeholder that was left out. For a counted phrase, it tries a number in every language.
 - **Export** gives one language as a JSON file, with plural forms named `key_one`, `key_other` and so on. A column's menu imports such a file.
 - **To share the table,** save it to a file from the Table menu, which also starts an empty one. Tabs in one browser share it as they go.
+- **To work at the same time,** give each translator a saved file, and bring theirs back by "Merge a saved table…" in the Table menu. In the preview, choose "Mine" or "Theirs" for a cell or a whole language, and tick the phrases and languages to add. Nothing changes until you confirm, and the merge is one step of Undo.
 
 ## Its rules
 
@@ -24,7 +25,7 @@ It's written in Stet, whose pages are experimental, and has only been tried in C
 Where the brief is silent, the page does this:
 
 - Only a regional language falls back. An empty cell in any other is missing.
-- A plural form is translated from the same form upstream, or from `other` if there's no such form. That goes by its name, so Polish `many` that's translated from Spanish follows Spanish `many`, the form for millions. A regional language has its parent's forms.
+- A plural form is translated from the same form upstream, or from `other` if there's no such form. A `many` that isn't for millions, such as Polish's, is translated from `other` wherever the upstream `many` is for millions. One that was approved against the form for millions before that rule follows it until it's typed or approved again. A regional language has its parent's forms.
 - French, Spanish, Catalan, Italian and Portuguese have `one`, `many` and `other`. Their `many` is for 1,000,000 and its multiples, but not 0. It's an ordinary cell, which never borrows from `other`. If one of them is the source, a file with only `key_one` and `key_other` makes one counted phrase, with `many` missing.
 - If the language in between has no text yet, a translation is approved against the nearest one that has, or else the source. It doesn't follow a nearer language that gets a text later, until it's typed or approved again. The side pane says so, there and in the cells that come from it, and it can be approved even if it isn't stale.
 - The jump keeps to the rows and columns that show. It passes over cells that inherit, or that only wait on another language, since their work is elsewhere.
@@ -36,10 +37,25 @@ Where the brief is silent, the page does this:
 - If the browser's saved table can't be read, the page opens with the sample, and a warning offers the saved text as a file, exactly as it was stored. The warning stays until that text is discarded, which asks first. Each such text has its own warning. If there's no room to keep it beside the new table, it's the new table's save that fails.
 - The browser has room for about 5 MB, and if a save fails, the page says so and asks before it's closed. It's been tried with 1,000 phrases in eight languages, where a save took about a quarter of a second.
 
+## Merging
+
+1. **A merge approves nothing.** Each text keeps the approval from the table that it came from, and is stale exactly when that original has changed or is itself stale.
+2. **Your own wording and approvals, regional ones included, change only in cells that the preview listed with "Theirs" chosen.** What only you have stays, as do your notes and names.
+3. **Merging a table's own file changes nothing.**
+
+- **Matching.** Languages match by code, and phrases by key. A file is refused if it isn't a saved table, or its source has another code or other plural forms.
+- **Left out,** each with its reason, are a language whose origin or plural forms differ from yours, the file's languages below it, a phrase that's counted in just one table, and one whose key would clash with your exported names.
+- **Additions** are the phrases and languages that only the file has. They start unticked, since you may have removed them. A language needs the one above it. Each comes with its note or name, texts and approvals, and phrases go last, in the file's order.
+- **Differences** are the cells that both tables have whose own text or approval differs, whatever the grid's filters. Each shows the mark that either text would have under the present choices. Taking their empty cell clears yours.
+- **A cell starts at "Theirs"** if you have no text of your own there, or if yours would be stale and their own text up to date, given the starting choices above it. Any other starts at "Mine".
+- If another tab changes the table, the preview starts again and says why.
+
 ## Its limits
 
 - **An imported text counts as approved** against today's source, since a file can't say what it was translated from. So a translation of a source that changed while the file was out shows as up to date, and an old regional export turns its parent's former wording into the region's own.
-- **Opening a saved table replaces this one,** after a warning. Nothing is merged, so two people can't work apart at the same time.
+- **Opening a saved table replaces this one,** after a warning. To keep your edits, merge it.
+- **A merge can't tell who changed a cell,** since a table has no history. A text that they improved starts at "Mine" if yours is up to date too, and one that you cleared starts at "Theirs".
+- **A renamed key looks like a new phrase** to a merge. It's offered as an addition, and the phrase under your key stays as it is.
 - **An English `key_zero` is skipped and reported** when it's imported for a counted phrase, since English has no such cell.
 
 ## What's proved, and what's only tested
