@@ -143,7 +143,7 @@ proof fn order_is_ignored(before: Catalog, after: Catalog, place: Place) {
   earlier = before.phrases.get(place.phrase) else return
   later = after.phrases.get(place.phrase) else return
   all = before.languages
-  reference_is_kept(earlier, later, all, place.slot.language, place.slot)
+  reference_is_kept(earlier, later, all, place.slot, place.slot.language)
   prove every above: Slot {
     if above.language < place.slot.language {
       meaning.shown(later, all, above) == meaning.shown(earlier, all, above)
@@ -173,14 +173,15 @@ proof fn reference_is_kept(
   before: Phrase,
   after: Phrase,
   all: Languages,
-  edited: LanguageId,
   slot: Slot,
+  passed: LanguageId,
 ) {
-  require differ_only_in(before, after, edited) and slot.language <= edited
-  claim meaning.reference(after, all, slot) == meaning.reference(before, all, slot)
-  decreases slot.language
+  require differ_only_in(before, after, slot.language) and passed <= slot.language
+  claim meaning.reference_above(after, all, slot, passed)
+    == meaning.reference_above(before, all, slot, passed)
+  decreases passed
 
-  language = all.upstream(slot.language) else return
-  text_above_is_kept(before, after, all, edited, meaning.counterpart(all, language, slot.form))
-  reference_is_kept(before, after, all, edited, Slot { ..slot, language })
+  language = all.upstream(passed) else return
+  text_above_is_kept(before, after, all, slot.language, meaning.counterpart(all, language, slot))
+  reference_is_kept(before, after, all, slot, language)
 }

@@ -3,7 +3,6 @@
 import ./catalog { Catalog, Place }
 import ./languages { LanguageId, Languages, source_id }
 import ./phrases { Phrase, Slot }
-import ./plurals { Form }
 
 // A regional language inherits from its parent until someone types over it.
 pub spec fn shown(phrase: Phrase, all: Languages, slot: Slot) -> Text {
@@ -57,22 +56,35 @@ pub spec fn has_cell(table: Catalog, place: Place) -> Bool {
     and is_open(phrase, table.languages, place.slot)
 }
 
+// Whether this is the `many` of French, Spanish or a language like them.
+pub spec fn is_for_millions(all: Languages, slot: Slot) -> Bool {
+  slot.form == :many and all.by_id.get(slot.language)?.plurals is some(:spanish | :french_with_many)
+}
+
 // A plural form is translated from the same form upstream, or from `other` if that language has no
-// such form.
-pub spec fn counterpart(all: Languages, language: LanguageId, form: Form) -> Slot {
-  has_form = all.by_id.get(language) is some(found) and found.plurals.forms().has(form)
-  Slot { language, form: if has_form { form } else { :other } }
+// such form. A `many` that isn't for millions is translated from `other` wherever the upstream
+// `many` is for millions.
+pub spec fn counterpart(all: Languages, language: LanguageId, slot: Slot) -> Slot {
+  same = Slot { language, form: slot.form }
+  has_form = all.by_id.get(language) is some(found) and found.plurals.forms().has(slot.form)
+  is_alike = is_for_millions(all, slot) or not is_for_millions(all, same)
+  if has_form and is_alike { same } else { Slot { language, form: :other } }
 }
 
 // A translation is made from the nearest language above it that shows a text, whether that's its
 // own or inherited, or else from the source.
 pub spec fn reference(phrase: Phrase, all: Languages, slot: Slot) -> Slot? {
-  decreases slot.language
+  reference_above(phrase, all, slot, slot.language)
+}
 
-  language = try all.upstream(slot.language)
-  above = counterpart(all, language, slot.form)
+// The same, among the languages above `passed`.
+pub spec fn reference_above(phrase: Phrase, all: Languages, slot: Slot, passed: LanguageId) -> Slot? {
+  decreases passed
+
+  language = try all.upstream(passed)
+  above = counterpart(all, language, slot)
   if language == source_id or shown(phrase, all, above) != "" { return above }
-  reference(phrase, all, Slot { language, form: slot.form })
+  reference_above(phrase, all, slot, language)
 }
 
 // Whether a cell's own wording in `after` was approved against its reference as that was in

@@ -97,14 +97,14 @@ pub fn Phrase.reference(self, all: Languages, slot: Slot) -> Slot? {
   }
 
   if slot.language == source_id { return none }
+  rule = all.at(slot.language).plurals
   var language = slot.language
   loop {
-    invariant meaning.reference(self, all, Slot { ..slot, language })
+    invariant meaning.reference_above(self, all, slot, language)
       == meaning.reference(self, all, slot)
 
     language = all.upstream(language) else panic("there's no such language")
-    form = if all.at(language).plurals.forms().has(slot.form) { slot.form } else { Form.other }
-    candidate = Slot { language, form }
+    candidate = Slot { language, form: rule.original_form(slot.form, all.at(language).plurals) }
     if language == source_id or @shown(all, candidate) != "" { return candidate }
   }
 }

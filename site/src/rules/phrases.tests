@@ -1,5 +1,6 @@
 import ./fixtures { ca, en, es, fr, fr_ca, ht, pl, seven_languages }
 import ./languages { Language }
+import ./plurals { PluralRule }
 
 fn Phrase.put(edit self, language: LanguageId, text: Str, form: Form = :other) {
   @write(seven_languages(), Slot { language, form }, text)
@@ -102,6 +103,20 @@ test "a form that the source lacks follows the same form in the language in betw
   expect phrase.stale_at(all, czech_few) is none
   phrase.write(all, Slot { language: pl, form: :few }, "# plany")
   expect phrase.stale_at(all, czech_few) == czech_few
+}
+
+test "which form `many` follows goes by its own language, and not by an empty one in between" {
+  (rule, between, expected) = each(
+    (PluralRule.polish, PluralRule.spanish, Form.other),
+    (PluralRule.arabic, PluralRule.english, Form.other),
+    (PluralRule.spanish, PluralRule.polish, Form.many),
+    (PluralRule.spanish, PluralRule.english, Form.many),
+  )
+  var all = Languages("fr", "French", :french_with_many)
+  middle = all.add(Language { code: "x", name: "Middle", plurals: between, origin: :translated(0) })
+  last = all.add(Language { code: "y", name: "Last", plurals: rule, origin: :translated(middle) })
+  expect Phrase(is_counted: true).reference(all, Slot { language: last, form: :many })
+    == Slot { language: source_id, form: expected }
 }
 
 test "typing over inherited wording marks what was translated from it" {

@@ -42,6 +42,12 @@ pub fn PluralRule.is_for_millions(self, form: Form) -> Bool {
   self is :spanish | :french_with_many and form == :many
 }
 
+// The form that one of this rule's is translated from, in a language that has the rule `upstream`.
+pub fn PluralRule.original_form(self, form: Form, upstream: PluralRule) -> Form {
+  is_narrower = upstream.is_for_millions(form) and not @is_for_millions(form)
+  if upstream.forms().has(form) and not is_narrower { form } else { :other }
+}
+
 pub fn PluralRule.forms(self) -> List<Form> {
   claim result.has(:other)
 

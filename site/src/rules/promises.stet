@@ -44,8 +44,10 @@ pub fn rewording_is_noticed(
   reworded: Str,
 ) {
   spec text = shown(old phrase, all, original)
+  spec is_only_millions_above = meaning.is_for_millions(all, Slot { ..original, form: slot.form })
+    and not meaning.is_for_millions(all, slot)
   spec is_above = all.upstream(slot.language) == original.language
-    and original.form == slot.form
+    and original.form == (if is_only_millions_above { :other } else { slot.form })
     and meaning.is_open(old phrase, all, original)
   claim if is_above and text != "" and translation != "" and reworded != "" and reworded != text {
     meaning.has_changed(phrase, all, slot) and shown(phrase, all, slot) == translation

@@ -65,16 +65,18 @@ fn Model.is_stale(self, id: LanguageId, form: Form) -> Bool {
   @text(above, its_form) != text or @is_stale(above, its_form)
 }
 
-fn Model.original(self, id: LanguageId, form: Form) -> (LanguageId, Form, Text)? {
+// `grammar` is that of the language that's being written.
+fn Model.original(self, id: LanguageId, form: Form, grammar: Grammar) -> (LanguageId, Form, Text)? {
   above = try @columns[id].above
-  its_form = if @forms(above).has(form) { form } else { Form.other }
+  is_false_friend = form == :many and grammar == :polish and @columns[above].grammar == :spanish
+  its_form = if @forms(above).has(form) and not is_false_friend { form } else { Form.other }
   text = @text(above, its_form)
-  if text == "" and above != 0 { @original(above, form) } else { (above, its_form, text) }
+  if text == "" and above != 0 { @original(above, form, grammar) } else { (above, its_form, text) }
 }
 
 fn Model.write(edit self, id: LanguageId, form: Form, text: Str) {
   if not @forms(id).has(form) { return }
-  @typed[(id, form)] = Typed { text, against: @original(id, form) }
+  @typed[(id, form)] = Typed { text, against: @original(id, form, @columns[id].grammar) }
   if text == "" { _ = @typed.swap_remove((id, form)) }
 }
 

@@ -2,7 +2,7 @@ import json
 import test_tabs { BrowserTab, css, open_tab, role }
 import ../rules/languages { LanguageId, source_id }
 import ../rules/sample { ca, en, es, fr, fr_ca }
-import ./steps { at, drop, enter, import_into, mark_in, select }
+import ./steps { add_language, at, drop, enter, import_into, mark_in, select }
 
 with test_tabs
 
@@ -70,12 +70,7 @@ test "round millions take `many`, and the counts near them don't" {
 
 test "Italian is added with three cells, and Hindi and German with two" {
   tab = open_tab("/")
-  for name in ["Italian", "Hindi", "German"] {
-    tab.click("Add a language")
-    tab.type("Name", name)
-    tab.press_in("Code", "enter")
-  }
-
+  for name in ["Italian", "Hindi", "German"] { add_language(tab, name) }
   added: List<LanguageId> = [8, 9, 10]
   expect added.map(id => forms_in(tab, id)) == ["one many other", "one other", "one other"]
 }
@@ -118,4 +113,25 @@ test "a table that was saved earlier opens with the forms that it had" {
     == "en other, fr one, fr-CA one, es other, ca other, pl many, ar zero, en-GB other"
   expect try_count(tab, 1_000_000)
     == "en other, fr other, fr-CA other, es other, ca other, pl many, ar other, en-GB other"
+}
+
+test "Polish `many` follows French `other`, and Spanish `many` follows French `many`" {
+  set_time_limit(120s)
+  tab = open_tab("/")
+  tab.click("Table")
+  tab.click("Start an empty table…")
+  tab.type("Name", "French")
+  tab.press_in("Code", "enter")
+  import_into(tab, "French", `{"days_one": "un jour", "days_other": "{count} jours"}`)
+  for name in ["Polish", "Spanish"] { add_language(tab, name) }
+  (polish, spanish) = (at("days", 1, form: :many), at("days", 2, form: :many))
+  enter(tab, polish, `{count} dni`)
+  enter(tab, spanish, `{count} de días`)
+
+  enter(tab, at("days", source_id), `{count} jours ouvrés`)
+  expect mark_in(tab, polish) == "Stale" and mark_in(tab, spanish) == ""
+  select(tab, polish)
+  tab.click("Still right")
+  enter(tab, at("days", source_id, form: :many), `{count} de jours ouvrés`)
+  expect mark_in(tab, polish) == "" and mark_in(tab, spanish) == "Stale"
 }

@@ -41,3 +41,10 @@ pub fn import_into(tab: BrowserTab, language: Str, contents: [u8]) {
   tab.click("Import {language}…")
   drop(tab, "texts.json", contents)
 }
+
+// Adds one of the suggested languages, with the origin that's suggested for it.
+pub fn add_language(tab: BrowserTab, name: Str) {
+  tab.click("Add a language")
+  tab.type("Name", name)
+  tab.press_in("Code", "enter")
+}
