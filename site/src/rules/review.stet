@@ -60,6 +60,27 @@ pub fn passed_over(phrase: Phrase, all: Languages, slot: Slot) -> List<Slot> {
   slots
 }
 
+// The language whose form for millions a cell was approved against, if its own form isn't for
+// millions. Only a table that was saved earlier has such an approval.
+pub fn millions_followed(phrase: Phrase, all: Languages, slot: Slot) -> LanguageId? {
+  // Approving it again has it follow another cell.
+  claim if result is some(language) {
+    phrase.wordings.get(slot)?.against is some(approval)
+      and approval.slot == Slot { language, form: :many }
+      and meaning.counterpart(all, language, slot) != approval.slot
+  }
+
+  against = try phrase.wordings.get(slot)?.against
+  (own, above) = (try all.by_id.get(slot.language), try all.by_id.get(against.slot.language))
+  is_unlike = above.plurals.is_for_millions(against.slot.form) and not own.plurals.is_for_millions(slot.form)
+  if is_unlike { against.slot.language } else { none }
+}
+
+// Whether approving a cell again would have it follow another.
+pub fn would_follow_another(phrase: Phrase, all: Languages, slot: Slot) -> Bool {
+  not passed_over(phrase, all, slot).is_empty() or millions_followed(phrase, all, slot) is not none
+}
+
 // A plural form may spell its number out, as Arabic does for two, so the count is never asked for.
 const count_placeholders: List<Text> = [`{count}`, `{{count}}`]
 

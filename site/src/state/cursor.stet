@@ -20,7 +20,7 @@ live sighting = sightings.of(store.table, try @place)
 
 pub live can_approve = @cell?.state == :changed
   or (@sighting is some(seen)
-    and not review.passed_over(seen.phrase, seen.languages, seen.place.slot).is_empty())
+    and review.would_follow_another(seen.phrase, seen.languages, seen.place.slot))
 
 // Another tab can take the draft's cell away, and the editor mustn't then open in a different one.
 pub live editing = if @draft is some(draft)

@@ -76,3 +76,21 @@ test "each way of approving has it follow Spanish, as the pane says" {
   expect tab.is_visible("Up to date with Spanish.") and warnings(tab) == []
   expect not tab.is_visible("Still right")
 }
+
+// As the page saved it when every `many` was translated from `many`.
+const polish_after_millions: [u8] = embed "polish_after_millions.json"
+
+test "an earlier approval against French `many` stays, and says so, until it's approved again" {
+  tab = open_tab("/")
+  tab.store(:unsent, "catalog", polish_after_millions.utf8_lossy())
+  (french, polish) = (at("days", 0), at("days", 1, form: :many))
+  enter(tab, french, `{count} jours ouvrés`)
+  select(tab, polish)
+  expect mark_in(tab, polish) == ""
+  expect warnings(tab)
+    == ["This cell follows the French form for millions, until it’s typed or approved again."]
+  tab.click("Still right")
+  expect warnings(tab) == [] and not tab.is_visible("Still right")
+  enter(tab, french, `{count} jours fériés`)
+  expect mark_in(tab, polish) == "Stale"
+}

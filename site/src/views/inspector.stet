@@ -147,9 +147,14 @@ view Trail(place: Place, phrase: Phrase) {
   text = cursor.editing?.text else steps[steps.size - 1].text
 
   for step in steps {
+    subject: Text = if step.slot == place.slot { "This cell" } else { name_of(step.slot.language) }
+    if review.millions_followed(phrase, store.languages, step.slot) is some(language) {
+      <p class="alert warning">
+        "{subject} follows the {name_of(language)} form for millions, until it’s typed or approved again."
+      </p>
+    }
     passed = review.passed_over(phrase, store.languages, step.slot)
     if passed.is_empty() { continue }
-    subject: Text = if step.slot == place.slot { "This cell" } else { name_of(step.slot.language) }
     names = passed.map(slot => name_of(slot.language)).join(" or ")
     <p class="alert warning">
       "{subject} doesn’t follow {names}, and won’t until it’s typed or approved again."
