@@ -3,7 +3,7 @@ import json { Json }
 import ./cells { Cell }
 import ./languages { Language, LanguageId, Languages }
 import ./meaning
-import ./phrases { Phrase, Slot }
+import ./phrases { Phrase, Slot, Wording }
 import ./plurals { Form }
 
 pub data Place { phrase: Text, slot: Slot }
@@ -83,6 +83,10 @@ pub fn Catalog.write(edit self, place: Place, text: Str) {
 
 pub fn Catalog.copy_wording(edit self, place: Place, from: Phrase) {
   if edit @phrases.get(place.phrase) is some(phrase) { phrase.copy_wording(place.slot, from) }
+}
+
+pub fn Catalog.set_wording(edit self, place: Place, given: Wording?) {
+  @phrases[place.phrase].set_wording(place.slot, given)
 }
 
 // Why a phrase can't have this key. `current` is the key that it has now, if it isn't new.

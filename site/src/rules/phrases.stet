@@ -146,7 +146,18 @@ pub fn Phrase.copy_wording(edit self, slot: Slot, from: Phrase) {
   claim promises.differ_only_at(old self, self, slot)
   claim @note == old @note and @is_counted == old @is_counted
 
-  match from.wordings.get(slot) {
+  @set_wording(slot, from.wordings.get(slot))
+}
+
+// Gives a cell a wording whose approval was made elsewhere, or takes its own away.
+pub fn Phrase.set_wording(edit self, slot: Slot, given: Wording?) {
+  require given?.text != ""
+  require match given?.against {
+    some(against) => against.slot.language < slot.language
+    none => given is none or slot.language == source_id
+  }
+
+  match given {
     some(wording) => @wordings[slot] = wording
     none => _ = @wordings.swap_remove(slot)
   }
