@@ -1,11 +1,11 @@
 // Compares another copy of the table with mine, and takes from it what was chosen.
 import json
 import ./catalog { Catalog, Place }
-import ./languages { Language, LanguageId, is_same_code, source_id }
+import ./languages { Language, LanguageId, Origin, is_same_code, source_id }
 import ./matching { Standing }
-import ./pairing { Pairs, their_wording }
+import ./pairing { Pairs, my_id, their_wording }
 import ./phrases { Slot }
-import ./plurals { PluralRule }
+import ./plurals { Form, PluralRule }
 
 pub type Refusal =
   | not_a_table
@@ -17,8 +17,8 @@ pub data TableChanged {}
 // A language or a phrase of theirs.
 pub type Item = language(LanguageId) | phrase(Text)
 
-// `theirs` has the cells where "Theirs" is chosen.
-pub data Choices { theirs: Set<Place> = Set() }
+// `theirs` has the cells where "Theirs" is chosen, and `ticked` has the additions.
+pub data Choices { theirs: Set<Place> = Set(), ticked: Set<Item> = Set() }
 
 // The differences are places in my table, in the grid's order.
 pub type Comparison {
@@ -95,9 +95,62 @@ fn differing_cells(
 // Fails if the table is no longer the one that was compared, since the choices were about that.
 pub fn Comparison.merge(self, edit table: Catalog, choices: Choices) {
   if table != @mine { fail TableChanged {} }
-  for place in @differences {
-    if choices.theirs.has(place) {
-      table.set_wording(place, their_wording(@pairs, @theirs.phrases[place.phrase], place.slot))
+  pairs = @add_languages(edit table, choices)
+  @add_phrases(edit table, choices)
+  for place in @taken_cells(table, pairs, choices) {
+    table.set_wording(place, their_wording(pairs, @theirs.phrases[place.phrase], place.slot))
+  }
+}
+
+fn Comparison.is_added(self, item: Item, choices: Choices) -> Bool {
+  @standings.get(item) == :offered and choices.ticked.has(item)
+}
+
+// Returns the pairs of all the merged languages. One isn't added without the one above it.
+fn Comparison.add_languages(self, edit table: Catalog, choices: Choices) -> Pairs {
+  var pairs = @pairs
+  for id in @theirs.languages.in_order() {
+    if not @is_added(:language(id), choices) { continue }
+    language = @theirs.languages.at(id)
+    above = my_id(pairs, language.origin.upstream() else panic("I have their source")) else continue
+    origin: Origin = if language.origin is :regional(_) {
+      :regional(above)
+    } else {
+      :translated(above)
+    }
+
+    added = table.add_language(Language { ..language, origin }) catch _ {
+      panic("its code is free")
+    }
+
+    pairs[added] = id
+  }
+
+  pairs
+}
+
+fn Comparison.add_phrases(self, edit table: Catalog, choices: Choices) {
+  for key, phrase in @theirs.phrases {
+    if not @is_added(:phrase(key), choices) { continue }
+    table.add_phrase(key, note: phrase.note, is_counted: phrase.is_counted) catch _ {
+      panic("its key is free")
     }
   }
+}
+
+// The chosen cells, and those of what was added. That includes the forms that a phrase hides while
+// it isn't counted.
+fn Comparison.taken_cells(self, table: Catalog, pairs: Pairs, choices: Choices) -> Set<Place> {
+  var taken = @differences.intersection(choices.theirs)
+  for key, _ in table.phrases {
+    if @standings.get(:phrase(key)) is not some(:shared | :offered) { continue }
+    for language, _ in pairs {
+      if @mine.phrases.has(key) and @mine.languages.by_id.has(language) { continue }
+      for form in Form.all {
+        taken.add(Place { phrase: key, slot: Slot { language, form } })
+      }
+    }
+  }
+
+  taken
 }

@@ -77,3 +77,53 @@ test "nothing is merged into a table that has changed since it was compared" {
 
   expect table.cell(place("hello", fr))?.text == "Coucou"
 }
+
+const de: LanguageId = 7
+const de_at: LanguageId = 8
+
+fn with_additions() -> Catalog {
+  var table = two_phrases()
+  _ = table.add_language(Language {
+    code: "de",
+    name: "German",
+    plurals: :english,
+    origin: :translated(en),
+  })
+
+  _ = table.add_language(Language {
+    code: "de-AT",
+    name: "Austrian",
+    plurals: :english,
+    origin: :regional(de),
+  })
+
+  for key in ["zoom", "back"] { table.add_phrase(key, note: "A button.") }
+  for language in [en, fr, de, de_at] { table.write(place("zoom", language), "Zoom {language}") }
+  table.write(place("zoom", en), "Zoom in")
+  table.write(place("hello", de_at), "Servus")
+  table
+}
+
+test "what's ticked comes as it is in the file, and in the file's order" {
+  comparison = two_phrases().beside(with_additions())
+  expect comparison.differences.is_empty() and comparison.merged(Choices {}) == two_phrases()
+  table = comparison.merged(Choices { ticked: Set.of(comparison.standings.keys().reversed()) })
+  expect table == with_additions() and table.phrases.keys() == ["hello", "maps", "zoom", "back"]
+}
+
+test "a language isn't added without the one above it, and a phrase brings no text of either" {
+  ticked = Set.of([Item.language(de_at), Item.phrase("zoom")])
+  table = two_phrases().beside(with_additions()).merged(Choices { ticked })
+  expect table.languages == two_phrases().languages
+  expect table.phrases["zoom"].wordings.keys() == [Slot { language: en }, Slot { language: fr }]
+}
+
+test "an added language has no text in a phrase that's left out, and my notes and names stay" {
+  var mine = json.decode<Catalog>(json.encode(two_phrases()).replace("Polish", "Polski"))
+  mine.describe_phrase("hello", "hello", "", true)
+  mine.describe_phrase("maps", "maps", "My note.", true)
+  comparison = mine.beside(with_additions())
+  table = comparison.merged(Choices { ticked: Set.of(comparison.standings.keys()) })
+  for key in ["hello", "maps"] { expect table.phrases[key] == mine.phrases[key] }
+  expect table.languages.at(pl).name == "Polski" and table.languages.at(de_at).name == "Austrian"
+}

@@ -10,14 +10,14 @@ pub type Pairs = Map<LanguageId, LanguageId>
 pub fn their_wording(pairs: Pairs, theirs: Phrase, slot: Slot) -> Wording? {
   wording = try theirs.wordings.get(Slot { ..slot, language: pairs[slot.language] })
   against = wording.against else return wording
-  original = Slot { ..against.slot, language: my_id(pairs, against.slot.language) }
-  Wording { ..wording, against: Approval { ..against, slot: original } }
+  language = my_id(pairs, against.slot.language) else panic("what's above a merged language is merged")
+  Wording { ..wording, against: Approval { ..against, slot: Slot { ..against.slot, language } } }
 }
 
-fn my_id(pairs: Pairs, their_id: LanguageId) -> LanguageId {
+pub fn my_id(pairs: Pairs, their_id: LanguageId) -> LanguageId? {
   for mine, theirs in pairs {
     if theirs == their_id { return mine }
   }
 
-  panic("the languages above a merged one are merged too")
+  none
 }
