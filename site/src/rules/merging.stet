@@ -92,6 +92,11 @@ fn differing_cells(
   differences
 }
 
+// What only the file has, with its languages first.
+pub fn Comparison.additions(self) -> List<Item> {
+  @standings.keys().filter(item => @standings.get(item) == :offered)
+}
+
 // Fails if the table is no longer the one that was compared, since the choices were about that.
 pub fn Comparison.merge(self, edit table: Catalog, choices: Choices) {
   if table != @mine { fail TableChanged {} }
