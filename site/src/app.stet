@@ -14,6 +14,7 @@ import ./views/help_dialog { HelpDialog }
 import ./views/import_dialog { ImportDialog }
 import ./views/inspector { Inspector }
 import ./views/language_dialog { LanguageDialog }
+import ./views/merge_dialog { MergeDialog }
 import ./views/phrase_dialog { PhraseDialog }
 import ./views/table_menu { NewTableDialog, OpenTableDialog }
 import ./views/unreadable { UnreadableTables }
@@ -78,6 +79,7 @@ view CurrentDialog() {
     :help => <HelpDialog/>
     :language => <LanguageDialog/>
     :open_table => <OpenTableDialog/>
+    :merge_table => <MergeDialog/>
     :new_table => <NewTableDialog/>
     :phrase(key) => <PhraseDialog current={key}/>
   }

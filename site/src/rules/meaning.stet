@@ -78,7 +78,12 @@ pub spec fn reference(phrase: Phrase, all: Languages, slot: Slot) -> Slot? {
 }
 
 // The same, among the languages above `passed`.
-pub spec fn reference_above(phrase: Phrase, all: Languages, slot: Slot, passed: LanguageId) -> Slot? {
+pub spec fn reference_above(
+  phrase: Phrase,
+  all: Languages,
+  slot: Slot,
+  passed: LanguageId,
+) -> Slot? {
   decreases passed
 
   language = try all.upstream(passed)

@@ -10,7 +10,8 @@ pub type Pairs = Map<LanguageId, LanguageId>
 pub fn their_wording(pairs: Pairs, theirs: Phrase, slot: Slot) -> Wording? {
   wording = try theirs.wordings.get(Slot { ..slot, language: pairs[slot.language] })
   against = wording.against else return wording
-  language = my_id(pairs, against.slot.language) else panic("what's above a merged language is merged")
+  language =
+    my_id(pairs, against.slot.language) else panic("what's above a merged language is merged")
   Wording { ..wording, against: Approval { ..against, slot: Slot { ..against.slot, language } } }
 }
 

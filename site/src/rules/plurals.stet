@@ -64,6 +64,8 @@ pub fn PluralRule.forms(self) -> List<Form> {
   }
 }
 
+pub fn PluralRule.form_names(self) -> Text { @forms().map(form => Text(form.name)).join(", ") }
+
 pub fn PluralRule.form_for(self, count: Size) -> Form {
   // No count is left without a cell to translate it in.
   claim @forms().has(result)

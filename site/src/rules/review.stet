@@ -72,7 +72,8 @@ pub fn millions_followed(phrase: Phrase, all: Languages, slot: Slot) -> Language
 
   against = try phrase.wordings.get(slot)?.against
   (own, above) = (try all.by_id.get(slot.language), try all.by_id.get(against.slot.language))
-  is_unlike = above.plurals.is_for_millions(against.slot.form) and not own.plurals.is_for_millions(slot.form)
+  is_unlike =
+    above.plurals.is_for_millions(against.slot.form) and not own.plurals.is_for_millions(slot.form)
   if is_unlike { against.slot.language } else { none }
 }
 

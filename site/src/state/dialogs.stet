@@ -9,6 +9,7 @@ pub type Dialog =
   | phrase(Text?)
   | language
   | open_table
+  | merge_table
   | new_table
   | help
 

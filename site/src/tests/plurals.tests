@@ -1,8 +1,7 @@
-import json
-import test_tabs { BrowserTab, css, open_tab, role }
+import test_tabs { BrowserTab, css, open_tab }
 import ../rules/languages { LanguageId, source_id }
 import ../rules/sample { ca, en, es, fr, fr_ca }
-import ./steps { add_language, at, drop, enter, import_into, mark_in, select }
+import ./steps { add_language, at, drop, enter, exported, import_into, mark_in, select }
 
 with test_tabs
 
@@ -18,15 +17,6 @@ fn forms_in(tab: BrowserTab, language: LanguageId) -> Text {
 fn try_count(tab: BrowserTab, count: Int) -> Text {
   tab.type("Try a count", "{count}")
   tab.texts(css(".preview dt")).join(", ")
-}
-
-fn exported(tab: BrowserTab, code: Str) -> Map<Text, Text> {
-  tab.click("Export")
-  tab.click(role(:tab, code))
-  tab.click("Download {code}.json")
-  tab.click("Close")
-  files = tab.downloads()
-  json.decode<Map<Text, Text>>(files[files.size - 1].body)
 }
 
 test "a French file's `many` is imported, and exported again" {

@@ -1,5 +1,6 @@
 // Steps and questions that the page's tests share.
-import test_tabs { BrowserTab, css }
+import json
+import test_tabs { BrowserTab, css, role }
 import ../rules/languages { LanguageId }
 import ../rules/plurals { Form }
 
@@ -47,4 +48,13 @@ pub fn add_language(tab: BrowserTab, name: Str) {
   tab.click("Add a language")
   tab.type("Name", name)
   tab.press_in("Code", "enter")
+}
+
+pub fn exported(tab: BrowserTab, code: Str) -> Map<Text, Text> {
+  tab.click("Export")
+  tab.click(role(:tab, code))
+  tab.click("Download {code}.json")
+  tab.click("Close")
+  files = tab.downloads()
+  json.decode<Map<Text, Text>>(files[files.size - 1].body)
 }

@@ -54,9 +54,7 @@ pub view PluralsField(edit rule: PluralRule) {
     "Plural forms"
     <select aria-label="Plural forms" value={edit @rule}>
       for choice in PluralRule.all {
-        <option value={choice.name}>
-          "Like {choice.label}: {choice.forms().map(form => Text(form.name)).join(", ")}"
-        </option>
+        <option value={choice.name}>"Like {choice.label}: {choice.form_names()}"</option>
       }
     </select>
   </label>

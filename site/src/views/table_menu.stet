@@ -20,6 +20,9 @@ pub view TableMenu() {
     <menus.MenuItem on.click={dialogs.open(:open_table)}>
       <Icon name={icons.folder_open}/>"Open a saved table…"
     </menus.MenuItem>
+    <menus.MenuItem on.click={dialogs.open(:merge_table)}>
+      <Icon name={icons.git_merge}/>"Merge a saved table…"
+    </menus.MenuItem>
     <menus.MenuItem on.click={dialogs.open(:import_into(source_id))}>
       <Icon name={icons.upload}/>"Import source phrases…"
     </menus.MenuItem>

@@ -1,0 +1,153 @@
+import json
+import test_tabs { css, open_tab, role }
+import ../rules/catalog { Catalog }
+import ../rules/fixtures { place }
+import ../rules/languages { Languages }
+import ../rules/sample { ar, ca, en, es, fr, fr_ca, pl }
+import ./merge_steps { choice, listed, preview, saved_file, two_browsers }
+import ./steps { at, drop, enter, exported, mark_in, select, text_in }
+
+with test_tabs
+
+test "a merged text keeps its approval, so what went stale meanwhile shows, until one Undo" {
+  set_time_limit(120s)
+  (mine, theirs) = two_browsers()
+  (english, french, arabic) =
+    (at("account.sign_out", en), at("account.sign_out", fr), at("map.download", ar))
+  enter(theirs, french, "Se déconnecter")
+  select(theirs, arabic)
+  theirs.click("Still right")
+  enter(mine, english, "Log out")
+
+  preview(mine, saved_file(theirs))
+  expect listed(mine) == [
+    "map.download Arabic: Theirs",
+    "account.sign_out English: Mine",
+    "account.sign_out French: Theirs",
+  ]
+  expect mine.texts(css("#differences .wording"))
+    == ["Download this map before you lose signal", "Log out", "Log out"]
+  expect mine.texts(css(".approval")) == [
+    "Approved against English: “Download this map before you leave”",
+    "Approved against English: “Download this map before you lose signal”",
+  ]
+  expect mine.texts(css(".choice .text"))[2..]
+    == ["Log out", "Sign out", "No text of its own", "Se déconnecter"]
+  expect mine.texts(css(".choice mark")) == ["Log", "Sign", "Se déconnecter"]
+  expect [1, 2, 3].map(row => mark_in(mine, choice(row, "mine"))) == ["Stale", "", "Missing"]
+  expect [1, 2, 3].map(row => mark_in(mine, choice(row, "theirs"))) == ["", "", "Stale"]
+
+  mine.click("Merge")
+  expect mark_in(mine, french) == "Stale" and mark_in(mine, arabic) == ""
+  expect mine.texts(css("{french} del")) == ["Sign"] and mine.texts(css("{french} ins")) == ["Log"]
+  canadian = at("account.sign_out", fr_ca)
+  expect text_in(mine, canadian) == "Se déconnecter" and mark_in(mine, canadian) == "Stale upstream"
+
+  mine.click("Undo")
+  expect mark_in(mine, french) == "Missing" and mark_in(mine, arabic) == "Stale"
+  expect text_in(mine, english) == "Log out"
+}
+
+test "their Catalan is up to date with their Spanish, and stale with mine" {
+  set_time_limit(120s)
+  (mine, theirs) = two_browsers()
+  (spanish, catalan) = (at("map.download", es), at("map.download", ca))
+  enter(theirs, spanish, "Descarga el mapa ya")
+  enter(theirs, catalan, "Baixa el mapa ara")
+  preview(mine, saved_file(theirs))
+  expect listed(mine) == ["map.download Spanish: Theirs", "map.download Catalan: Theirs"]
+
+  (side, mark, to_do) = each(("theirs", "", 8), ("mine", "Stale", 10))
+  mine.click(css("{choice(1, side)} input"))
+  expect listed(mine)[1] == "map.download Catalan: Theirs"
+    and mark_in(mine, choice(2, "theirs")) == mark
+  mine.click("Merge")
+  expect mark_in(mine, spanish) == mark and mark_in(mine, catalan) == mark
+  expect mine.has_text("Next cell to do", "Next of {to_do} to do")
+}
+
+test "what a region inherits isn't listed, and is still inherited afterward" {
+  set_time_limit(120s)
+  (mine, theirs) = two_browsers()
+  enter(mine, at("trail.favorite", en), "Remove from favorites")
+  enter(mine, at("trail.favorite", fr), "Retirer des favoris")
+  preview(mine, saved_file(theirs))
+  expect listed(mine) == ["trail.favorite English: Mine", "trail.favorite French: Mine"]
+  mine.click("Merge")
+  expect mine.is_visible("You took nothing from the file, so the table is as it was.")
+  expect mark_in(mine, at("trail.favorite", fr_ca)) == "Inherited"
+  expect exported(mine, "fr-CA").get("trail.favorite") == "Retirer des favoris"
+
+  preview(mine, saved_file(mine))
+  expect mine.is_visible("There’s nothing to merge.")
+    and not mine.is_visible(role(:button, "Merge"))
+  mine.click("Close")
+  mine.click("Undo")
+  expect text_in(mine, at("trail.favorite", fr)) == "Ajouter aux favoris"
+}
+
+test "a counted cell is listed with its form, and the source's text for that form" {
+  var theirs = sample.hiking_app()
+  theirs.write(place("trail.nearby", pl, form: :one), "Jeden szlak")
+  theirs.write(place("trail.nearby", pl, form: :many), `{count} szlaków`)
+  tab = open_tab("/")
+  preview(tab, json.encode(theirs))
+  expect listed(tab) == ["trail.nearby Polish, one: Mine", "trail.nearby Polish, many: Theirs"]
+  expect tab.texts(css("#differences .wording"))
+    == [`{count} trail nearby`, `{count} trails nearby`]
+}
+
+test "an export is refused, and so is a table with another source" {
+  set_time_limit(120s)
+  tab = open_tab("/")
+  preview(tab, json.encode(exported(tab, "fr")))
+  expect tab.has_text(css("dialog .alert"), "That isn’t a saved table.")
+  drop(tab, "es.json", json.encode(Catalog(Languages("es", "Spanish", :spanish))))
+  expect tab.is_visible(
+    "That table’s source is Spanish (es), and yours is English (en), so it can’t be merged."
+  )
+  drop(tab, "en.json", json.encode(Catalog(Languages("en", "English", :hindi))))
+  expect tab.has_text(
+    css("dialog .alert"),
+    "Its source’s plural forms are like Hindi in the file, and like English here.",
+  )
+  expect tab.stored(:unsent, "catalog") is none
+}
+
+test "the preview starts again when another tab changes the table" {
+  set_time_limit(120s)
+  (mine, theirs) = two_browsers()
+  french = at("account.sign_out", fr)
+  enter(theirs, french, "Se déconnecter")
+  preview(mine, saved_file(theirs))
+  expect listed(mine) == ["account.sign_out French: Theirs"]
+    and mine.count(css("dialog .alert")) == 0
+
+  is_heard = each(true, false)
+  if is_heard {
+    enter(open_tab("/"), french, "Déconnexion")
+  } else {
+    var changed = sample.hiking_app()
+    changed.write(place("account.sign_out", fr), "Déconnexion")
+    mine.store(:unsent, "catalog", json.encode(changed), is_heard: false)
+    mine.click("Merge")
+  }
+
+  mine.press("enter")
+  expect mine.is_visible("Another tab has changed the table, so this preview has started again.")
+  expect listed(mine) == ["account.sign_out French: Mine"]
+  mine.click("Merge")
+  expect text_in(mine, french) == "Déconnexion"
+}
+
+test "the file is refused after all if another tab starts a table with another source" {
+  tab = open_tab("/")
+  enter(tab, at("account.sign_out", fr), "Déconnexion")
+  preview(tab, json.encode(sample.hiking_app()))
+  tab.store(:unsent, "catalog", json.encode(Catalog(Languages("es", "Spanish", :spanish))))
+  expect tab.has_text(
+    css("dialog .alert"),
+    "Another tab has changed the table. That table’s source is English",
+  )
+  expect not tab.is_visible(role(:button, "Merge"))
+}

@@ -1,0 +1,115 @@
+// The cells that differ, in a merge's preview.
+import diff
+import fields
+import extra/data_table
+import ../rules/catalog { Place }
+import ../rules/choosing { Side }
+import ../rules/merging { Choices, Comparison }
+import ../rules/pieces
+import ./cell { Mark }
+import ./wording { Wording }
+
+// `position` is the cell's among the differences.
+pub data Row { position: Int }
+pub Row is fields.Fields
+
+const columns = [
+  data_table.column("cell", "Cell", cell_class: "wrap", has_data: false),
+  data_table.column("source", "Source", cell_class: "wrap", has_data: false),
+  data_table.column("mine", "Mine", cell_class: "wrap", has_data: false),
+  data_table.column("theirs", "Theirs", cell_class: "wrap", has_data: false),
+]
+
+pub view Differences(comparison: Comparison, edit choices: Choices) {
+  live rows = List.filled_by(comparison.differences.size, position => Row { position })
+  live table = data_table.table(@rows, row => "{row.position}", columns)
+
+  <section class="stack">
+    <h3>{@rows.size.with_noun("cell differs", "cells differ")}</h3>
+    <data_table.Table id="differences" table={@table} label="Cells that differ">
+      view cell(row, field) {
+        place = comparison.differences.key_at(row.position)
+        if Side.from_name(field) is some(side) {
+          <Choice comparison={comparison} choices={edit @choices} place={place} side={side}/>
+        } else if field == "source" {
+          <Wording text={choosing.source_text(comparison, @choices, place)}/>
+        } else {
+          <div class="which">
+            <code>{place.phrase}</code> " " <span>{column_name(comparison, place)}</span>
+          </div>
+        }
+      }
+    </data_table.Table>
+    if @table.page_count > 1 or @table.shown_query != data_table.Query {} {
+      <data_table.Footer table={@table} label="Pages of cells"/>
+    }
+  </section>
+}
+
+fn column_name(comparison: Comparison, place: Place) -> Text {
+  name = comparison.mine.languages.at(place.slot.language).name
+  if comparison.mine.phrases[place.phrase].is_counted {
+    "{name}, {place.slot.form.name}"
+  } else {
+    name
+  }
+}
+
+view Choice(comparison: Comparison, edit choices: Choices, place: Place, side: Side) {
+  live mine = choosing.candidate(comparison, @choices, place, :mine)
+  live theirs = choosing.candidate(comparison, @choices, place, :theirs)
+  live shown = if side == :mine { @mine } else { @theirs }
+
+  <label class="choice {side.name}">
+    <input
+      type="radio"
+      name="side-{place.slot.language}-{place.slot.form.name}-{place.phrase}"
+      checked={choosing.side_at(@choices, place) == side}
+      on.change={choosing.choose(edit @choices, place, side)}
+    />
+    <span class="body">
+      <span class="sr-only">"{place.phrase} in {column_name(comparison, place)}: "</span>
+      <small class="side">{side.label}</small>
+      if @shown.own is none {
+        <span class="text muted">"No text of its own"</span>
+      } else {
+        <ComparedText
+          mine={@mine.own?.text else ""}
+          theirs={@theirs.own?.text else ""}
+          side={side}
+        />
+      }
+      // The approval is all that differs.
+      if @mine.own?.text == @theirs.own?.text
+          and @shown.own?.against is some(against)
+          and comparison.mine.languages.by_id.has(against.slot.language) {
+        <small class="approval muted">
+          "Approved against {column_name(comparison, Place { ..place, slot: against.slot })}: “"
+          <bdi>{against.text}</bdi>
+          "”"
+        </small>
+      }
+      <Mark cell={@shown.cell}/>
+    </span>
+  </label>
+}
+
+// One side's text, with the words marked that the other's lacks.
+view ComparedText(mine: Str, theirs: Str, side: Side) {
+  <span class="text" dir="auto">
+    for i, segment in diff.words(mine, theirs) key i {
+      match segment.kind {
+        :removed => if side == :mine { <mark><Words text={segment.text}/></mark> }
+        :added => if side == :theirs { <mark><Words text={segment.text}/></mark> }
+        else => <Words text={segment.text}/>
+      }
+    }
+  </span>
+}
+
+// A <bdi> keeps a Latin placeholder from setting the direction of an Arabic sentence.
+view Words(text: Str) {
+  for i, piece in pieces.split(text) key i {
+    if piece.kind == :placeholder { <bdi>{piece.text}</bdi> } else { "{piece.text}" }
+  }
+}
