@@ -86,6 +86,35 @@ test "what a region inherits isn't listed, and is still inherited afterward" {
   expect text_in(mine, at("trail.favorite", fr)) == "Ajouter aux favoris"
 }
 
+test "a whole language is chosen at once, whatever the search, and their empty cell clears mine" {
+  set_time_limit(120s)
+  (mine, theirs) = two_browsers()
+  cells = [at("trail.parking", fr_ca), at("trail.parking", pl), at("account.sign_out", pl)]
+  for i, text in ["", "Parking leśny", "Wyloguj"] { enter(theirs, cells[i], text) }
+  enter(mine, cells[1], "Postój")
+  mine.type("Search", "storm")
+  before = mine.stored(:unsent, "catalog")
+
+  for button in ["Cancel", "Merge"] {
+    preview(mine, saved_file(theirs))
+    expect listed(mine) == [
+      "trail.parking French (Canada): Mine",
+      "trail.parking Polish: Mine",
+      "account.sign_out Polish: Mine",
+    ]
+    mine.click("Theirs for all of Polish")
+    expect listed(mine).map(line => line.ends_with("Theirs")) == [false, true, true]
+    expect mine.attribute("Theirs for all of Polish", "aria-pressed") == "true"
+    mine.click(css("{choice(1, "theirs")} input"))
+    expect mine.stored(:unsent, "catalog") == before
+    mine.click(button)
+  }
+
+  mine.type("Search", "")
+  expect cells.map(cell => text_in(mine, cell)) == ["Parking", "Parking leśny", "Wyloguj"]
+  expect mark_in(mine, cells[0]) == "Inherited"
+}
+
 test "a counted cell is listed with its form, and the source's text for that form" {
   var theirs = sample.hiking_app()
   theirs.write(place("trail.nearby", pl, form: :one), "Jeden szlak")

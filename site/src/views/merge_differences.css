@@ -1,3 +1,18 @@
+.whole-languages { gap: 0.5rem 1.5rem; }
+
+.whole-language {
+  display: flex;
+  align-items: center;
+  justify-content: space-between;
+  gap: 0.5rem;
+}
+
+.segmented { flex: none; }
+
+@media (max-width: 30rem) {
+  .whole-language { width: 100%; }
+}
+
 .which code {
   display: block;
   padding: 0;

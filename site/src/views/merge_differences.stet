@@ -4,6 +4,7 @@ import fields
 import extra/data_table
 import ../rules/catalog { Place }
 import ../rules/choosing { Side }
+import ../rules/languages { LanguageId }
 import ../rules/merging { Choices, Comparison }
 import ../rules/pieces
 import ./cell { Mark }
@@ -26,6 +27,11 @@ pub view Differences(comparison: Comparison, edit choices: Choices) {
 
   <section class="stack">
     <h3>{@rows.size.with_noun("cell differs", "cells differ")}</h3>
+    <div class="row whole-languages">
+      for language in comparison.mine.languages.in_order() {
+        <WholeLanguage comparison={comparison} choices={edit @choices} language={language}/>
+      }
+    </div>
     <data_table.Table id="differences" table={@table} label="Cells that differ">
       view cell(row, field) {
         place = comparison.differences.key_at(row.position)
@@ -44,6 +50,31 @@ pub view Differences(comparison: Comparison, edit choices: Choices) {
       <data_table.Footer table={@table} label="Pages of cells"/>
     }
   </section>
+}
+
+view WholeLanguage(comparison: Comparison, edit choices: Choices, language: LanguageId) {
+  live total = comparison.differences.count(place => place.slot.language == language)
+  live taken = @choices.theirs.count(place => place.slot.language == language)
+
+  if @total == 0 { return }
+
+  name = comparison.mine.languages.at(language).name
+
+  <div class="whole-language">
+    <span>"All {name} " <span class="muted">"({@total.with_commas()})"</span></span>
+    <div class="segmented">
+      for side in Side.all {
+        <button
+          class="small"
+          aria-label="{side.label} for all of {name}"
+          aria-pressed={@taken == (if side == :theirs { @total } else { 0 })}
+          on.click={choosing.choose_language(edit @choices, comparison, language, side)}
+        >
+          {side.label}
+        </button>
+      }
+    </div>
+  </div>
 }
 
 fn column_name(comparison: Comparison, place: Place) -> Text {
