@@ -64,9 +64,10 @@
 #grid .cell { scroll-margin: 5.5rem 0 1.5rem; }
 #grid td + td .cell { scroll-margin-inline-start: var(--source-width); }
 
-/* On a phone, each part of a difference takes a line of its card, and a choice names itself. */
-#differences table { table-layout: fixed; }
-#differences td { grid-column: 1 / -1; vertical-align: baseline; }
+/* A merge's tables. On a phone, each cell takes a line of its card, and a choice names itself. */
+:is(#left-out, #additions, #differences) table { table-layout: fixed; }
+:is(#left-out, #additions, #differences) th:first-child { width: 25%; }
+:is(#left-out, #additions, #differences) td { grid-column: 1 / -1; vertical-align: baseline; }
 #differences td:has(.choice)::before { display: none; }
 
 /* A phrase is too short for extra/diff_view's count of changed paragraphs to be of use. */

@@ -2,7 +2,7 @@
 import json
 import ./catalog { Catalog, Place }
 import ./languages { Language, LanguageId, Origin, is_same_code, source_id }
-import ./matching { Standing }
+import ./matching { Reason, Standing }
 import ./pairing { Pairs, my_id, their_wording }
 import ./phrases { Slot }
 import ./plurals { Form, PluralRule }
@@ -96,6 +96,17 @@ fn differing_cells(
 pub fn Comparison.additions(self) -> List<Item> {
   @standings.keys().filter(item => @standings.get(item) == :offered)
 }
+
+pub fn Comparison.left_out(self) -> List<(Item, Reason)> {
+  var found = List<(Item, Reason)>()
+  for item, standing in @standings {
+    if standing is :left_out(reason) { found.push((item, reason)) }
+  }
+
+  found
+}
+
+pub fn Comparison.is_empty(self) -> Bool { @differences.is_empty() and @additions().is_empty() }
 
 // Fails if the table is no longer the one that was compared, since the choices were about that.
 pub fn Comparison.merge(self, edit table: Catalog, choices: Choices) {

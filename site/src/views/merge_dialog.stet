@@ -7,6 +7,7 @@ import ../state/dialogs
 import ../state/store
 import ./import_dialog { FileDialog }
 import ./merge_differences { Differences }
+import ./merge_items { Additions, LeftOut }
 import ./merge_reasons
 
 pub view MergeDialog() {
@@ -71,7 +72,7 @@ pub view MergeDialog() {
 // one.
 view Preview(comparison: Comparison, is_restarted: Bool, on.confirm: Choices) {
   var choices = choosing.at_start(comparison)
-  live is_empty = comparison.differences.is_empty()
+  live is_empty = comparison.is_empty()
 
   <dialog.AlertDialog class="merge" aria-label="Merge a saved table" on.close={dialogs.close()}>
     <h2 tabindex="-1" autofocus>"Merge a saved table"</h2>
@@ -82,6 +83,10 @@ view Preview(comparison: Comparison, is_restarted: Bool, on.confirm: Choices) {
         </p>
       }
       if @is_empty { <p role="status">"There’s nothing to merge."</p> }
+      <LeftOut comparison={comparison}/>
+      if not comparison.additions().is_empty() {
+        <Additions comparison={comparison} choices={edit @choices}/>
+      }
       if not comparison.differences.is_empty() {
         <Differences comparison={comparison} choices={edit @choices}/>
       }
@@ -92,6 +97,9 @@ view Preview(comparison: Comparison, is_restarted: Bool, on.confirm: Choices) {
       } else {
         <small class="muted" role="status">
           "Takes {@choices.theirs.size.with_noun("cell", "cells")}"
+          if not @choices.ticked.is_empty() {
+            " and {@choices.ticked.size.with_noun("addition", "additions")}"
+          }
         </small>
         <button class="end" on.click={dialogs.close()}>"Cancel"</button>
         <button class="primary" on.click={on.confirm(@choices)}>"Merge"</button>

@@ -1,40 +1,32 @@
 // The cells that differ, in a merge's preview.
 import diff
-import fields
-import extra/data_table
 import ../rules/catalog { Place }
 import ../rules/choosing { Side }
 import ../rules/languages { LanguageId }
 import ../rules/merging { Choices, Comparison }
 import ../rules/pieces
 import ./cell { Mark }
+import ./paged_table { PagedTable, column }
 import ./wording { Wording }
 
-// `position` is the cell's among the differences.
-pub data Row { position: Int }
-pub Row is fields.Fields
-
 const columns = [
-  data_table.column("cell", "Cell", cell_class: "wrap", has_data: false),
-  data_table.column("source", "Source", cell_class: "wrap", has_data: false),
-  data_table.column("mine", "Mine", cell_class: "wrap", has_data: false),
-  data_table.column("theirs", "Theirs", cell_class: "wrap", has_data: false),
+  column("cell", "Cell"), column("source", "Source"), column("mine", "Mine"),
+  column("theirs", "Theirs"),
 ]
 
 pub view Differences(comparison: Comparison, edit choices: Choices) {
-  live rows = List.filled_by(comparison.differences.size, position => Row { position })
-  live table = data_table.table(@rows, row => "{row.position}", columns)
+  count = comparison.differences.size
 
   <section class="stack">
-    <h3>{@rows.size.with_noun("cell differs", "cells differ")}</h3>
+    <h3>{count.with_noun("cell differs", "cells differ")}</h3>
     <div class="row whole-languages">
       for language in comparison.mine.languages.in_order() {
         <WholeLanguage comparison={comparison} choices={edit @choices} language={language}/>
       }
     </div>
-    <data_table.Table id="differences" table={@table} label="Cells that differ">
-      view cell(row, field) {
-        place = comparison.differences.key_at(row.position)
+    <PagedTable id="differences" label="Cells that differ" count={count} columns={columns}>
+      view content(position, field) {
+        place = comparison.differences.key_at(position)
         if Side.from_name(field) is some(side) {
           <Choice comparison={comparison} choices={edit @choices} place={place} side={side}/>
         } else if field == "source" {
@@ -45,10 +37,7 @@ pub view Differences(comparison: Comparison, edit choices: Choices) {
           </div>
         }
       }
-    </data_table.Table>
-    if @table.page_count > 1 or @table.shown_query != data_table.Query {} {
-      <data_table.Footer table={@table} label="Pages of cells"/>
-    }
+    </PagedTable>
   </section>
 }
 
