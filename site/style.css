@@ -67,7 +67,7 @@
 /* A merge's tables. On a phone, each cell takes a line of its card, and a choice names itself. */
 :is(#left-out, #additions, #differences) table { table-layout: fixed; }
 :is(#left-out, #additions, #differences) th:first-child { width: 25%; }
-:is(#left-out, #additions, #differences) td { grid-column: 1 / -1; vertical-align: baseline; }
+#differences td { flex: 1 0 100%; vertical-align: baseline; }
 #differences td:has(.choice)::before { display: none; }
 
 /* A phrase is too short for extra/diff_view's count of changed paragraphs to be of use. */

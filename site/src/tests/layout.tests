@@ -1,9 +1,8 @@
 import json
 import test_tabs { BrowserTab, css, open_tab }
-import ../rules/catalog { Catalog }
 import ../rules/fixtures { place }
-import ../rules/sample { ar, ca, en, es, fr, pl }
-import ./steps { at, select, text_in }
+import ../rules/sample { ar, en, pl }
+import ./steps { at, select, text_in, thousand_phrases }
 
 with test_tabs
 
@@ -37,15 +36,7 @@ test "selecting the source doesn't scroll away from the language in hand" {
 
 test "the jump finds the one missing cell among a thousand phrases" {
   set_time_limit(120s)
-  var table = Catalog(sample.hiking_app().languages)
-  for number in 0..1000 {
-    key = "phrase.{number}"
-    table.add_phrase(key)
-    for language in [en, fr, es, ca, pl, ar] {
-      table.write(place(key, language), "Wording {number} in language {language}")
-    }
-  }
-
+  var table = thousand_phrases()
   table.write(place("phrase.900", pl), "")
   tab = open_tab("/")
   tab.store(:unsent, "catalog", json.encode(table))

@@ -1,8 +1,11 @@
 // Steps and questions that the page's tests share.
 import json
 import test_tabs { BrowserTab, css, role }
+import ../rules/catalog { Catalog }
+import ../rules/fixtures { place }
 import ../rules/languages { LanguageId }
 import ../rules/plurals { Form }
+import ../rules/sample { ar, ca, en, es, fr, pl }
 
 // A selector for one cell of the grid.
 pub fn at(phrase: Str, language: LanguageId, form: Form = :other) -> Text {
@@ -57,4 +60,18 @@ pub fn exported(tab: BrowserTab, code: Str) -> Map<Text, Text> {
   tab.click("Close")
   files = tab.downloads()
   json.decode<Map<Text, Text>>(files[files.size - 1].body)
+}
+
+// In the sample's languages, with nothing left to do.
+pub fn thousand_phrases() -> Catalog {
+  var table = Catalog(sample.hiking_app().languages)
+  for number in 0..1000 {
+    key = "phrase.{number}"
+    table.add_phrase(key)
+    for language in [en, fr, es, ca, pl, ar] {
+      table.write(place(key, language), "Wording {number} in language {language}")
+    }
+  }
+
+  table
 }
