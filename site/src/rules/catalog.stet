@@ -3,6 +3,7 @@ import json { Json }
 import ./cells { Cell }
 import ./languages { Language, LanguageId, Languages }
 import ./meaning
+import ./merge_meaning
 import ./phrases { Phrase, Slot, Wording }
 import ./plurals { Form }
 
@@ -86,6 +87,12 @@ pub fn Catalog.copy_wording(edit self, place: Place, from: Phrase) {
 }
 
 pub fn Catalog.set_wording(edit self, place: Place, given: Wording?) {
+  claim merge_meaning.has_same_frame(old self, self)
+  claim every other: Place {
+    meaning.wording_at(self, other)
+      == if other == place { given } else { meaning.wording_at(old self, other) }
+  }
+
   @phrases[place.phrase].set_wording(place.slot, given)
 }
 

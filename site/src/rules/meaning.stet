@@ -2,7 +2,7 @@
 // does is proved to agree with it.
 import ./catalog { Catalog, Place }
 import ./languages { LanguageId, Languages, source_id }
-import ./phrases { Phrase, Slot }
+import ./phrases { Phrase, Slot, Wording }
 
 // A regional language inherits from its parent until someone types over it.
 pub spec fn shown(phrase: Phrase, all: Languages, slot: Slot) -> Text {
@@ -54,6 +54,10 @@ pub spec fn has_cell(table: Catalog, place: Place) -> Bool {
   table.phrases.get(place.phrase) is some(phrase)
     and table.languages.by_id.has(place.slot.language)
     and is_open(phrase, table.languages, place.slot)
+}
+
+pub spec fn wording_at(table: Catalog, place: Place) -> Wording? {
+  (try table.phrases.get(place.phrase)).wordings.get(place.slot)
 }
 
 // Whether this is the `many` of French, Spanish or a language like them.

@@ -3,6 +3,10 @@ import json
 import ./catalog { Catalog, Place }
 import ./languages { Language, LanguageId, Origin, is_same_code, source_id }
 import ./matching { Reason, Standing }
+import ./meaning { wording_at }
+import ./merge_meaning {
+  go_by_code, has_same_frame, is_as_in_file, is_copy_at, is_same_language, is_within,
+}
 import ./pairing { Pairs, my_id, their_wording }
 import ./phrases { Slot }
 import ./plurals { Form, PluralRule }
@@ -28,6 +32,7 @@ pub type Comparison {
   pub readonly pairs: Pairs,
   pub readonly differences: Set<Place>,
 }
+  claim go_by_code(@pairs, @mine.languages, @theirs.languages)
 
 pub fn compare(mine: Catalog, file: Str) -> Comparison {
   theirs = json.try_decode<Catalog>(file) else fail Refusal.not_a_table
@@ -110,11 +115,75 @@ pub fn Comparison.is_empty(self) -> Bool { @differences.is_empty() and @addition
 
 // Fails if the table is no longer the one that was compared, since the choices were about that.
 pub fn Comparison.merge(self, edit table: Catalog, choices: Choices) {
+  claim fails == (old table != @mine)
+  claim if fails { identical(table, old table) }
+
+  // A merge approves nothing. Each text keeps the approval from the table that it came from.
+  claim every place: Place {
+    wording_at(table, place) == wording_at(old table, place) or is_as_in_file(table, @theirs, place)
+  }
+
+  // My wording and approvals change only in the listed cells where "Theirs" is chosen.
+  claim if succeeds {
+    every place: Place {
+      if @differences.has(place) and choices.theirs.has(place) {
+        is_as_in_file(table, @theirs, place)
+      } else if is_within(old table, place) {
+        wording_at(table, place) == wording_at(old table, place)
+      }
+    }
+  }
+
+  // What only I have stays, as do my notes and names.
+  claim every id, language in old table.languages.by_id {
+    table.languages.by_id.get(id) == language
+  }
+
+  claim every key, phrase in old table.phrases {
+    table.phrases.get(key) is some(kept)
+      and kept.note == phrase.note
+      and kept.is_counted == phrase.is_counted
+  }
+
+  // Nothing that I removed comes back unless it's ticked.
+  claim every key, _ in table.phrases {
+    (old table).phrases.has(key) or choices.ticked.has(:phrase(key))
+  }
+
+  claim every id, _ in table.languages.by_id {
+    (old table).languages.by_id.has(id) or any ticked: LanguageId {
+      choices.ticked.has(:language(ticked))
+        and is_same_language(table.languages, id, @theirs.languages, ticked)
+    }
+  }
+
   if table != @mine { fail TableChanged {} }
   pairs = @add_languages(edit table, choices)
   @add_phrases(edit table, choices)
-  for place in @taken_cells(table, pairs, choices) {
-    table.set_wording(place, their_wording(pairs, @theirs.phrases[place.phrase], place.slot))
+  take_cells(edit table, @theirs, pairs, @taken_cells(table, pairs, choices))
+}
+
+fn take_cells(edit table: Catalog, theirs: Catalog, pairs: Pairs, taken: Set<Place>) {
+  proved require go_by_code(pairs, table.languages, theirs.languages)
+  claim has_same_frame(old table, table)
+  claim every at in taken { is_as_in_file(table, theirs, at) }
+  claim every at: Place {
+    taken.has(at) or wording_at(table, at) == wording_at(old table, at)
+  }
+
+  for place in taken {
+    invariant has_same_frame(old table, table)
+    invariant every at in taken {
+      _rest.has(at)
+        or (pairs.get(at.slot.language) is some(id) and is_copy_at(table, theirs, at, id))
+    }
+
+    invariant every at: Place {
+      taken.has(at) or wording_at(table, at) == wording_at(old table, at)
+    }
+
+    table.set_wording(place, their_wording(pairs, theirs.phrases[place.phrase], place.slot))
+    prove pairs.get(place.slot.language) is some(id) and is_copy_at(table, theirs, place, id)
   }
 }
 
@@ -124,6 +193,15 @@ fn Comparison.is_added(self, item: Item, choices: Choices) -> Bool {
 
 // Returns the pairs of all the merged languages. One isn't added without the one above it.
 fn Comparison.add_languages(self, edit table: Catalog, choices: Choices) -> Pairs {
+  proved require go_by_code(@pairs, table.languages, @theirs.languages)
+  claim go_by_code(result, table.languages, @theirs.languages)
+  claim identical(table.phrases, old table.phrases)
+  claim every own, kept in old table.languages.by_id { table.languages.by_id.get(own) == kept }
+  claim every own, _ in table.languages.by_id {
+    (old table).languages.by_id.has(own)
+      or (result.get(own) is some(ticked) and choices.ticked.has(:language(ticked)))
+  }
+
   var pairs = @pairs
   for id in @theirs.languages.in_order() {
     if not @is_added(:language(id), choices) { continue }
@@ -146,6 +224,15 @@ fn Comparison.add_languages(self, edit table: Catalog, choices: Choices) -> Pair
 }
 
 fn Comparison.add_phrases(self, edit table: Catalog, choices: Choices) {
+  claim identical(table.languages, old table.languages)
+  claim every own, before in old table.phrases {
+    table.phrases.get(own) is some(kept) and identical(kept, before)
+  }
+
+  claim every own, added in table.phrases {
+    (old table).phrases.has(own) or (choices.ticked.has(:phrase(own)) and added.wordings.is_empty())
+  }
+
   for key, phrase in @theirs.phrases {
     if not @is_added(:phrase(key), choices) { continue }
     table.add_phrase(key, note: phrase.note, is_counted: phrase.is_counted) catch _ {
@@ -157,6 +244,11 @@ fn Comparison.add_phrases(self, edit table: Catalog, choices: Choices) {
 // The chosen cells, and those of what was added. That includes the forms that a phrase hides while
 // it isn't counted.
 fn Comparison.taken_cells(self, table: Catalog, pairs: Pairs, choices: Choices) -> Set<Place> {
+  claim every at: Place {
+    is_chosen = @differences.has(at) and choices.theirs.has(at)
+    if is_chosen or is_within(@mine, at) { result.has(at) == is_chosen }
+  }
+
   var taken = @differences.intersection(choices.theirs)
   for key, _ in table.phrases {
     if @standings.get(:phrase(key)) is not some(:shared | :offered) { continue }

@@ -8,6 +8,9 @@ pub type Pairs = Map<LanguageId, LanguageId>
 
 // What their phrase has in one of my cells, with its approval in my numbering.
 pub fn their_wording(pairs: Pairs, theirs: Phrase, slot: Slot) -> Wording? {
+  claim pairs.get(slot.language) is some(id)
+    and is_renumbered(pairs, result, theirs.wordings.get(Slot { ..slot, language: id }))
+
   wording = try theirs.wordings.get(Slot { ..slot, language: pairs[slot.language] })
   against = wording.against else return wording
   language =
@@ -15,7 +18,16 @@ pub fn their_wording(pairs: Pairs, theirs: Phrase, slot: Slot) -> Wording? {
   Wording { ..wording, against: Approval { ..against, slot: Slot { ..against.slot, language } } }
 }
 
+spec fn is_renumbered(pairs: Pairs, mine: Wording?, theirs: Wording?) -> Bool {
+  against = mine?.against else return mine == theirs
+  language = pairs.get(against.slot.language) else return false
+  mine?.text == theirs?.text
+    and theirs?.against == Approval { ..against, slot: Slot { ..against.slot, language } }
+}
+
 pub fn my_id(pairs: Pairs, their_id: LanguageId) -> LanguageId? {
+  claim if result is some(id) { pairs.get(id) == their_id }
+
   for mine, theirs in pairs {
     if theirs == their_id { return mine }
   }

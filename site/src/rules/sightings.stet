@@ -3,8 +3,8 @@
 import ./catalog { Catalog, Place }
 import ./import_meaning { keeps_other_columns }
 import ./languages { Languages }
-import ./meaning
-import ./phrases { Phrase, Wording }
+import ./meaning { wording_at }
+import ./phrases { Phrase }
 
 // A cell and the rest of its row, as a tab showed them.
 pub data Sighting { place: Place, phrase: Phrase, languages: Languages }
@@ -82,10 +82,6 @@ pub fn approve(edit table: Catalog, seen: Sighting) {
 
   current = table.phrases.get(seen.place.phrase)?.wordings.get(seen.place.slot) else return
   if seen.phrase.wordings.get(seen.place.slot) == current { save(edit table, seen, seen.text()) }
-}
-
-spec fn wording_at(table: Catalog, place: Place) -> Wording? {
-  (try table.phrases.get(place.phrase)).wordings.get(place.slot)
 }
 
 spec fn is_approved_as_seen(table: Catalog, seen: Sighting) -> Bool {
