@@ -18,6 +18,9 @@ pub type Standing = shared | offered | left_out(Reason)
 
 // `id` is one of theirs.
 pub fn of_language(mine: Languages, theirs: Languages, id: LanguageId) -> Standing {
+  claim if theirs == mine { result != :offered }
+  claim if result == :shared { has_own_code(theirs, id) }
+
   language = theirs.at(id)
   if language.origin.upstream() is some(up) and of_language(mine, theirs, up) is :left_out(_) {
     return :left_out(:below(up))
@@ -43,8 +46,15 @@ pub fn of_language(mine: Languages, theirs: Languages, id: LanguageId) -> Standi
   :shared
 }
 
+pub spec fn has_own_code(all: Languages, id: LanguageId) -> Bool {
+  all.by_id.get(id) is some(language)
+    and every other, twin in all.by_id { other == id or not is_same_code(twin.code, language.code) }
+}
+
 // `key` is one of theirs.
 pub fn of_phrase(mine: Catalog, theirs: Catalog, key: Str) -> Standing {
+  claim if mine.phrases.has(key) { result != :offered }
+
   phrase = theirs.phrases[key]
   if has_stray_approval(phrase, theirs.languages) { return :left_out(:stray_approval) }
   if mine.phrases.get(key) is some(own) {

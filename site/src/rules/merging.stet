@@ -35,6 +35,12 @@ pub type Comparison {
   claim go_by_code(@pairs, @mine.languages, @theirs.languages)
 
 pub fn compare(mine: Catalog, file: Str) -> Comparison {
+  claim if succeeds {
+    identical(result.mine, mine) and json.try_decode<Catalog>(file) == result.theirs
+  }
+
+  claim if json.try_decode<Catalog>(file) == mine { succeeds and result.is_empty() }
+
   theirs = json.try_decode<Catalog>(file) else fail Refusal.not_a_table
   (my_source, their_source) = (mine.languages.at(source_id), theirs.languages.at(source_id))
   if not is_same_code(my_source.code, their_source.code) {
@@ -48,10 +54,19 @@ pub fn compare(mine: Catalog, file: Str) -> Comparison {
   standings = standings_of(mine, theirs)
   pairs = shared_languages(mine, theirs, standings)
   differences = differing_cells(mine, theirs, standings, pairs)
+  prove if theirs == mine { differences.is_empty() }
   Comparison { mine, theirs, standings, pairs, differences }
 }
 
 fn standings_of(mine: Catalog, theirs: Catalog) -> Map<Item, Standing> {
+  claim if theirs == mine {
+    every _, standing in result { standing != :offered }
+  }
+
+  claim every shared: LanguageId {
+    if result.get(:language(shared)) == :shared { matching.has_own_code(theirs.languages, shared) }
+  }
+
   var standings = Map<Item, Standing>()
   for id in theirs.languages.in_order() {
     standings[:language(id)] = matching.of_language(mine.languages, theirs.languages, id)
@@ -65,6 +80,17 @@ fn standings_of(mine: Catalog, theirs: Catalog) -> Map<Item, Standing> {
 }
 
 fn shared_languages(mine: Catalog, theirs: Catalog, standings: Map<Item, Standing>) -> Pairs {
+  proved require every shared: LanguageId {
+    if standings.get(:language(shared)) == :shared {
+      matching.has_own_code(theirs.languages, shared)
+    }
+  }
+
+  claim go_by_code(result, mine.languages, theirs.languages)
+  claim if theirs == mine {
+    every a, b in result { a == b }
+  }
+
   var pairs: Pairs = Map()
   for id, language in theirs.languages.by_id {
     if standings.get(:language(id)) != :shared { continue }
@@ -80,6 +106,8 @@ fn differing_cells(
   standings: Map<Item, Standing>,
   pairs: Pairs,
 ) -> Set<Place> {
+  claim if theirs == mine and every a, b in pairs { a == b } { result.is_empty() }
+
   var differences = Set<Place>()
   columns = mine.languages.in_order().filter(id => pairs.has(id))
   for key, phrase in mine.phrases {
@@ -111,12 +139,14 @@ pub fn Comparison.left_out(self) -> List<(Item, Reason)> {
   found
 }
 
-pub fn Comparison.is_empty(self) -> Bool { @differences.is_empty() and @additions().is_empty() }
+pub fn Comparison.is_empty(self) -> Bool {
+  @differences.is_empty() and not @standings.any((_, standing) => standing == :offered)
+}
 
 // Fails if the table is no longer the one that was compared, since the choices were about that.
 pub fn Comparison.merge(self, edit table: Catalog, choices: Choices) {
   claim fails == (old table != @mine)
-  claim if fails { identical(table, old table) }
+  claim if fails or @is_empty() { identical(table, old table) }
 
   // A merge approves nothing. Each text keeps the approval from the table that it came from.
   claim every place: Place {
@@ -160,12 +190,29 @@ pub fn Comparison.merge(self, edit table: Catalog, choices: Choices) {
   if table != @mine { fail TableChanged {} }
   pairs = @add_languages(edit table, choices)
   @add_phrases(edit table, choices)
-  take_cells(edit table, @theirs, pairs, @taken_cells(table, pairs, choices))
+  taken = @taken_cells(table, pairs, choices)
+  prove if @is_empty() {
+    every at in taken { @differences.has(at) }
+  }
+
+  prove if @is_empty() { taken.is_empty() }
+  take_cells(edit table, @theirs, pairs, taken)
+}
+
+// Merging a table's own file changes nothing, whatever is chosen. Nothing calls this: it's a
+// function only because a lemma can't edit.
+pub fn own_file_changes_nothing(edit table: Catalog, choices: Choices) {
+  claim succeeds and identical(table, old table)
+
+  proof catalog.reads_back(table)
+  comparison = compare(table, json.encode(table))
+  comparison.merge(edit table, choices)
 }
 
 fn take_cells(edit table: Catalog, theirs: Catalog, pairs: Pairs, taken: Set<Place>) {
   proved require go_by_code(pairs, table.languages, theirs.languages)
   claim has_same_frame(old table, table)
+  claim if taken.is_empty() { identical(table, old table) }
   claim every at in taken { is_as_in_file(table, theirs, at) }
   claim every at: Place {
     taken.has(at) or wording_at(table, at) == wording_at(old table, at)
@@ -195,6 +242,7 @@ fn Comparison.is_added(self, item: Item, choices: Choices) -> Bool {
 fn Comparison.add_languages(self, edit table: Catalog, choices: Choices) -> Pairs {
   proved require go_by_code(@pairs, table.languages, @theirs.languages)
   claim go_by_code(result, table.languages, @theirs.languages)
+  claim if @is_empty() { identical(table, old table) }
   claim identical(table.phrases, old table.phrases)
   claim every own, kept in old table.languages.by_id { table.languages.by_id.get(own) == kept }
   claim every own, _ in table.languages.by_id {
@@ -224,6 +272,7 @@ fn Comparison.add_languages(self, edit table: Catalog, choices: Choices) -> Pair
 }
 
 fn Comparison.add_phrases(self, edit table: Catalog, choices: Choices) {
+  claim if @is_empty() { identical(table, old table) }
   claim identical(table.languages, old table.languages)
   claim every own, before in old table.phrases {
     table.phrases.get(own) is some(kept) and identical(kept, before)
@@ -247,6 +296,10 @@ fn Comparison.taken_cells(self, table: Catalog, pairs: Pairs, choices: Choices) 
   claim every at: Place {
     is_chosen = @differences.has(at) and choices.theirs.has(at)
     if is_chosen or is_within(@mine, at) { result.has(at) == is_chosen }
+  }
+
+  claim every at in result {
+    @differences.has(at) or (table.phrases.has(at.phrase) and pairs.has(at.slot.language))
   }
 
   var taken = @differences.intersection(choices.theirs)
