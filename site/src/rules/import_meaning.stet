@@ -143,6 +143,8 @@ proof fn order_is_ignored(before: Catalog, after: Catalog, place: Place) {
   earlier = before.phrases.get(place.phrase) else return
   later = after.phrases.get(place.phrase) else return
   all = before.languages
+
+  // Both the choice of an original and its text depend only on the languages above.
   reference_is_kept(earlier, later, all, place.slot, place.slot.language)
   prove every above: Slot {
     if above.language < place.slot.language {
