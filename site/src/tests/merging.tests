@@ -180,3 +180,17 @@ test "the file is refused after all if another tab starts a table with another s
   )
   expect not tab.is_visible(role(:button, "Merge"))
 }
+
+test "a merge that the browser has no room for still shows, and can be undone" {
+  var theirs = sample.hiking_app()
+  theirs.write(place("account.sign_out", fr), "Se déconnecter")
+  tab = open_tab("/")
+  enter(tab, at("trail.parking", fr), "Aire")
+  preview(tab, json.encode(theirs))
+  tab.set_storage_full(true)
+  tab.click("Merge")
+  expect text_in(tab, at("account.sign_out", fr)) == "Se déconnecter"
+  tab.click("Undo")
+  expect text_in(tab, at("account.sign_out", fr)) == ""
+    and text_in(tab, at("trail.parking", fr)) == "Aire"
+}
