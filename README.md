@@ -25,7 +25,7 @@ It's written in Stet, whose pages are experimental, and has only been tried in C
 Where the brief is silent, the page does this:
 
 - Only a regional language falls back. An empty cell in any other is missing.
-- A plural form is translated from the same form upstream, or from `other` if there's no such form. A `many` that isn't for millions, such as Polish's, is translated from `other` wherever the upstream `many` is for millions. One that was approved against the form for millions before that rule follows it until it's typed or approved again. A regional language has its parent's forms.
+- A plural form is translated from the same form upstream, or from `other` if there's no such form. A `many` that isn't for millions, such as Polish's, is translated from `other` wherever the upstream `many` is for millions. One that was approved against the form for millions before that rule follows it until it's typed or approved again. The side pane says so, and it can be approved even if it isn't stale. A regional language has its parent's forms.
 - French, Spanish, Catalan, Italian and Portuguese have `one`, `many` and `other`. Their `many` is for 1,000,000 and its multiples, but not 0. It's an ordinary cell, which never borrows from `other`. If one of them is the source, a file with only `key_one` and `key_other` makes one counted phrase, with `many` missing.
 - If the language in between has no text yet, a translation is approved against the nearest one that has, or else the source. It doesn't follow a nearer language that gets a text later, until it's typed or approved again. The side pane says so, there and in the cells that come from it, and it can be approved even if it isn't stale.
 - The jump keeps to the rows and columns that show. It passes over cells that inherit, or that only wait on another language, since their work is elsewhere.
@@ -50,6 +50,15 @@ Where the brief is silent, the page does this:
 - **A cell starts at "Theirs"** if you have no text of your own there, or if yours would be stale and their own text up to date, given the starting choices above it. Any other starts at "Mine".
 - If another tab changes the table, the preview starts again and says why.
 
+Where the owner is silent, a merge does this:
+
+- Codes match whatever their case, and `pt_BR` is `pt-BR`. Plural forms differ if they're for other counts, even with the same names, as Czech's and Polish's are. So an older file whose French has two cells has its French left out of a table where it has three.
+- Ticking a language ticks those above it, and unticking one unticks those below. An added phrase brings no text in a language that's left out or unticked, and likewise for an added language.
+- The source text beside a difference is the one that's chosen. Where only the approvals differ, each side says what it was approved against. The lists are in pages, and a choice for a whole language reaches every page.
+- The forms that a phrase hides while it isn't counted aren't compared. Yours stay, and an addition brings its own.
+- From a file that was edited by hand, it also leaves out languages that share a code, and a phrase that has an approval against a language that isn't above it.
+- With 2,000 differing cells, the preview opened in about a quarter of a second. With 18,000, from a file of 3.6 MB, it took about 0.6 seconds.
+
 ## Its limits
 
 - **An imported text counts as approved** against today's source, since a file can't say what it was translated from. So a translation of a source that changed while the file was out shows as up to date, and an old regional export turns its parent's former wording into the region's own.
@@ -65,20 +74,21 @@ The proofs are of the code in site/src/rules, for every table, and for calls tha
 | | Proved | Only tested |
 |-|-|-|
 | Staleness | A cell's text and its stale mark follow rule 1 and inheritance, as meaning.stet words them. Changing a cell's text makes stale every up-to-date translation that was made from it, through any number of languages, and changes no text or mark upstream. | The counts and percentages in the headings. |
-| Approval | What's written in a cell is approved against the nearest language above it that shows a text, its own or inherited, or else the source. It takes the same plural form there if that language has it, and otherwise `other`. It's then stale only if that text is. If the table has changed since the row was seen, the approval is of the text that was seen. Approving alone changes nobody's words. | Which keys and buttons approve, and that they pass on the row that was on the screen. |
+| Approval | What's written in a cell is approved against the nearest language above it that shows a text, its own or inherited, or else the source. It takes the same plural form there if that language has it, unless only that one is for millions, and otherwise `other`. It's then stale only if that text is. If the table has changed since the row was seen, the approval is of the text that was seen. Approving alone changes nobody's words. | Which keys and buttons approve, and that they pass on the row that was on the screen. |
 | Editing | Writing in a cell gives it that text, or clears it, and leaves every other cell's own wording as it was. | That the editor passes on what was typed, to the right cell. |
 | Importing | An import changes no other language's own wording, so a parent's file never overwrites a region's. Each cell that was already there takes the file's text as if it were typed, and is left alone if the file's is absent, empty or what it shows already. So an export's texts change nothing when they come straight back. Only the source's file adds phrases. | Reading the names and texts from a file, character for character. Which phrases the source's file adds, and their texts. The counts in the report. |
+| Merging | After a merge, each cell has the text and approval that it had in your table, or those that it has in the file, going by the languages' codes. A listed cell with "Theirs" chosen has the file's, and every other cell of yours keeps its own. Your languages, phrases, notes and names stay, and nothing is added unless it's ticked. A table's own file is accepted, has nothing to merge, and changes nothing. A merge is refused exactly when the table has changed since it was compared. | Which other files are refused, and what's left out, offered and listed. When two codes are the same. That a ticked addition comes, whole and in order. Where the choices start. The preview's texts and marks, and that it passes on what was chosen. Undo. |
 | Exporting | An exported file, read back as JSON, has each text of its column under that cell's name, and nothing else. Splitting a text to color its placeholders adds and drops no character. | That the page draws those characters, tints the unseen ones and downloads that file. The spelling of `_one` and the other suffixes. |
 | Phrases and languages | Adding or renaming a phrase, or adding a language, loses no wording or approval. Removing either loses only its own. A language can be removed exactly when it isn't the source and none depends on it. | Which keys and codes are accepted, since the claims would let them all be refused. The order of rows and columns. |
 | Plural forms | A counted phrase has a cell for each of its language's forms and no other, and every whole count takes one of them. From 100 up, only the last two digits matter, except that round millions take `many` under the French and Spanish rules. | That they're the forms a speaker would use. Every suggested language is compared with Unicode's CLDR 48 for its forms and the counts from 0 to 199, and with Chromium's CLDR for twelve larger counts, millions included. |
 | Changed words | Every stale cell has an old and a new text to compare, and they differ. If it's the cell's own original that changed, they're that text as it was approved and as it is now. | That a cell which waits on another shows that one's change. Marking the words. |
-| Languages passed over | A cell is found to pass over a language exactly when approving it again would have it follow a nearer one, and that one is among those found. Each that's found has a text. | That the side pane names every language on the way whose edits don't reach the cell, and no other. |
+| Languages passed over | A cell is found to pass over a language exactly when approving it again would have it follow a nearer one, and that one is among those found. Each that's found has a text. | That the side pane names every language on the way whose edits don't reach the cell, and no other. That an earlier approval against the form for millions is found, and can be approved again. |
 | The jump | It's given every cell of the rows and columns that show. It finds the next that's missing or whose original changed, unless that inherits, and skips none. | Which rows and columns show, their order, and where it starts. That one round leaves nothing stale or missing. |
 | Saving | A table that's written as JSON reads back with the same languages, phrases, wording and approvals. The code that discards an unreadable table runs only after a yes in a confirmation. | The browser's storage, undo, and sharing between tabs. That an unreadable table is kept until then, and downloads exactly. |
 
-Apart from that confirmation, nothing in site/src/state or site/src/views is proved. The tests in site/src/tests drive them through the page. site/src/rules/sessions.tests also runs generated sessions beside a plain model, in case the claims and the code share a mistake. No native speaker has checked the sample's translations.
+Apart from that confirmation, nothing in site/src/state or site/src/views is proved. The tests in site/src/tests drive them through the page. In site/src/rules, sessions.tests and two_copies.tests also run generated sessions and merges beside plain models, in case the claims and the code share a mistake. No native speaker has checked the sample's translations.
 
-One thing is checked at run time. A saved table is refused as it's read if it breaks what the proofs rely on, as when its languages go round in a circle.
+Two things are checked at run time. A saved table is refused as it's read if it breaks what the proofs rely on, as when its languages go round in a circle. And each approval that a merge takes is checked to be against an earlier language.
 
 ## The code
 
@@ -87,5 +97,5 @@ site/src/rules has the types and plain functions, site/src/state has the vars an
 The page uses Stet's look, data_table, panes, diff_view, code_view, undo, uploads, icons, dialog, toasts, tabs, menus, tooltips, shortcuts and combobox. It leaves these:
 
 - **data_table's `grid` cursor** edits a record's fixed fields, one to a cell. Here the columns are made as the page runs, and one of the table's cells can hold six plural cells, so the cursor is the page's own.
-- **diff_view** is too large for a cell, so the changed words there come straight from `diff.words`.
+- **diff_view** is too large for a cell, and draws one text where a merge needs two to choose from. So the changed words in both come straight from `diff.words`.
 - **sortable and tree_view:** the columns already follow the tree of languages, and the rows keep the order of the source's file.
