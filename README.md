@@ -10,6 +10,7 @@ It's written in Stet, whose pages are experimental, and has only been tried in C
 ## Using it
 
 - **Type over a cell** to replace it, or press Enter to edit it. Enter saves and approves, and Escape cancels. Delete clears a cell, so that a regional one inherits again. With an input method, as for Japanese, press Enter first.
+- **To fix a typo without sending its translations to review,** edit the cell and choose "Save as a small fix" in the side pane, or press Ctrl+Shift+Enter. You vouch that the meaning is the same.
 - **Space jumps to the next cell that needs work.** Ctrl+Enter saves or approves, and then jumps. In any text field but the cell's editor, it approves nothing.
 - **The side pane** shows the changed words, the way from the source to the selected cell, and any placeholder that was left out. For a counted phrase, it tries a number in every language.
 - **Export** gives one language as a JSON file, with plural forms named `key_one`, `key_other` and so on. A column's menu imports such a file.
@@ -18,7 +19,7 @@ It's written in Stet, whose pages are experimental, and has only been tried in C
 
 ## Its rules
 
-1. **A translation is stale exactly when the text it was approved against has changed or is itself stale.** Each translation keeps a copy of that text, and staleness is worked out from the copy. So changing a source back clears its marks, and approving Spanish unchanged clears the Catalan that was made from it.
+1. **A translation is stale exactly when the text it was approved against has changed or is itself stale.** Each translation keeps a copy of that text, and staleness is worked out from the copy. So changing a source back clears its marks, and approving Spanish unchanged clears the Catalan that was made from it. A small fix corrects the copies along with the text.
 2. **Editing a parent never overwrites regional wording.** Whether that wording goes stale is up to rule 1. It does if it was approved against the parent's text. If it was typed while the parent had none, it was approved against a language further up, and follows that one until it's typed or approved again.
 3. **Exported text matches what the grid shows, character for character.** Inherited and stale texts are included, and missing cells are left out. Nothing is trimmed, and the grid tints line breaks, spaces that are easy to miss, and characters that have no width, except joiners and the like, which shape their neighbors.
 
@@ -37,6 +38,24 @@ Where the brief is silent, the page does this:
 - If the browser's saved table can't be read, the page opens with the sample, and a warning offers the saved text as a file, exactly as it was stored. The warning stays until that text is discarded, which asks first. Each such text has its own warning. If there's no room to keep it beside the new table, it's the new table's save that fails.
 - The browser has room for about 5 MB, and if a save fails, the page says so and asks before it's closed. It's been tried with 1,000 phrases in eight languages, where a save took about a quarter of a second.
 
+## Small fixes
+
+1. **A small fix changes no other cell's own wording.**
+2. **A small fix never gives anyone a new cell to do.**
+
+- It works in any language and plural form. Translations that were approved against the text, in that cell or in one that inherits it, now count as approved against the corrected text. Later edits mark them as usual, and the changed words start from there.
+- The fixed cell keeps its approval, so a stale one stays stale.
+- A notice says how many cells were spared a review, if any were. The fix is one step of Undo, and the selection stays on the cell.
+- If the cell has no text of its own, or the editor is empty or unchanged, the button is disabled and the keys do nothing.
+
+Where the owner is silent, a small fix does this:
+
+- A translation that was approved against an earlier wording still needs its review, unless the fix brings that wording back.
+- The notice counts the cells that Enter would have added to the work, whatever the grid's filters. That includes one that stays "Stale upstream" because the fixed cell is stale. The forms that a phrase hides while it isn't counted are spared too, but not counted.
+- If another tab has reworded the cell since the edit began, the fix is refused, since you vouched for a different text. A notice says so, and the editor stays open.
+- If the corrected row no longer matches the search, the filters are lifted, so that the selection can stay.
+- The keys do nothing in any text field but the cell's editor.
+
 ## Merging
 
 1. **A merge approves nothing.** Each text keeps the approval from the table that it came from, and is stale exactly when that original has changed or is itself stale.
@@ -46,7 +65,7 @@ Where the brief is silent, the page does this:
 - **Matching.** Languages match by code, and phrases by key. A file is refused if it isn't a saved table, or its source has another code or other plural forms.
 - **Left out,** each with its reason, are a language whose origin or plural forms differ from yours, the file's languages below it, a phrase that's counted in just one table, and one whose key would clash with your exported names.
 - **Additions** are the phrases and languages that only the file has. They start unticked, since you may have removed them. A language needs the one above it. Each comes with its note or name, texts and approvals, and phrases go last, in the file's order.
-- **Differences** are the cells that both tables have whose own text or approval differs, whatever the grid's filters. Each shows the mark that either text would have under the present choices. Taking their empty cell clears yours.
+- **Differences** are the cells that both tables have whose own text or approval differs, whatever the grid's filters. Each shows the mark that either text would have under the present choices. Taking their empty cell clears yours. A regional side with no text of its own shows what it would inherit under those choices, and a no-break space is labeled.
 - **A cell starts at "Theirs"** if you have no text of your own there, or if yours would be stale and their own text up to date, given the starting choices above it. Any other starts at "Mine".
 - If another tab changes the table, the preview starts again and says why.
 
