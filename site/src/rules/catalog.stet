@@ -40,8 +40,7 @@ pub fn Catalog.cell(self, place: Place) -> Cell? {
   }
 
   phrase = try @phrases.get(place.phrase)
-  if not @languages.by_id.has(place.slot.language) { return none }
-  if not phrase.forms(@languages, place.slot.language).has(place.slot.form) { return none }
+  if not phrase.has_cell(@languages, place.slot) { return none }
   cells.at(phrase, @languages, place.slot)
 }
 
@@ -80,6 +79,10 @@ pub fn Catalog.write(edit self, place: Place, text: Str) {
 
   if @cell(place) is none { return }
   if edit @phrases.get(place.phrase) is some(phrase) { phrase.write(@languages, place.slot, text) }
+}
+
+pub fn Catalog.fix(edit self, place: Place, text: Str) -> Int {
+  @phrases[place.phrase].fix(@languages, place.slot, text)
 }
 
 pub fn Catalog.copy_wording(edit self, place: Place, from: Phrase) {

@@ -45,6 +45,10 @@ pub fn Phrase.forms(self, all: Languages, language: LanguageId) -> List<Form> {
   if @is_counted { all.at(language).plurals.forms() } else { [:other] }
 }
 
+pub fn Phrase.has_cell(self, all: Languages, slot: Slot) -> Bool {
+  all.by_id.has(slot.language) and @forms(all, slot.language).has(slot.form)
+}
+
 // The cell whose wording shows in this one. That's the cell itself, unless it inherits.
 pub fn Phrase.owner(self, all: Languages, slot: Slot) -> Slot {
   claim (result == slot) == (@wordings.has(slot) or all.parent(slot.language) is none)
@@ -138,6 +142,32 @@ pub fn Phrase.write(edit self, all: Languages, slot: Slot, text: Str) {
   if against is some(approval) {
     proof promises.upstream_is_untouched(before, self, all, slot, approval.slot)
   }
+}
+
+// Whether a wording was approved against the text that `original` has now, there or in a cell that
+// inherits it.
+fn Phrase.is_up_to_date_with(self, all: Languages, wording: Wording, original: Slot) -> Bool {
+  wording.against is some(against)
+    and @owner(all, against.slot) == original
+    and @shown(all, against.slot) == against.text
+}
+
+// A small fix corrects a cell's own text, and the copies of it that its translations keep. It
+// returns how many of the grid's cells that spares a review.
+pub fn Phrase.fix(edit self, all: Languages, slot: Slot, text: Str) -> Int {
+  require text != "" and @wordings.has(slot)
+
+  before = copy self
+  var spared = 0
+  for other, edit wording in @wordings {
+    if other == slot { wording.text = text }
+    if before.is_up_to_date_with(all, wording, slot) and edit wording.against is some(against) {
+      against.text = text
+      if before.has_cell(all, other) { spared += 1 }
+    }
+  }
+
+  spared
 }
 
 // Gives a cell the wording and the approval that it has in another version of this phrase.

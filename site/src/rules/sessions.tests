@@ -1,6 +1,6 @@
 // Generated sessions of work on one phrase, beside a model that shares none of the rules' code.
 import json
-import ./catalog { Catalog }
+import ./catalog { Catalog, Place }
 import ./fixtures { place }
 import ./importing
 import ./languages { Code, Language, LanguageId, Languages }
@@ -8,6 +8,7 @@ import ./navigation { Area }
 import ./plurals { Form, PluralRule }
 import ./progress
 import ./cells
+import ./sightings
 
 // With so few texts, an edit often brings back an earlier one.
 table Word | text: Str {
@@ -27,6 +28,7 @@ table Grammar | rule: PluralRule | forms: Str {
 type Action =
   | write(Form, Word)
   | fill(Word)
+  | fix(Word)
   | import_file(Word, Word)
   | add_translation(Grammar)
   | add_region
@@ -80,6 +82,28 @@ fn Model.write(edit self, id: LanguageId, form: Form, text: Str) {
   if text == "" { _ = @typed.swap_remove((id, form)) }
 }
 
+// Whether a cell's text would change along with this one's.
+fn Model.shows(self, id: LanguageId, form: Form, fixed: (LanguageId, Form)) -> Bool {
+  if @typed.has((id, form)) { return (id, form) == fixed }
+  @shows(@parent(id) else return false, form, fixed)
+}
+
+// Returns false if there's nothing to fix.
+fn Model.fix(edit self, id: LanguageId, form: Form, text: Str) -> Bool {
+  before = copy self
+  typo = before.typed.get((id, form))?.text else return false
+  if text == "" or text == typo { return false }
+  @typed[(id, form)].text = text
+  for cell, typed in before.typed {
+    (above, its_form, approved) = typed.against else continue
+    if approved == typo and before.shows(above, its_form, (id, form)) {
+      @typed[cell].against = (above, its_form, Text(text))
+    }
+  }
+
+  true
+}
+
 data Session { table: Catalog, model: Model }
 
 fn Session.new(source: Grammar) -> Session {
@@ -94,6 +118,7 @@ fn Session.act(edit self, pick: u8, action: Action) {
   match action {
     :write(form, word) => @write(id, form, word.text)
     :fill(word) => for form in Form.all { @write(id, form, word.text) }
+    :fix(word) => for form in @model.forms(id) { @fix(id, form, word.text) }
     :import_file(few, other) => @import_file(id, [(:few, few), (:other, other)])
     :add_translation(grammar) => @add(id, false, grammar)
     :add_region => @add(id, true, @model.columns[id].grammar)
@@ -113,6 +138,25 @@ fn Session.act(edit self, pick: u8, action: Action) {
 fn Session.write(edit self, id: LanguageId, form: Form, text: Str) {
   @table.write(place("key", id, form: form), text)
   @model.write(id, form, text)
+}
+
+fn to_do(table: Catalog) -> List<Place> {
+  places = Area { phrases: ["key"], languages: table.languages.in_order() }.places(table)
+  places.filter(at => navigation.needs_work(table, at))
+}
+
+// The cells that are spared are those that Enter would have added to the work.
+fn Session.fix(edit self, id: LanguageId, form: Form, text: Str) {
+  fixed = place("key", id, form: form)
+  before = to_do(@table)
+  var entered = copy @table
+  entered.write(fixed, text)
+  added = to_do(entered).count(at => not before.has(at))
+
+  seen = sightings.of(@table, fixed) else panic("there's such a cell")
+  spared = sightings.fix(edit @table, seen, text)
+  expect spared == if @model.fix(id, form, text) { added } else { none }
+  expect to_do(@table).all(at => before.has(at))
 }
 
 fn Session.import_file(edit self, id: LanguageId, words: [(Form, Word)]) {

@@ -84,6 +84,20 @@ pub fn approve(edit table: Catalog, seen: Sighting) {
   if seen.phrase.wordings.get(seen.place.slot) == current { save(edit table, seen, seen.text()) }
 }
 
+// Whether this text could be a small fix of what was seen.
+pub fn Sighting.is_corrected_by(self, text: Str) -> Bool {
+  @phrase.wordings.has(@place.slot) and text != "" and text != @text()
+}
+
+// Saves a small fix, and returns how many cells it spared a review. It's refused if someone else
+// has reworded the cell since: nobody has vouched that this text means the same as theirs.
+pub fn fix(edit table: Catalog, seen: Sighting, text: Str) -> Int? {
+  if not seen.is_corrected_by(text) or not seen.is_in(table) { return none }
+  current = try table.phrases[seen.place.phrase].wordings.get(seen.place.slot)
+  if current.text != seen.text() { return none }
+  table.fix(seen.place, text)
+}
+
 spec fn is_approved_as_seen(table: Catalog, seen: Sighting) -> Bool {
   table.phrases.get(seen.place.phrase) is some(now)
     and meaning.was_approved(seen.phrase, now, seen.languages, seen.place.slot)
