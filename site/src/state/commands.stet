@@ -5,12 +5,15 @@ import ./listing
 import ./store
 import ./work
 
-pub type Action = next_work | save_and_next | undo | redo
+pub type Action = next_work | save_and_next | small_fix | undo | redo
+
+pub const small_fix_keys: shortcuts.Keys = "mod+shift+enter"
 
 // The jump is on Space because every letter begins an edit, and Space is on every keyboard layout.
 pub const all: List<Command<Action>> = [
   Command { id: :next_work, label: "Jump to the next cell that needs work", keys: "space" },
   Command { id: :save_and_next, label: "Save or approve, and then jump", keys: "mod+enter" },
+  Command { id: :small_fix, label: "Save as a small fix", keys: small_fix_keys },
   Command { id: :undo, label: "Undo", keys: "mod+z" },
   Command { id: :redo, label: "Redo", keys: "mod+shift+z" },
 ]
@@ -25,6 +28,8 @@ pub fn press(event: KeyEvent, is_space_free: Bool) {
   match action {
     :next_work => work.go_to_next()
     :save_and_next => if not event.repeat { save_and_next(event) }
+    // The cell's editor hears these keys by itself, and no other text field saves on them.
+    :small_fix => if not event.in_text_field { cursor.fix() }
     :undo => travel(:back)
     :redo => travel(:forward)
   }

@@ -31,13 +31,18 @@ pub live editing = if @draft is some(draft)
   none
 }
 
+// Another tab may have cleared the cell since the edit began.
+pub live can_fix = @editing is some(draft)
+  and draft.seen.is_corrected_by(draft.text)
+  and @sighting?.phrase.wordings.has(draft.seen.place.slot) == true
+
 // An edit isn't ended by a blur, since that also comes when someone turns to a dictionary in
 // another window. The buttons in the grid, the side pane and the warnings end it themselves, or
 // they'd move between the press and the click.
 task keep_on_press_outside {
   run while @draft is not none
 
-  await Window.wait_for_press_outside(".cell, .phrase-key, aside button, .unreadable button")
+  await Window.wait_for_press_outside(".cell, .phrase-key, aside button, .small-fix, .unreadable button")
   keep()
 }
 
@@ -116,6 +121,28 @@ pub fn confirm() {
   ended = @draft.take() else return
   if ended.is_typed_in { write(ended.seen, ended.text) } else { approve() }
   refocus()
+}
+
+// Saves what was typed as a small fix. If that's refused, the edit goes on.
+pub fn fix() {
+  if not @can_fix { return }
+  Draft { seen, text, .. } = copy (@editing else return)
+  spared = store.change(table => sightings.fix(edit table, seen, text)) else {
+    // If the cell has gone, `keep_on_losing_cell` says so.
+    if @editing is none { return }
+    return toasts.show(
+      "Another tab has changed this text, so yours wasn’t saved as a small fix.",
+      kind: :warning,
+    )
+  }
+
+  @draft = none
+
+  // The search may have been for the typo.
+  seek(seen.place)
+  if spared > 0 {
+    toasts.show("{spared.with_noun("cell was", "cells were")} spared a review.", kind: :success)
+  }
 }
 
 pub fn cancel() {

@@ -33,6 +33,9 @@ fn is_copy(event: KeyEvent) -> Bool { shortcuts.keys_of(event) == "mod+c" }
 pub fn press_in_editor(event: KeyEvent) {
   match event.key {
     "Enter" if not event.shift => if not event.repeat { cursor.confirm() }
+    "Enter" if shortcuts.keys_of(event) == commands.small_fix_keys => if not event.repeat {
+      cursor.fix()
+    }
     "Escape" => cursor.cancel()
     "Tab" => cursor.move(if event.shift { :left } else { :right })
     else => return

@@ -20,6 +20,10 @@ pub view HelpDialog() {
         <dd>"A regional language follows its parent until you type over it."</dd>
         <dt class="regional">"Regional"</dt>
         <dd>"The region’s own wording, which its parent never overwrites."</dd>
+        <dt>"Small fix"</dt>
+        <dd>
+          "While you edit a cell’s own text, “Save as a small fix” vouches that the meaning is the same. Its translations need no new review, and the cell keeps the approval that it had."
+        </dd>
       </dl>
       <div class="stack">
         <shortcuts.Sheet commands={commands.all}/>

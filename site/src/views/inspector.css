@@ -63,6 +63,9 @@ code {
 
 .actions button:hover { box-shadow: 0 0 0 1px var(--primary-text); }
 
+.small-fix { align-items: center; }
+.small-fix button:disabled { pointer-events: none; } /* Its row has to hear the press. */
+
 .trail {
   margin: 0;
   padding: 0;
@@ -108,4 +111,5 @@ code {
 @media (max-width: 50rem) {
   aside { gap: 0.625rem; padding: 0.625rem 0.75rem; }
   h2 { display: inline; margin-inline-end: 0.5rem; font-size: 1rem; }
+  .small-fix { order: -1; } /* Touching the pane to scroll to it would end the edit. */
 }

@@ -2,11 +2,13 @@
 import icons { Icon }
 import extra/diff_view
 import extra/prose_diff { Paragraph, Span }
+import widgets/shortcuts
 import ../rules/catalog { Place }
 import ../rules/cells { Cell }
 import ../rules/languages { LanguageId }
 import ../rules/phrases { Phrase }
 import ../rules/review { Change }
+import ../state/commands
 import ../state/cursor
 import ../state/dialogs
 import ../state/store
@@ -74,8 +76,19 @@ view Status(place: Place, phrase: Phrase, cell: Cell) {
     <Actions place={place} phrase={phrase} cell={cell} change={@change}/>
     if cursor.editing is not none {
       <small><kbd>"Enter"</kbd> " saves and approves. " <kbd>"Esc"</kbd> " cancels."</small>
+      <SmallFix/>
     }
   </section>
+}
+
+// A press here leaves the focus in the editor, since the edit may go on.
+view SmallFix() {
+  <div class="actions small-fix" on.mousedown={event.prevent_default()}>
+    <button class="small" disabled={not cursor.can_fix} on.click={cursor.fix()}>
+      <Icon name={icons.spell_check}/>"Save as a small fix"
+    </button>
+    <span class="wide-only"><shortcuts.KeyCaps keys={commands.small_fix_keys}/></span>
+  </div>
 }
 
 // `prose_diff.from_text` would drop a final line break or a carriage return, which may be the
