@@ -119,3 +119,51 @@ test "typing that has nowhere to be saved stays on the screen, even if the news 
   tab.press("enter")
   expect tab.screen().contains("Hard to think of") and tab.screen().contains("Another tab")
 }
+
+test "a small fix spares a translation that another tab saved during the edit" {
+  set_time_limit(120s)
+  tab = open_tab("/")
+  start_typing(tab, at("account.sign_out", en), "Sign Out")
+  var theirs = sample.hiking_app()
+  theirs.write(place("account.sign_out", fr), "Déconnexion")
+  tab.store(:unsent, "catalog", json.encode(theirs), is_heard: each(true, false))
+  tab.press("ctrl+shift+enter")
+  french = at("account.sign_out", fr)
+  expect text_in(tab, french) == "Déconnexion" and mark_in(tab, french) == ""
+  expect tab.is_visible("4 cells were spared a review.")
+}
+
+test "a small fix isn't saved over another tab's rewording, but Enter still can be" {
+  set_time_limit(120s)
+  tab = open_tab("/")
+  start_typing(tab, at("account.sign_out", en), "Sign Out")
+  var theirs = sample.hiking_app()
+  theirs.write(place("account.sign_out", en), "Delete account")
+  theirs.write(place("account.sign_out", fr), "Supprimer le compte")
+  tab.store(:unsent, "catalog", json.encode(theirs), is_heard: each(true, false))
+  tab.click("Save as a small fix")
+  expect tab.is_visible("Another tab has changed this text, so yours wasn’t saved as a small fix.")
+  expect tab.stored(:unsent, "catalog") == json.encode(theirs) and tab.is_disabled("Undo")
+  tab.press("enter")
+  expect text_in(tab, at("account.sign_out", en)) == "Sign Out"
+  expect mark_in(tab, at("account.sign_out", fr)) == "Stale"
+}
+
+test "there's nothing to fix once another tab has cleared the cell" {
+  (typist, other) = (open_tab("/"), open_tab("/"))
+  start_typing(typist, at("trail.parking", fr), "Parkings")
+  expect not typist.is_disabled("Save as a small fix")
+  enter(other, at("trail.parking", fr), "")
+  expect typist.is_disabled("Save as a small fix")
+}
+
+test "a small fix to a phrase that has gone is quoted, even if the news was missed" {
+  tab = open_tab("/")
+  start_typing(tab, at("map.download", fr), "Téléchargez")
+  var theirs = sample.hiking_app()
+  theirs.remove_phrase("map.download")
+  tab.store(:unsent, "catalog", json.encode(theirs), is_heard: false)
+  tab.press("ctrl+shift+enter")
+  expect tab.is_visible("Another tab removed that cell, so this wasn’t saved: Téléchargez")
+  expect tab.stored(:unsent, "catalog") == json.encode(theirs)
+}
