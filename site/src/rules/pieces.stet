@@ -48,6 +48,17 @@ fn is_unseen(c: Char) -> Bool {
     or (unicode.is_default_ignorable(c) and not shapes_others)
 }
 
+// What to call a character that could pass for an ordinary space, or for nothing at all.
+pub fn Piece.label(self) -> Text? {
+  if @kind != :odd_space { return none }
+  match try @text.chars.first() {
+    ' ' | '\n' => none
+    '\u{a0}' => "no-break space"
+    '\u{202f}' => "narrow no-break space"
+    other => "U+{Int(other).hex(4).upper_ascii()}"
+  }
+}
+
 // A placeholder is a name in single or double braces, as in {name} or {{name}}.
 fn placeholder_size(text: [u8]) -> Int? {
   if not text.starts_with(`{`) { return none }

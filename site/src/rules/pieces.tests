@@ -36,3 +36,8 @@ test "so is one that has no width, unless it shapes its neighbors" {
     expect marked(shaped) == shaped
   }
 }
+
+test "each unseen character has a label of its own, but an ordinary space or a line break has none" {
+  expect split(" a\u{a0}\u{202f}\u{200b}\t\n\{b} ").filter_map(piece => piece.label())
+    == ["no-break space", "narrow no-break space", "U+200B", "U+0009"]
+}

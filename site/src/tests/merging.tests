@@ -1,5 +1,5 @@
 import json
-import test_tabs { css, open_tab, role }
+import test_tabs { BrowserTab, css, open_tab, role }
 import ../rules/catalog { Catalog }
 import ../rules/fixtures { place }
 import ../rules/languages { Languages }
@@ -124,6 +124,37 @@ test "a counted cell is listed with its form, and the source's text for that for
   expect listed(tab) == ["trail.nearby Polish, one: Mine", "trail.nearby Polish, many: Theirs"]
   expect tab.texts(css("#differences .wording"))
     == [`{count} trail nearby`, `{count} trails nearby`]
+}
+
+// The labels that one side of a listed cell has on its spaces.
+fn labels(tab: BrowserTab, side: Str) -> List<Str> {
+  ["no-break space", "narrow no-break space"].filter(
+    label => tab.count(css("{side} [data-label='{label}']")) > 0
+  )
+}
+
+test "a no-break space is labeled, on the side that has it" {
+  set_time_limit(120s)
+  (mine, theirs) = two_browsers()
+  (space, expected): (Str, List<Str>) = each((" ", []), ("\u{202f}", ["narrow no-break space"]))
+  enter(theirs, at("weather.storm", fr), "Orage à \{time}. Faire demi-tour{space}?")
+  preview(mine, saved_file(theirs))
+  expect listed(mine) == ["weather.storm French: Mine"]
+  expect labels(mine, choice(1, "mine")) == ["no-break space"]
+  expect labels(mine, choice(1, "theirs")) == expected
+
+  // The label is drawn, which makes it much wider than a space.
+  expect mine.bounding_box(css("{choice(1, "mine")} .unseen")).width > 50.0
+}
+
+test "so is one that's all that differs between two approvals" {
+  var theirs = sample.hiking_app()
+  _ = theirs.fix(place("trail.parking", en), "Parking\u{a0}lot")
+  tab = open_tab("/")
+  preview(tab, json.encode(theirs))
+  expect listed(tab)[1] == "trail.parking French: Mine"
+  expect labels(tab, "{choice(2, "mine")} .approval") == []
+  expect labels(tab, "{choice(2, "theirs")} .approval") == ["no-break space"]
 }
 
 test "an export is refused, and so is a table with another source" {

@@ -105,7 +105,7 @@ view Choice(comparison: Comparison, edit choices: Choices, place: Place, side: S
           and comparison.mine.languages.by_id.has(against.slot.language) {
         <small class="approval muted">
           "Approved against {column_name(comparison, Place { ..place, slot: against.slot })}: “"
-          <bdi>{against.text}</bdi>
+          <bdi><Words text={against.text}/></bdi>
           "”"
         </small>
       }
@@ -130,6 +130,12 @@ view ComparedText(mine: Str, theirs: Str, side: Side) {
 // A <bdi> keeps a Latin placeholder from setting the direction of an Arabic sentence.
 view Words(text: Str) {
   for i, piece in pieces.split(text) key i {
-    if piece.kind == :placeholder { <bdi>{piece.text}</bdi> } else { "{piece.text}" }
+    if piece.kind == :placeholder {
+      <bdi>{piece.text}</bdi>
+    } else if piece.label() is some(label) {
+      <span class="unseen" data-label={label}>{piece.text}</span>
+    } else {
+      "{piece.text}"
+    }
   }
 }
