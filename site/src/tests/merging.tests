@@ -157,6 +157,32 @@ test "so is one that's all that differs between two approvals" {
   expect labels(tab, "{choice(2, "theirs")} .approval") == ["no-break space"]
 }
 
+test "their cleared Canadian shows what it would inherit, beside French that differs by a space" {
+  set_time_limit(120s)
+  (mine, theirs) = two_browsers()
+  enter(theirs, at("weather.storm", fr), `Orage à {time}. Faire demi-tour ?`)
+  enter(theirs, at("trail.parking", fr_ca), "")
+  preview(mine, saved_file(theirs))
+  expect listed(mine) == ["trail.parking French (Canada): Mine", "weather.storm French: Mine"]
+  expect mine.texts(css("{choice(1, "theirs")} .text")) == ["No text of its own"]
+  expect mine.texts(css("{choice(1, "theirs")} .inherits")) == ["Would inherit “Parking”"]
+  expect mine.count(css(".inherits")) == 1 and mine.count(css(".unseen")) == 1
+  expect labels(mine, choice(2, "mine")) == ["no-break space"]
+}
+
+test "what a side would inherit follows the choice for its parent, which may have no text" {
+  var theirs = sample.hiking_app()
+  theirs.write(place("account.sign_out", fr), "Déconnexion")
+  theirs.write(place("account.sign_out", fr_ca), "Fermer la session")
+  tab = open_tab("/")
+  preview(tab, json.encode(theirs))
+  expect tab.texts(css("{choice(2, "mine")} .inherits")) == ["Would inherit “Déconnexion”"]
+  expect tab.count(css(".inherits")) == 1
+  tab.click(css("{choice(1, "mine")} input"))
+  expect tab.count(css(".inherits")) == 0
+  expect mark_in(tab, choice(2, "mine")) == "Nothing to inherit"
+}
+
 test "an export is refused, and so is a table with another source" {
   set_time_limit(120s)
   tab = open_tab("/")

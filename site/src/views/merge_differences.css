@@ -39,7 +39,7 @@
 
 .body { flex: 1; min-width: 0; }
 .side { display: block; font-weight: 600; }
-.text, .approval { display: block; white-space: break-spaces; }
+.text, .inherits, .approval { display: block; white-space: break-spaces; }
 .text.muted { font-style: italic; }
 
 /* The padding shows a change that has no width of its own. */

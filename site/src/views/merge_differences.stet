@@ -92,6 +92,14 @@ view Choice(comparison: Comparison, edit choices: Choices, place: Place, side: S
       <small class="side">{side.label}</small>
       if @shown.own is none {
         <span class="text muted">"No text of its own"</span>
+        if @shown.cell.state != :missing {
+          <span class="inherits">
+            <span class="muted">"Would inherit"</span>
+            " “"
+            <bdi><Words text={@shown.cell.text}/></bdi>
+            "”"
+          </span>
+        }
       } else {
         <ComparedText
           mine={@mine.own?.text else ""}
