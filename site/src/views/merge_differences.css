@@ -54,6 +54,7 @@ mark {
   padding-inline-end: 0.25rem;
   border: 1px solid var(--regional);
   border-radius: 0.1875rem;
+  white-space: pre;
 }
 
 /* The label is only a style, so that the text can still be copied exactly. */
