@@ -3,6 +3,7 @@
 // Only what someone typed is stored, with a copy of the text that it was approved against.
 // Inheritance and staleness are worked out from that each time, so no edit has to keep them right.
 import json { Json }
+import ./fix_meaning
 import ./languages { LanguageId, Languages, source_id }
 import ./meaning
 import ./plurals { Form }
@@ -54,9 +55,18 @@ pub fn Phrase.owner(self, all: Languages, slot: Slot) -> Slot {
   claim (result == slot) == (@wordings.has(slot) or all.parent(slot.language) is none)
   claim @wordings.has(result) or all.parent(result.language) is none
   claim meaning.shown(self, all, result) == meaning.shown(self, all, slot)
+  claim every original, _ in @wordings {
+    (result == original) == promises.mirrors(self, all, slot, original)
+  }
 
   var at = slot
-  while not @wordings.has(at) { at.language = all.parent(at.language) else break }
+  while not @wordings.has(at) {
+    invariant every original, _ in @wordings {
+      promises.mirrors(self, all, at, original) == promises.mirrors(self, all, slot, original)
+    }
+
+    at.language = all.parent(at.language) else break
+  }
 
   at
 }
@@ -156,15 +166,31 @@ fn Phrase.is_up_to_date_with(self, all: Languages, wording: Wording, original: S
 // returns how many of the grid's cells that spares a review.
 pub fn Phrase.fix(edit self, all: Languages, slot: Slot, text: Str) -> Int {
   require text != "" and @wordings.has(slot)
+  claim fix_meaning.was_fixed(old self, self, all, slot, text)
+  claim @note == old @note and @is_counted == old @is_counted
+  claim every other: Slot { fix_meaning.is_harmless(old self, self, all, text, other) }
 
   before = copy self
   var spared = 0
   for other, edit wording in @wordings {
+    invariant every cell: Slot {
+      @wordings.get(cell)
+        == if _rest.has(cell) {
+          before.wordings.get(cell)
+        } else {
+          fix_meaning.fixed_wording(before, all, slot, text, cell)
+        }
+    }
+
     if other == slot { wording.text = text }
     if before.is_up_to_date_with(all, wording, slot) and edit wording.against is some(against) {
       against.text = text
       if before.has_cell(all, other) { spared += 1 }
     }
+  }
+
+  prove every other: Slot { fix_meaning.is_harmless(before, self, all, text, other) } by {
+    fix_meaning.does_no_harm(before, self, all, slot, text, other)
   }
 
   spared

@@ -97,7 +97,7 @@ pub spec fn differ_only_at(before: Phrase, after: Phrase, edited: Slot) -> Bool 
 }
 
 // Whether a cell is `original`, or inherits from it.
-spec fn mirrors(phrase: Phrase, all: Languages, slot: Slot, original: Slot) -> Bool {
+pub spec fn mirrors(phrase: Phrase, all: Languages, slot: Slot, original: Slot) -> Bool {
   claim if result { original.language <= slot.language }
   decreases slot.language
 

@@ -1,10 +1,11 @@
 // Saving what someone decided about a cell. Another tab may have changed the table since they saw
 // it, and they can only vouch for what they saw.
 import ./catalog { Catalog, Place }
+import ./fix_meaning
 import ./import_meaning { keeps_other_columns }
 import ./languages { Languages }
 import ./meaning { wording_at }
-import ./phrases { Phrase }
+import ./phrases { Phrase, Slot }
 
 // A cell and the rest of its row, as a tab showed them.
 pub data Sighting { place: Place, phrase: Phrase, languages: Languages }
@@ -92,6 +93,36 @@ pub fn Sighting.is_corrected_by(self, text: Str) -> Bool {
 // Saves a small fix, and returns how many cells it spared a review. It's refused if someone else
 // has reworded the cell since: nobody has vouched that this text means the same as theirs.
 pub fn fix(edit table: Catalog, seen: Sighting, text: Str) -> Int? {
+  spec typo = seen.phrase.wordings.get(seen.place.slot)?.text
+  claim (result is not none)
+    == (seen.is_in(old table)
+      and typo is not none
+      and typo == wording_at(old table, seen.place)?.text
+      and text != ""
+      and typo != text)
+  claim if result is none {
+    identical(table, old table)
+  } else {
+    (old table).phrases.get(seen.place.phrase) is some(before)
+      and table.phrases.get(seen.place.phrase) is some(after)
+      and fix_meaning.was_fixed(before, after, table.languages, seen.place.slot, text)
+  }
+
+  // A small fix changes no other cell's own wording.
+  claim every place: Place {
+    place == seen.place or wording_at(table, place)?.text == wording_at(old table, place)?.text
+  }
+
+  // A small fix never gives anyone a new cell to do, in any row.
+  claim identical(table.languages, (old table).languages)
+  claim every key, after in table.phrases {
+    (old table).phrases.get(key) is some(before)
+      and after.is_counted == before.is_counted
+      and every slot: Slot {
+        fix_meaning.is_harmless(before, after, table.languages, text, slot)
+      }
+  }
+
   if not seen.is_corrected_by(text) or not seen.is_in(table) { return none }
   current = try table.phrases[seen.place.phrase].wordings.get(seen.place.slot)
   if current.text != seen.text() { return none }

@@ -42,7 +42,9 @@ pub live can_fix = @editing is some(draft)
 task keep_on_press_outside {
   run while @draft is not none
 
-  await Window.wait_for_press_outside(".cell, .phrase-key, aside button, .small-fix, .unreadable button")
+  await Window.wait_for_press_outside(
+    ".cell, .phrase-key, aside button, .small-fix, .unreadable button"
+  )
   keep()
 }
 
