@@ -58,3 +58,13 @@ test "ticking a language ticks those above it, and unticking one unticks those b
   tick(edit choices, comparison, :language(fr_ca), false)
   expect choices.ticked == Set.of([Item.phrase("maps"), :language(fr)])
 }
+
+test "my small fix survives an older file, whose new translation of the typo comes in stale" {
+  var mine = two_phrases()
+  _ = mine.fix(place("hello", en), "Hi!")
+  comparison = compare(mine, with_hello([(fr, "Salut")]))
+  choices = at_start(comparison)
+  expect comparison.differences.map(at => at.slot.language) == [en, fr, pl]
+  expect choices.theirs.is_empty()
+  expect candidate(comparison, choices, place("hello", fr), :theirs).cell.state == :changed
+}

@@ -74,3 +74,11 @@ test "a fix is refused if another tab has reworded, cleared or removed the cell"
   expect fix(edit table, seen, "¡Hola!") is none
   expect table == before
 }
+
+test "an edit that began before another tab's fix is approved against the text that was seen" {
+  var table = two_phrases()
+  seen = see(table, pl)
+  expect fix_now(edit table, en, "Hi!") == 1
+  save(edit table, seen, "Hej")
+  expect approved_text(table, pl) == "Hi" and state(table, pl) == :changed
+}
