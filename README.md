@@ -34,7 +34,7 @@ Where the brief is silent, the page does this:
 - Nested names are joined with dots. If a name is repeated, or an entry isn't a text, the whole file is refused and nothing changes. The message gives the full name of the first such entry, and says which fault it has. An object that's nested over 50 deep counts as not a text.
 - A language's name, code, origin and plural forms are fixed when it's added. So a table that was saved with two French cells still has two, and so does a region of French that's added to it.
 - An edit is approved against its original as that was when the edit began, so it's saved as stale if another tab has reworded that since. If another tab takes its cell away, a notice quotes what was typed.
-- Undo has 50 steps, and forgets them at a reload or when another tab changes the table. If two tabs edit the same cell, or save within a few milliseconds of each other, the later save wins.
+- Undo has 50 steps, and forgets them at a reload or when another tab changes the table. If two tabs edit the same cell, or save within a few milliseconds of each other, the later save wins, unless it's a small fix that's refused.
 - If the browser's saved table can't be read, the page opens with the sample, and a warning offers the saved text as a file, exactly as it was stored. The warning stays until that text is discarded, which asks first. Each such text has its own warning. If there's no room to keep it beside the new table, it's the new table's save that fails.
 - The browser has room for about 5 MB, and if a save fails, the page says so and asks before it's closed. It's been tried with 1,000 phrases in eight languages, where a save took about a quarter of a second.
 
@@ -74,6 +74,7 @@ Where the owner is silent, a merge does this:
 - Codes match whatever their case, and `pt_BR` is `pt-BR`. Plural forms differ if they're for other counts, even with the same names, as Czech's and Polish's are. So an older file whose French has two cells has its French left out of a table where it has three.
 - Ticking a language ticks those above it, and unticking one unticks those below. An added phrase brings no text in a language that's left out or unticked, and likewise for an added language.
 - The source text beside a difference is the one that's chosen. Where only the approvals differ, each side says what it was approved against. The lists are in pages, and a choice for a whole language reaches every page.
+- A no-break space is labeled wherever a side has one, in its own text, an inherited one or an approval. So is a narrow one, and any other character that the grid tints is labeled by its code, such as U+200B. Ordinary spaces and line breaks have no label.
 - The forms that a phrase hides while it isn't counted aren't compared. Yours stay, and an addition brings its own.
 - From a file that was edited by hand, it also leaves out languages that share a code, and a phrase that has an approval against a language that isn't above it.
 - With 2,000 differing cells, the preview opened in about a quarter of a second. With 18,000, from a file of 3.6 MB, it took about 0.6 seconds.
@@ -83,6 +84,7 @@ Where the owner is silent, a merge does this:
 - **An imported text counts as approved** against today's source, since a file can't say what it was translated from. So a translation of a source that changed while the file was out shows as up to date, and an old regional export turns its parent's former wording into the region's own.
 - **Opening a saved table replaces this one,** after a warning. To keep your edits, merge it.
 - **A merge can't tell who changed a cell,** since a table has no history. A text that they improved starts at "Mine" if yours is up to date too, and one that you cleared starts at "Theirs".
+- **A small fix only spares the translations that your table has at the time.** One that was made from the uncorrected text and arrives later is stale, whether it's merged from a file or was being typed in another tab. In a merge with an older file, the spared cells are listed, since their approvals differ.
 - **A renamed key looks like a new phrase** to a merge. It's offered as an addition, and the phrase under your key stays as it is.
 - **An English `key_zero` is skipped and reported** when it's imported for a counted phrase, since English has no such cell.
 
@@ -92,11 +94,12 @@ The proofs are of the code in site/src/rules, for every table, and for calls tha
 
 | | Proved | Only tested |
 |-|-|-|
-| Staleness | A cell's text and its stale mark follow rule 1 and inheritance, as meaning.stet words them. Changing a cell's text makes stale every up-to-date translation that was made from it, through any number of languages, and changes no text or mark upstream. | The counts and percentages in the headings. |
-| Approval | What's written in a cell is approved against the nearest language above it that shows a text, its own or inherited, or else the source. It takes the same plural form there if that language has it, unless only that one is for millions, and otherwise `other`. It's then stale only if that text is. If the table has changed since the row was seen, the approval is of the text that was seen. Approving alone changes nobody's words. | Which keys and buttons approve, and that they pass on the row that was on the screen. |
+| Staleness | A cell's text and its stale mark follow rule 1 and inheritance, as meaning.stet words them. Changing a cell's text, other than by a small fix, makes stale every up-to-date translation that was made from it, through any number of languages, and changes no text or mark upstream. | The counts and percentages in the headings. |
+| Approval | Except in a small fix, what's written in a cell is approved against the nearest language above it that shows a text, its own or inherited, or else the source. It takes the same plural form there if that language has it, unless only that one is for millions, and otherwise `other`. It's then stale only if that text is. If the table has changed since the row was seen, the approval is of the text that was seen. Approving alone changes nobody's words. | Which keys and buttons approve, and that they pass on the row that was on the screen. |
 | Editing | Writing in a cell gives it that text, or clears it, and leaves every other cell's own wording as it was. | That the editor passes on what was typed, to the right cell. |
+| Small fixes | A small fix gives its cell the text, keeps that cell's approval, and changes no other cell's own wording. Each approval of the former text, there or in a cell that inherits it, becomes one of the corrected text, and the row's other approvals stay. No cell becomes one to do, or goes stale. No review that was due is dropped, unless the fix brings back the text that was approved. It's saved exactly when the cell still has the text of its own that was seen, and the new one is different and not empty. Otherwise nothing changes. | The count in the notice. The button, the keys, the selection and Undo. |
 | Importing | An import changes no other language's own wording, so a parent's file never overwrites a region's. Each cell that was already there takes the file's text as if it were typed, and is left alone if the file's is absent, empty or what it shows already. So an export's texts change nothing when they come straight back. Only the source's file adds phrases. | Reading the names and texts from a file, character for character. Which phrases the source's file adds, and their texts. The counts in the report. |
-| Merging | After a merge, each cell has the text and approval that it had in your table, or those that it has in the file, going by the languages' codes. A listed cell with "Theirs" chosen has the file's, and every other cell of yours keeps its own. Your languages, phrases, notes and names stay, and nothing is added unless it's ticked. A table's own file is accepted, has nothing to merge, and changes nothing. A merge is refused exactly when the table has changed since it was compared. | Which other files are refused, and what's left out, offered and listed. When two codes are the same. That a ticked addition comes, whole and in order. Where the choices start. The preview's texts and marks, and that it passes on what was chosen. Undo. |
+| Merging | After a merge, each cell has the text and approval that it had in your table, or those that it has in the file, going by the languages' codes. A listed cell with "Theirs" chosen has the file's, and every other cell of yours keeps its own. Your languages, phrases, notes and names stay, and nothing is added unless it's ticked. A table's own file is accepted, has nothing to merge, and changes nothing. A merge is refused exactly when the table has changed since it was compared. | Which other files are refused, and what's left out, offered and listed. When two codes are the same. That a ticked addition comes, whole and in order. Where the choices start. The preview's texts, labels and marks, and that it passes on what was chosen. Undo. |
 | Exporting | An exported file, read back as JSON, has each text of its column under that cell's name, and nothing else. Splitting a text to color its placeholders adds and drops no character. | That the page draws those characters, tints the unseen ones and downloads that file. The spelling of `_one` and the other suffixes. |
 | Phrases and languages | Adding or renaming a phrase, or adding a language, loses no wording or approval. Removing either loses only its own. A language can be removed exactly when it isn't the source and none depends on it. | Which keys and codes are accepted, since the claims would let them all be refused. The order of rows and columns. |
 | Plural forms | A counted phrase has a cell for each of its language's forms and no other, and every whole count takes one of them. From 100 up, only the last two digits matter, except that round millions take `many` under the French and Spanish rules. | That they're the forms a speaker would use. Every suggested language is compared with Unicode's CLDR 48 for its forms and the counts from 0 to 199, and with Chromium's CLDR for twelve larger counts, millions included. |
@@ -105,7 +108,7 @@ The proofs are of the code in site/src/rules, for every table, and for calls tha
 | The jump | It's given every cell of the rows and columns that show. It finds the next that's missing or whose original changed, unless that inherits, and skips none. | Which rows and columns show, their order, and where it starts. That one round leaves nothing stale or missing. |
 | Saving | A table that's written as JSON reads back with the same languages, phrases, wording and approvals. The code that discards an unreadable table runs only after a yes in a confirmation. | The browser's storage, undo, and sharing between tabs. That an unreadable table is kept until then, and downloads exactly. |
 
-Apart from that confirmation, nothing in site/src/state or site/src/views is proved. The tests in site/src/tests drive them through the page. In site/src/rules, sessions.tests and two_copies.tests also run generated sessions and merges beside plain models, in case the claims and the code share a mistake. No native speaker has checked the sample's translations.
+Apart from that confirmation, nothing in site/src/state or site/src/views is proved. The tests in site/src/tests drive them through the page. In site/src/rules, sessions.tests and two_copies.tests also run generated sessions, small fixes and merges beside plain models, in case the claims and the code share a mistake. No native speaker has checked the sample's translations.
 
 Two things are checked at run time. A saved table is refused as it's read if it breaks what the proofs rely on, as when its languages go round in a circle. And each approval that a merge takes is checked to be against an earlier language.
 
