@@ -127,6 +127,7 @@ fn Session.act(edit self, pick: u8, action: Action) {
     } else {
       @table.remove_language(id)
       _ = @model.columns.swap_remove(id)
+      @model.typed.retain((cell, _) => cell.0 != id)
     }
     :toggle_counted => {
       @model.is_counted = not @model.is_counted
