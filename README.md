@@ -90,27 +90,29 @@ Where the owner is silent, a merge does this:
 
 ## What's proved, and what's only tested
 
-The proofs are of the code in site/src/rules, for every table, and for calls that return. It isn't proved that they never panic.
+The proofs cover the rules in site/src/rules, for every table. They don't show that the code never crashes or hangs.
+
+**The page around those rules is only tested.** That's what it draws and downloads, what each key and button does, and that it hands the rules the cell, text and choices that were on the screen. It's also Undo, the browser's storage, and sharing between tabs. [REVIEWS.md](REVIEWS.md) has two open bugs there: after a failed save, Undo can erase another tab's work, and Enter in an untouched editor can approve against a source that another tab has just changed.
 
 | | Proved | Only tested |
 |-|-|-|
-| Staleness | A cell's text and its stale mark follow rule 1 and inheritance, as meaning.stet words them. Changing a cell's text, other than by a small fix, makes stale every up-to-date translation that was made from it, through any number of languages, and changes no text or mark upstream. | The counts and percentages in the headings. |
-| Approval | Except in a small fix, what's written in a cell is approved against the nearest language above it that shows a text, its own or inherited, or else the source. It takes the same plural form there if that language has it, unless only that one is for millions, and otherwise `other`. It's then stale only if that text is. If the table has changed since the row was seen, the approval is of the text that was seen. Approving alone changes nobody's words. | Which keys and buttons approve, and that they pass on the row that was on the screen. |
-| Editing | Writing in a cell gives it that text, or clears it, and leaves every other cell's own wording as it was. | That the editor passes on what was typed, to the right cell. |
-| Small fixes | A small fix gives its cell the text, keeps that cell's approval, and changes no other cell's own wording. Each approval of the former text, there or in a cell that inherits it, becomes one of the corrected text, and the row's other approvals stay. No cell becomes one to do, or goes stale. No review that was due is dropped, unless the fix brings back the text that was approved. It's saved exactly when the cell still has the text of its own that was seen, and the new one is different and not empty. Otherwise nothing changes. | The count in the notice. The button, the keys, the selection and Undo. |
-| Importing | An import changes no other language's own wording, so a parent's file never overwrites a region's. Each cell that was already there takes the file's text as if it were typed, and is left alone if the file's is absent, empty or what it shows already. So an export's texts change nothing when they come straight back. Only the source's file adds phrases. | Reading the names and texts from a file, character for character. Which phrases the source's file adds, and their texts. The counts in the report. |
-| Merging | After a merge, each cell has the text and approval that it had in your table, or those that it has in the file, going by the languages' codes. A listed cell with "Theirs" chosen has the file's, and every other cell of yours keeps its own. Your languages, phrases, notes and names stay, and nothing is added unless it's ticked. A table's own file is accepted, has nothing to merge, and changes nothing. A merge is refused exactly when the table has changed since it was compared. | Which other files are refused, and what's left out, offered and listed. When two codes are the same. That a ticked addition comes, whole and in order. Where the choices start. The preview's texts, labels and marks, and that it passes on what was chosen. Undo. |
-| Exporting | An exported file, read back as JSON, has each text of its column under that cell's name, and nothing else. Splitting a text to color its placeholders adds and drops no character. | That the page draws those characters, tints the unseen ones and downloads that file. The spelling of `_one` and the other suffixes. |
-| Phrases and languages | Adding or renaming a phrase, or adding a language, loses no wording or approval. Removing either loses only its own. A language can be removed exactly when it isn't the source and none depends on it. | Which keys and codes are accepted, since the claims would let them all be refused. The order of rows and columns. |
-| Plural forms | A counted phrase has a cell for each of its language's forms and no other, and every whole count takes one of them. From 100 up, only the last two digits matter, except that round millions take `many` under the French and Spanish rules. | That they're the forms a speaker would use. Every suggested language is compared with Unicode's CLDR 48 for its forms and the counts from 0 to 199, and with Chromium's CLDR for twelve larger counts, millions included. |
-| Changed words | Every stale cell has an old and a new text to compare, and they differ. If it's the cell's own original that changed, they're that text as it was approved and as it is now. | That a cell which waits on another shows that one's change. Marking the words. |
-| Languages passed over | A cell is found to pass over a language exactly when approving it again would have it follow a nearer one, and that one is among those found. Each that's found has a text. | That the side pane names every language on the way whose edits don't reach the cell, and no other. That an earlier approval against the form for millions is found, and can be approved again. |
-| The jump | It's given every cell of the rows and columns that show. It finds the next that's missing or whose original changed, unless that inherits, and skips none. | Which rows and columns show, their order, and where it starts. That one round leaves nothing stale or missing. |
-| Saving | A table that's written as JSON reads back with the same languages, phrases, wording and approvals. The code that discards an unreadable table runs only after a yes in a confirmation. | The browser's storage, undo, and sharing between tabs. That an unreadable table is kept until then, and downloads exactly. |
+| Staleness | A regional cell with no text of its own has its parent's text, and is stale when that is. Any other is stale exactly as the first of [its rules](#its-rules) says. Changing a text, except by a small fix, makes stale every up-to-date translation that was approved against it, and those made from them. It changes no text or mark in the languages above. | The counts and percentages in the headings. |
+| Approval | A text that's saved by an ordinary edit is approved against the nearest language above it that shows a text, or else the source. It's then stale only if that original is, or has changed since it was seen. A plural form follows the same form there. It follows `other` if that form doesn't exist, or is for millions when its own isn't. Approving alone changes nobody's words. | |
+| Editing | Saving or clearing a cell does just that, and leaves every other cell's own wording as it was. | |
+| Small fixes | The cell gets the corrected text and keeps its approval. No other cell's own wording changes, and none goes stale or becomes one to do. Translations that were up to date with the old text, even through a cell that inherits it, now count as approved against the new one. A review that was due stays due, unless the fix brings back the text that was approved. A fix is refused, and changes nothing, only if it's empty or unchanged, the cell had no text of its own, or someone has since reworded or removed it. | The count in the notice. |
+| Importing | An import changes no other language's own wording, so a parent's file never overwrites a region's. Each existing cell takes the file's text as if it were typed. It's left alone if that text is absent, empty or what it shows already, so an export's texts change nothing when they come straight back. Only the source's file adds phrases. | Reading the names and texts from the file. Which phrases the source's file adds, and their texts. The counts in the report. |
+| Merging | A merge approves nothing: each cell ends with your text and approval, or with the file's. A listed cell with "Theirs" chosen takes the file's, and every other cell of yours keeps its own. Your languages, phrases, notes and names stay, and nothing is added unless it's ticked. Merging a table's own file changes nothing. Confirming is refused exactly when your table has changed since the preview. | Which files are refused, and which language codes match. What's listed, offered or left out. Where the choices start, and the marks and inherited texts beside them. That a ticked addition comes, whole and in order. |
+| Exporting | An exported file has each text of its column under that cell's name, character for character, and nothing else. Splitting a text to color its placeholders adds and drops no character. | Which characters are tinted. The spelling of `_one` and the other suffixes. |
+| Phrases and languages | Adding or renaming a phrase, or adding a language, loses no wording or approval. Removing either loses only its own. A language can be removed exactly when it isn't the source and none depends on it. | Which keys and codes are accepted. The order of rows and columns. |
+| Plural forms | A counted phrase has a cell for each of its language's forms and no other, and every whole count takes one of them. From 100 up, only the last two digits matter, except that round millions take `many` in French, Spanish and languages like them. | That they're the forms a speaker would use. Every suggested language is compared with Unicode's CLDR 48 for its forms and the counts from 0 to 199, and with Chromium's CLDR for twelve larger counts, millions included. |
+| Changed words | Every stale cell has an old and a new text to compare, and they differ. If the cell's own original changed, they're that text as it was approved and as it is now. | That a "Stale upstream" cell shows the change that it's waiting on. Which words are marked. |
+| Languages passed over | If a translation was approved against a language further up, and a nearer one now has a text, the nearest such language is found. Otherwise none is. | That the side pane's warning names all the languages that the cell doesn't follow, and no other. Finding an old approval against the form for millions. |
+| The jump | Within the rows and columns that it's given, it finds the next cell that's missing or whose original changed, and skips none. It passes over cells that inherit. | That those are the rows and columns that show, in order, and that it starts from the selection. That one round leaves nothing stale or missing. |
+| Saving | A table's saved file reads back with the same languages, phrases, wording and approvals. The page runs its step that discards an unreadable table only after a yes in a confirmation. | That nothing else loses an unreadable table, and that it downloads exactly. |
 
-Apart from that confirmation, nothing in site/src/state or site/src/views is proved. The tests in site/src/tests drive them through the page. In site/src/rules, sessions.tests and two_copies.tests also run generated sessions, small fixes and merges beside plain models, in case the claims and the code share a mistake. No native speaker has checked the sample's translations.
+Two things are checked each time, as the page runs. A saved table is refused if it breaks what the proofs rely on, as when its languages go round in a circle. And each approval that a merge takes has to be against a language that was added before its own.
 
-Two things are checked at run time. A saved table is refused as it's read if it breaks what the proofs rely on, as when its languages go round in a circle. And each approval that a merge takes is checked to be against an earlier language.
+The tests in site/src/tests drive the page. In site/src/rules, sessions.tests and two_copies.tests compare generated edits, small fixes and merges with plain models, in case the claims and the code share a mistake. No native speaker has checked the sample's translations.
 
 ## The code
 
