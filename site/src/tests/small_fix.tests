@@ -1,6 +1,6 @@
 import test_tabs { BrowserTab, css, open_tab }
 import ../rules/sample { ar, ca, en, en_gb, es, fr, fr_ca, pl }
-import ./steps { at, enter, exported, is_selected, mark_in, select, start_typing, text_in }
+import ./steps { at, enter, exported, has_to_do, is_selected, mark_in, select, start_typing, text_in }
 
 with test_tabs
 
@@ -19,10 +19,6 @@ fn notices(tab: BrowserTab) -> List<Text> {
 
 fn stale_in_row(tab: BrowserTab, phrase: Str) -> Int {
   tab.count(css(".cell[id$='-{phrase}'] .mark.stale"))
-}
-
-fn has_to_do(tab: BrowserTab, count: Int) -> Bool {
-  tab.has_text("Next cell to do", "Next of {count} to do")
 }
 
 test "a fix leaves nothing to review, keeps the selection, and is one step of Undo" {

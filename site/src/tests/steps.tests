@@ -16,6 +16,10 @@ pub fn text_in(tab: BrowserTab, cell: Str) -> Text { tab.texts(css("{cell} .word
 
 pub fn mark_in(tab: BrowserTab, cell: Str) -> Text { tab.texts(css("{cell} .mark")).join("") }
 
+pub fn has_to_do(tab: BrowserTab, count: Int) -> Bool {
+  tab.has_text("Next cell to do", "Next of {count} to do")
+}
+
 // Selects a cell. A click would open the editor if it's selected already.
 pub fn select(tab: BrowserTab, cell: Str) {
   if is_selected(tab, cell) { tab.focus(css(cell)) } else { tab.click(css(cell)) }
