@@ -1,6 +1,6 @@
 // A press in the cell that's being edited leaves the edit as it was.
 import test_tabs { BrowserTab, css, open_tab }
-import ../rules/sample { en, es, fr }
+import ../rules/sample { en, es, fr, fr_ca }
 import ./steps { at, has_to_do, mark_in, start_typing, text_in }
 
 with test_tabs
@@ -58,4 +58,65 @@ test "after a click below the text, Escape cancels, and nothing is approved" {
   tab.click(css(at("trail.parking", es)))
   expect text_in(tab, french) == "Téléchargez cette carte avant de partir"
   expect mark_in(tab, french) == "Stale"
+}
+
+// The caret is before the last letter, so that this also shows whether it has moved.
+fn begin_edit(tab: BrowserTab, cell: Str) {
+  start_typing(tab, cell, "ad")
+  tab.press("left")
+}
+
+fn finish_edit(tab: BrowserTab) {
+  tab.press("b")
+  tab.paste(css(":focus"), "c")
+  tab.press("enter")
+}
+
+test "no press around the text, in any kind of cell, changes what the next keys do" {
+  set_time_limit(120s)
+  press = Press.all[each(0..Press.all.size)]
+  tab = open_tab("/")
+  for cell in [
+    at("trail.parking", en),
+    at("share.email", fr_ca),
+    at("trail.nearby", fr, form: :one),
+  ] {
+    for (across, down) in [(0.02, 0.5), (0.98, 0.5), (0.5, 0.05), (0.5, 0.93)] {
+      begin_edit(tab, cell)
+      press_at(tab, press, cell, across, down)
+      finish_edit(tab)
+      expect text_in(tab, cell) == "abcd"
+    }
+  }
+}
+
+test "a press in the text itself still moves the caret" {
+  tab = open_tab("/")
+  french = at("trail.parking", fr)
+  begin_edit(tab, french)
+  press_at(tab, :click, "#editor", 0.01, 0.5)
+  finish_edit(tab)
+  expect text_in(tab, french) == "bcad"
+}
+
+// A cell's own keys replace or clear its text.
+test "however the focus comes to a cell, it's never there while an editor is open" {
+  set_time_limit(120s)
+  tab = open_tab("/")
+  (edited, other) = (at("trail.parking", fr), at("share.email", es))
+  for cell in [edited, other] {
+    for press in Press.all {
+      begin_edit(tab, edited)
+      press_at(tab, press, cell, 0.5, 0.93)
+      expect tab.count(css("#editor")) == 0 or tab.is_focused(css("#editor"))
+      tab.press("escape")
+    }
+  }
+
+  // This is what Tab does, from the control before the grid.
+  begin_edit(tab, edited)
+  tab.focus("Search")
+  tab.focus(css(edited))
+  finish_edit(tab)
+  expect text_in(tab, edited) == "abcd"
 }
