@@ -88,9 +88,15 @@ pub fn move(direction: Direction) {
 
 // A press selects a cell, and a second one edits it.
 pub fn point_at(target: Place, event: PointerEvent) {
-  if @draft?.seen.place == target or event.button != 0 { return }
+  is_edited = @draft?.seen.place == target
+  if event.button != 0 and not is_edited { return keep() }
   event.prevent_default()
-  if @place == target { begin() } else { go_to(target) }
+  if is_edited { resume() } else if @place == target { begin() } else { go_to(target) }
+}
+
+// A cell's own keys replace or clear its text, so it hands the focus on to an editor that's open.
+pub fn resume() {
+  if @editing is not none { Window.focus("editor") }
 }
 
 // Opens the editor on the cell's text, or on `typed` in its place.

@@ -20,6 +20,7 @@ pub view CellView(place: Place, phrase: Phrase, cell: Cell) {
     class.selected={@is_selected}
     tabindex={if @is_selected { 0 } else { -1 }}
     on.mousedown={cursor.point_at(place, event)}
+    on.focus={cursor.resume()}
     on.keydown={if event.target_is_self { keys.press_on_cell(event) }}
     on.paste={if not event.in_text_field { keys.paste(event) }}
   >
@@ -36,6 +37,7 @@ pub view CellView(place: Place, phrase: Phrase, cell: Cell) {
   </div>
 }
 
+// A press in the text is the browser's, which moves the caret or selects.
 view Editor(draft: cursor.Draft) {
   language = store.languages.by_id.get(draft.seen.place.slot.language) else return
 
@@ -46,6 +48,7 @@ view Editor(draft: cursor.Draft) {
     lang={language.code}
     aria-label="{draft.seen.place.phrase} in {language.name}"
     value={draft.text}
+    on.mousedown={event.stop_propagation()}
     on.input={cursor.set_text(value)}
     on.keydown={keys.press_in_editor(event)}
   ></textarea>
