@@ -1,6 +1,6 @@
 import test_tabs { css, open_tab, role }
 import ../rules/sample { ca, es, fr, fr_ca }
-import ./steps { at, enter, is_selected }
+import ./steps { at, enter, has_to_do, is_selected, select, text_in }
 
 with test_tabs
 
@@ -53,4 +53,24 @@ test "when an edit takes its row out of the search, the cursor stays in its lang
   tab.type("Search", "cette")
   enter(tab, at("map.download", fr), "Téléchargez la carte")
   expect tab.is_focused(css(at("plan.weekend", fr)))
+}
+
+test "a cell that's cleared in a search takes the text that's typed next" {
+  set_time_limit(120s)
+  tab = open_tab("/")
+  (weekend, nearby) = (at("plan.weekend", es), at("trail.nearby", es))
+  tab.type("Search", "ruta")
+  select(tab, weekend)
+  tab.press("backspace")
+  for c in "Sal este fin de semana".chars {
+    tab.press(if c == ' ' { "space" } else { "{c}" })
+  }
+
+  tab.press("enter")
+  expect text_in(tab, nearby) == `{count} rutas cercanas`
+  expect text_in(tab, weekend) == "Sal este fin de semana" and is_selected(tab, weekend)
+  select(tab, nearby)
+  expect tab.texts(css(".phrase-key")) == ["trail.nearby"]
+  tab.type("Search", "")
+  expect has_to_do(tab, 9)
 }
