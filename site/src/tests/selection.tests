@@ -1,0 +1,101 @@
+// What's typed goes into the cell that was chosen, whatever the filters make of its row.
+import json
+import test_tabs { BrowserTab, css, open_tab }
+import ../rules/catalog { Catalog }
+import ../rules/fixtures { place }
+import ../rules/sample { en, es, fr, fr_ca }
+import ./steps { at, enter, import_into, is_selected, select, start_typing, text_in }
+
+with test_tabs
+
+// Each is a way to change the selected cell's text or mark.
+type Change = clear | inherit | reword | fix | approve | undo | imported | other_tab | mid_edit
+
+// The Canadian `share.email` is all the work in its row, and its last edit put "érable" there. The
+// `trail.nearby` below it has that word too, and work of its own.
+fn with_two_matches() -> BrowserTab {
+  var table = sample.hiking_app()
+  table.write(place("trail.nearby", fr_ca), "Sentiers en érable")
+  tab = open_tab("/")
+  tab.store(:unsent, "catalog", json.encode(table))
+  start_typing(tab, at("share.email", fr_ca), "Envoyer en érable")
+  tab.press("ctrl+shift+enter")
+  tab
+}
+
+fn stored_table(tab: BrowserTab) -> Catalog {
+  json.decode<Catalog>(tab.stored(:unsent, "catalog") else panic("an edit was saved"))
+}
+
+fn make(tab: BrowserTab, change: Change) {
+  if change is :reword | :fix | :mid_edit { tab.press("E") }
+  match change {
+    :clear => tab.press("delete")
+    :inherit => tab.click("Inherit again")
+    :reword => tab.press("enter")
+    :fix => tab.press("ctrl+shift+enter")
+    :approve => tab.click("Still right")
+    :undo => tab.press("ctrl+z")
+    :imported => import_into(tab, "French (Canada)", `{"share.email": "Envoyer"}`)
+    :other_tab | :mid_edit => {
+      var theirs = stored_table(tab)
+      theirs.write(place("share.email", fr_ca), "Envoyer")
+      tab.store(:unsent, "catalog", json.encode(theirs))
+    }
+  }
+}
+
+test "after any change to the selected row, typing goes into its cell and no other" {
+  set_time_limit(120s)
+  change = Change.all[each(0..Change.all.size)]
+  tab = with_two_matches()
+
+  // The search can also choose the row, when it hides the one that was selected.
+  if each(false, true) { select(tab, at("trail.parking", fr_ca)) }
+  tab.click("Only to do")
+  tab.type("Search", "Érable  EN")
+  tab.focus(css(at("share.email", fr_ca)))
+  var expected = stored_table(tab)
+  make(tab, change)
+  for key in ["o", "k", "enter"] { tab.press(key) }
+  expected.write(place("share.email", fr_ca), if change == :mid_edit { "Eok" } else { "ok" })
+  expect stored_table(tab) == expected
+  expect tab.value("Search") == "Érable  EN" and tab.is_checked("Only to do")
+  expect tab.texts(css(".phrase-key")) == ["share.email", "trail.nearby"]
+  tab.press("down")
+  expect tab.texts(css(".phrase-key")) == ["trail.nearby"]
+}
+
+test "a row that no longer matches goes at any change to the search, and doesn't come back" {
+  set_time_limit(120s)
+  tab = open_tab("/")
+  tab.type("Search", "ruta")
+  enter(tab, at("plan.weekend", es), "Sal")
+  tab.press("left")
+  expect is_selected(tab, at("plan.weekend", fr_ca))
+  for search in [each("rut", "rutas"), "ruta"] {
+    tab.type("Search", search)
+    expect tab.texts(css(".phrase-key")) == ["trail.nearby"]
+  }
+
+  tab.type("Search", "")
+  expect is_selected(tab, at("plan.weekend", fr_ca))
+}
+
+test "the selection that a search chose stays when another tab makes an earlier row match" {
+  (tab, other) = (open_tab("/"), open_tab("/"))
+  tab.type("Search", "ruta")
+  tab.focus(css(at("trail.nearby", fr)))
+  enter(other, at("map.download", es), "Descarga esta ruta")
+  expect is_selected(tab, at("trail.nearby", fr))
+}
+
+test "a double click edits the cell that it began on, though the row above goes at its first press" {
+  tab = open_tab("/")
+  tab.click("Only to do")
+  select(tab, at("share.email", fr_ca))
+  tab.click("Still right")
+  cell = at("trail.nearby", fr, form: :one)
+  tab.double_click(css(cell))
+  expect tab.is_focused(css("{cell} #editor"))
+}
