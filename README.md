@@ -29,6 +29,7 @@ Where the brief is silent, the page does this:
 - A plural form is translated from the same form upstream, or from `other` if there's no such form. A `many` that isn't for millions, such as Polish's, is translated from `other` wherever the upstream `many` is for millions. One that was approved against the form for millions before that rule follows it until it's typed or approved again. The side pane says so, and it can be approved even if it isn't stale. A regional language has its parent's forms.
 - French, Spanish, Catalan, Italian and Portuguese have `one`, `many` and `other`. Their `many` is for 1,000,000 and its multiples, but not 0. It's an ordinary cell, which never borrows from `other`. If one of them is the source, a file with only `key_one` and `key_other` makes one counted phrase, with `many` missing.
 - If the language in between has no text yet, a translation is approved against the nearest one that has, or else the source. It doesn't follow a nearer language that gets a text later, until it's typed or approved again. The side pane says so, there and in the cells that come from it, and it can be approved even if it isn't stale.
+- The selected row stays in the grid, whatever happens to its texts, until the selection leaves it or the search changes. "Only to do" never hides it.
 - The jump keeps to the rows and columns that show. It passes over cells that inherit, or that only wait on another language, since their work is elsewhere.
 - An import leaves alone a text that its cell already shows. Any other counts as typed and approved, even if the file is an old one.
 - Nested names are joined with dots. If a name is repeated, or an entry isn't a text, the whole file is refused and nothing changes. The message gives the full name of the first such entry, and says which fault it has. An object that's nested over 50 deep counts as not a text.
@@ -54,7 +55,6 @@ Where the owner is silent, a small fix does this:
 - A translation that was approved against an earlier wording still needs its review, unless the fix brings that wording back.
 - The notice counts the cells that Enter would have added to the work, whatever the grid's filters. That includes one that stays "Stale upstream" because the fixed cell is stale. The forms that a phrase hides while it isn't counted are spared too, but not counted.
 - If another tab has reworded the cell since the edit began, the fix is refused, since you vouched for a different text. A notice says so, and the editor stays open.
-- If the corrected row no longer matches the search, the filters are lifted, so that the selection can stay.
 - The keys do nothing in any text field but the cell's editor.
 
 ## Merging

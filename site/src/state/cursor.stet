@@ -14,7 +14,8 @@ pub data Draft { seen: Sighting, text: Text, is_typed_in: Bool }
 var chosen = sample.first_place
 var draft: Draft? = none
 
-pub live place = listing.area.nearest(store.table, @chosen)
+live row = listing.held_row else @chosen.phrase
+pub live place = listing.area.nearest(store.table, Place { ..@chosen, phrase: @row })
 pub live cell = store.table.cell(try @place)
 live sighting = sightings.of(store.table, try @place)
 
@@ -61,12 +62,17 @@ task keep_on_losing_cell {
   keep()
 }
 
+// A search that hides the chosen row puts the cursor in another, which then has to stay too.
+task hold_row {
+  run while @place is some(here) and listing.held_row != here.phrase
+
+  listing.hold_row(copy (@place else return).phrase)
+}
+
 pub fn go_to(target: Place) {
   keep()
   @chosen = target
-  listing.set_cursor_row(target.phrase)
-
-  // The edit that was just saved may have taken the target out of the search.
+  listing.hold_row(target.phrase)
   reached = copy (@place else return)
   Window.reveal_row("grid", reached.phrase)
   Window.focus(listing.cell_id(reached))
@@ -86,12 +92,19 @@ pub fn move(direction: Direction) {
   go_to(listing.area.beside(store.table, from, direction) else from)
 }
 
-// A press selects a cell, and a second one edits it.
+// A press selects a cell, and a second one edits it. By then a double click may be over another
+// cell, if the row that the cursor left has gone.
 pub fn point_at(target: Place, event: PointerEvent) {
   is_edited = @draft?.seen.place == target
   if event.button != 0 and not is_edited { return keep() }
   event.prevent_default()
-  if is_edited { resume() } else if @place == target { begin() } else { go_to(target) }
+  if is_edited {
+    resume()
+  } else if @place == target or event.click_count > 1 {
+    begin()
+  } else {
+    go_to(target)
+  }
 }
 
 // A cell's own keys replace or clear its text, so it hands the focus on to an editor that's open.
@@ -145,9 +158,7 @@ pub fn fix() {
   }
 
   @draft = none
-
-  // The search may have been for the typo.
-  seek(seen.place)
+  refocus()
   if spared > 0 {
     toasts.show("{spared.with_noun("cell was", "cells were")} spared a review.", kind: :success)
   }

@@ -1,5 +1,6 @@
 // Which rows and columns the grid has, and in what order.
 import fields
+import text_search
 import extra/data_table
 import ../rules/catalog { Place }
 import ../rules/languages { LanguageId, source_id }
@@ -13,7 +14,12 @@ pub data Row { phrase: Text, words: Text }
 pub Row is fields.Fields
 
 pub var is_only_work = false
+var query = data_table.Query {}
 var cursor_row = ""
+
+// Whether the cursor has been in its row since the search last changed.
+var is_row_held = false
+pub live held_row: Text? = if @is_row_held { @cursor_row } else { none }
 
 pub live source_width: data_table.Width = if screen.is_narrow { 160 } else { 230 }
 
@@ -27,15 +33,33 @@ live shown_languages = @choices.arrange(@columns)
 live all_rows =
   store.table.phrases.map((key, phrase) => Row { phrase: key, words: words_of(phrase) })
 
-// The cursor's row stays when its work is done, or it would vanish from under the translator.
-live rows = if @is_only_work {
-  @all_rows.filter(row => row.phrase == @cursor_row or has_work(row.phrase))
-} else {
-  @all_rows
+// The table searches all its rows again if one changes, so one that still matches is left alone.
+live unmatched_row = if @held_row is some(key) and not is_found(key) { @held_row } else { none }
+
+// The cursor's row stays whatever happens to its texts, or the next key would land in another. The
+// table does its own searching, so that row is given the words that it's looking for.
+live searched_rows = match @unmatched_row {
+  some(key) => @all_rows.map(
+    row => if row.phrase == key { Row { ..row, words: @query.search } } else { row }
+  )
+  none => @all_rows
 }
 
-pub live table =
-  data_table.table(@rows, row => row.phrase, @columns, is_paged: false, choices: @choices)
+live rows = if @is_only_work {
+  @searched_rows.filter(row => row.phrase == @cursor_row or has_work(row.phrase))
+} else {
+  @searched_rows
+}
+
+pub live table = data_table.table(
+  @rows,
+  row => row.phrase,
+  @columns,
+  query: @query,
+  is_paged: false,
+  choices: @choices,
+  on.query: set_query(value),
+)
 
 pub live area = Area {
   phrases: @table.matching_rows().map(row => row.phrase),
@@ -44,7 +68,15 @@ pub live area = Area {
 
 pub fn set_only_work(is_on: Bool) { @is_only_work = is_on }
 
-pub fn set_cursor_row(key: Str) { @cursor_row = key }
+pub fn hold_row(key: Str) {
+  @cursor_row = key
+  @is_row_held = true
+}
+
+fn set_query(next: data_table.Query) {
+  if next.search != @query.search { @is_row_held = false }
+  @query = next
+}
 
 // Lifts whichever filters would hide this cell.
 pub fn uncover(place: Place) {
@@ -63,6 +95,11 @@ fn show_every_row() {
 }
 
 fn words_of(phrase: Phrase) -> Text { phrase.wordings.map((_, wording) => wording.text).join(" ") }
+
+fn is_found(key: Str) -> Bool {
+  phrase = store.table.phrases.get(key) else return false
+  @query.search_words().all(word => text_search.contains("{key} {words_of(phrase)}", word))
+}
 
 fn has_work(key: Str) -> Bool {
   places = Area { phrases: [key], languages: @shown_languages }.places(store.table)

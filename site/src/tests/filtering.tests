@@ -48,11 +48,11 @@ test "going to the language that a cell waits on brings back its hidden column" 
   expect is_selected(tab, at("map.download", es))
 }
 
-test "when an edit takes its row out of the search, the cursor stays in its language" {
+test "when an edit takes its row out of the search, the cursor stays on its cell" {
   tab = open_tab("/")
   tab.type("Search", "cette")
   enter(tab, at("map.download", fr), "Téléchargez la carte")
-  expect tab.is_focused(css(at("plan.weekend", fr)))
+  expect tab.is_focused(css(at("map.download", fr)))
 }
 
 test "a cell that's cleared in a search takes the text that's typed next" {

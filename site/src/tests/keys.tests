@@ -102,7 +102,8 @@ test "in the editor, Ctrl+Enter saves just what Enter does" {
     enter(tab, french, "Garder la carte")
     tab.type("Search", "carte")
 
-    // Once this is saved, the cursor is on a stale cell whose source the typist hasn't read.
+    // Once this is saved, its row no longer matches, or it has a source that the typist hasn't
+    // read.
     start_typing(tab, french, if leaves_search { "Garder" } else { "Ma carte" })
     if not leaves_search {
       enter(open_tab("/", browser: key), at("trail.favorite", en), "Forget")

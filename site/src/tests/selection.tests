@@ -82,6 +82,19 @@ test "a row that no longer matches goes at any change to the search, and doesn't
   expect is_selected(tab, at("plan.weekend", fr_ca))
 }
 
+test "the row stays whatever kind of words the search has" {
+  set_time_limit(120s)
+  tab = open_tab("/")
+  cell = at("plan.weekend", es)
+  for words in ["1,000 -2.50", `"a b" (c)`, "Straße İ œ", "駐車場\u{a0}مَسار", "2027-01-08"] {
+    tab.type("Search", "")
+    enter(tab, cell, words)
+    tab.type("Search", " {words} ")
+    enter(tab, cell, "1000 2.5")
+    expect is_selected(tab, cell)
+  }
+}
+
 test "the selection that a search chose stays when another tab makes an earlier row match" {
   (tab, other) = (open_tab("/"), open_tab("/"))
   tab.type("Search", "ruta")

@@ -1,6 +1,8 @@
 import test_tabs { BrowserTab, css, open_tab }
 import ../rules/sample { ar, ca, en, en_gb, es, fr, fr_ca, pl }
-import ./steps { at, enter, exported, has_to_do, is_selected, mark_in, select, start_typing, text_in }
+import ./steps {
+  at, enter, exported, has_to_do, is_selected, mark_in, select, start_typing, text_in,
+}
 
 with test_tabs
 
@@ -138,7 +140,10 @@ test "the selection stays on a cell that was found by searching for its typo" {
   tab = open_tab("/")
   tab.type("Search", "week-end")
   fix(tab, at("plan.weekend", fr), "Prévoir une randonnée ce weekend")
-  expect tab.is_focused(css("{at("plan.weekend", fr)}.selected")) and tab.value("Search") == ""
+  expect tab.is_focused(css("{at("plan.weekend", fr)}.selected"))
+  expect tab.value("Search") == "week-end" and tab.texts(css(".phrase-key")) == ["plan.weekend"]
+  tab.type("Search", "zzz")
+  expect tab.texts(css(".phrase-key")) == []
 }
 
 test "the keys save nothing from another text field, but do from a button" {
