@@ -1,10 +1,12 @@
 // A tab whose save has failed never erases what another tab has saved.
 import json
+import random
 import test_tabs { BrowserTab, css, open_tab }
 import ../rules/catalog { Catalog }
+import ../rules/fixtures { place }
 import ../rules/sample { es, fr }
 import ./merge_steps { saved_file }
-import ./steps { at, enter, import_into, text_in }
+import ./steps { at, enter, import_into, start_typing, text_in }
 
 with test_tabs
 
@@ -60,4 +62,122 @@ test "if no other tab has saved, Undo takes that import back, and the next edit 
   enter(full, at("trail.parking", es), "Zona")
   full.reload()
   expect text_in(full, at("trail.parking", es)) == "Zona"
+}
+
+type Write = undo | redo | edit_cell | leave_mid_edit | import_file | replace | delete_phrase
+
+test "after a failed save, nothing writes over another tab's table, even if the news was missed" {
+  set_time_limit(120s)
+  (write, is_heard) = (Write.all[each(0..Write.all.size)], each(true, false))
+  tab = open_tab("/")
+  cell = at("trail.parking", fr)
+  tab.set_storage_full(true)
+  for text in ["Aire", "Garage"] { enter(tab, cell, text) }
+  tab.click("Undo")
+  tab.set_storage_full(false)
+  var theirs = sample.hiking_app()
+  theirs.write(place("account.sign_out", fr), "Déconnexion")
+  tab.store(:unsent, "catalog", json.encode(theirs), is_heard: is_heard)
+  match write {
+    :undo => tab.press("ctrl+z")
+    :redo => tab.press("ctrl+shift+z")
+    :edit_cell => enter(tab, cell, "Parc")
+    :leave_mid_edit => start_typing(tab, cell, "Parc")
+    :import_file => import_into(tab, "French", `{"trail.parking": "Parc"}`)
+    :replace => load_sample(tab)
+    :delete_phrase => for button in ["Phrase settings", "Delete phrase"] { tab.click(button) }
+  }
+
+  if write != :leave_mid_edit {
+    expect is_warned(tab) and tab.is_disabled("Undo") and tab.is_disabled("Redo")
+    expect not tab.screen().contains("Undo brings")
+  }
+
+  if write is :undo | :redo { expect text_in(tab, cell) == "Aire" }
+  tab.reload()
+  expect tab.browser_messages().has("Leave site?")
+  expect tab.stored(:unsent, "catalog") == json.encode(theirs)
+}
+
+// What a tab should show in the one cell that a session edits.
+data Model {
+  text: Text = "Parking",
+  undone_to: List<Text> = [],
+  redone_to: List<Text> = [],
+  has_unsaved: Bool = false,
+  is_warned: Bool = false,
+}
+
+type Step = save | fail_to_save | undo | redo | reload
+
+// Returns whether the step changed the tab's table.
+fn Model.take_step(edit self, step: Step, typed: Str, stored: Str) -> Bool {
+  before = copy @text
+  match step {
+    :save | :fail_to_save => {
+      @text = typed
+      @redone_to = []
+      if not @is_warned { @undone_to.push(before) }
+    }
+    :undo => {
+      @text = @undone_to.pop() else return false
+      @redone_to.push(before)
+    }
+    :redo => {
+      @text = @redone_to.pop() else return false
+      @undone_to.push(before)
+    }
+    :reload => {
+      self = Model { text: stored }
+      return false
+    }
+  }
+
+  @has_unsaved = @is_warned or step == :fail_to_save
+  true
+}
+
+fn Model.hear_of_save(edit self, stored: Str) {
+  self = if @has_unsaved {
+    Model { text: @text, has_unsaved: true, is_warned: true }
+  } else {
+    Model { text: stored }
+  }
+}
+
+// These are shuffled and not generated, since hundreds of sessions would take minutes.
+test "two tabs that save, fail to save, undo and reload in any order match a plain model" {
+  set_time_limit(240s)
+  var rng = random.new(each(1, 2, 3, 4)), steps = List<(Int, Step)>()
+  for who in [0, 1, 0, 1] { steps.extend(Step.all.map(step => (who, step))) }
+  rng.shuffle(edit steps)
+  tabs = [open_tab("/"), open_tab("/")]
+  cell = at("trail.parking", fr)
+  var models = [Model {}, Model {}], stored = "Parking"
+  for i, (who, step) in steps {
+    // Each text is longer than the last, so it needs more room.
+    typed = "Parking{"g".repeat(i + 1)}"
+    tabs[who].set_storage_full(step == :fail_to_save)
+    match step {
+      :save | :fail_to_save => enter(tabs[who], cell, typed)
+      :undo => tabs[who].press("ctrl+z")
+      :redo => tabs[who].press("ctrl+shift+z")
+      :reload => tabs[who].reload()
+    }
+
+    tabs[who].set_storage_full(false)
+    has_changed = models[who].take_step(step, typed, stored)
+    if has_changed and not models[who].has_unsaved and models[who].text != stored {
+      stored = copy models[who].text
+      models[1 - who].hear_of_save(stored)
+    }
+
+    for n, tab in tabs {
+      expect text_in(tab, cell) == models[n].text and is_warned(tab) == models[n].is_warned
+      expect tab.is_disabled("Undo") == models[n].undone_to.is_empty()
+      expect tab.is_disabled("Redo") == models[n].redone_to.is_empty()
+    }
+  }
+
+  expect text_in(open_tab("/"), cell) == stored
 }
