@@ -38,6 +38,7 @@ Where the brief is silent, the page does this:
 - An edit is approved against its original as that was when the edit began, so it's saved as stale if another tab has reworded that since. If another tab takes its cell away, a notice quotes what was typed.
 - Undo has 50 steps, and forgets them at a reload or when another tab changes the table. If two tabs edit the same cell, or save within a few milliseconds of each other, the later save wins, unless it's a small fix that's refused.
 - If the browser's saved table can't be read, the page opens with the sample, and a warning offers the saved text as a file, exactly as it was stored. The warning stays until that text is discarded, which asks first. Each such text has its own warning. If there's no room to keep it beside the new table, it's the new table's save that fails.
+- Once another tab has saved, a tab whose own save failed stores nothing more until it's reloaded, even if there's room again. It keeps its table on screen, where it can still be edited, with no Undo or Redo. A lasting warning says to save it to a file, reload and merge.
 - The browser has room for about 5 MB, and if a save fails, the page says so and asks before it's closed. It's been tried with 1,000 phrases in eight languages, where a save took about a quarter of a second.
 
 ## Small fixes

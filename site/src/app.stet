@@ -7,7 +7,7 @@ import ./state/cursor
 import ./state/dialogs
 import ./state/screen
 import ./state/store
-import ./views/bars { Masthead, Toolbar }
+import ./views/bars { CutOffWarning, Masthead, Toolbar }
 import ./views/export_dialog { ExportDialog }
 import ./views/grid { Grid }
 import ./views/help_dialog { HelpDialog }
@@ -28,6 +28,7 @@ view Page() {
   <main class="app" on.keydown={commands.press(event, event.target_is_self)}>
     <Masthead/>
     <Toolbar/>
+    <CutOffWarning/>
     <UnreadableTables/>
     <Workspace/>
     <CurrentDialog/>

@@ -1,4 +1,4 @@
-// The table, which is saved in the browser and is the same in every tab.
+// The table, which is saved in the browser and is the same in every tab that can save it.
 import json
 import router
 import storage
@@ -15,7 +15,16 @@ var history = undo.History<Catalog>.new(max_steps: undo_steps)
 live saved =
   storage.slot(table_key, sample.hiking_app(), area: :unsent, on.outside_change: @history.clear())
 
-pub live table = @saved.value
+// What was stored before the slot's latest save. If that failed, the slot stops following other
+// tabs, so this is how their saves are noticed.
+var last_stored: Text? = none
+
+// Once another tab has saved while this one has unsaved changes, the table is kept here until a
+// reload, and nothing more is stored.
+var own_table: Catalog? = none
+pub live is_cut_off = @own_table is not none
+
+pub live table = @own_table else @saved.value
 pub live languages = @table.languages
 pub live is_sample_standing_in = @saved.is_unreadable and @table == sample.hiking_app()
 pub live can_undo = @history.can_undo()
@@ -24,28 +33,43 @@ pub live can_redo = @history.can_redo()
 // The saved texts that can't be read as tables, and haven't been discarded.
 pub var unreadable = List<Text>()
 
-live other_tabs = storage.watch(table_key, on.outside_change: find_unreadable())
+live other_tabs = storage.watch(table_key, on.outside_change: { catch_up(); find_unreadable() })
 
 task find_unreadable_at_start { find_unreadable() }
 
 task guard_unsaved_work {
-  run while @saved.has_failed
+  run while @saved.has_failed or @is_cut_off
 
   await router.ask_before_leaving("Leave without saving?")
 }
 
 // A tab can miss the news of another's save, so call this before asking whether a change can be
 // made.
-pub fn catch_up() { @saved.read_again() }
+pub fn catch_up() {
+  if @is_cut_off { return }
+  stored = Storage.get(:unsent, table_key)
+  if not @saved.has_failed {
+    @last_stored = stored
+  } else if stored is not none and stored != @last_stored {
+    @own_table = copy @table
+    return @history.clear()
+  }
+
+  @saved.read_again()
+}
 
 pub fn change<R: Owned, E>(make_change: pure fn(edit Catalog) -> R fails E) -> R fails E {
   catch_up()
+  if edit @own_table is some(own) { return make_change(edit own) }
   before = copy @table
   outcome = @saved.change(make_change)
   if @table != before { @history.record(before) }
   find_unreadable()
   outcome
 }
+
+// A notice of a change, which only offers Undo if that's there.
+pub fn notice(done: Str, undoing: Str) -> Text { if @can_undo { "{done} {undoing}" } else { Text(done) } }
 
 pub type Step = back | forward
 
@@ -90,7 +114,7 @@ pub fn discard_unreadable(discarded: Str) {
   for key, text in unreadable_by_key() {
     if text != discarded { continue }
     shown = copy @table
-    if Storage.set(:unsent, key, none) and key == table_key { @saved.set(shown) }
+    if Storage.set(:unsent, key, none) and key == table_key and not @is_cut_off { @saved.set(shown) }
   }
 
   find_unreadable()

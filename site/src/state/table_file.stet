@@ -21,5 +21,5 @@ pub fn replace_with(next: Catalog) {
   store.change(table => table = copy next)
   listing.show_everything()
   dialogs.close()
-  toasts.show("The table was replaced. Undo brings the old one back.")
+  toasts.show(store.notice("The table was replaced.", "Undo brings the old one back."))
 }

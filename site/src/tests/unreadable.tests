@@ -134,3 +134,14 @@ test "the warning's buttons work in the middle of the first edit, which rewords 
   expect offered(tab) == [damaged] and text_in(tab, at("trail.parking", fr)) == "Aire"
   expect not tab.overflows_horizontally(css("html"))
 }
+
+test "a discard doesn't store the table of a tab that another has saved over" {
+  tab = open_tab("/")
+  tab.set_storage_full(true)
+  enter(tab, at("trail.parking", fr), "Aire")
+  tab.set_storage_full(false)
+  tab.store(:unsent, "catalog", damaged)
+  for button in ["Discard it…", "Discard"] { tab.click(button) }
+  expect tab.stored(:unsent, "catalog") is none and offered(tab) == []
+  expect text_in(tab, at("trail.parking", fr)) == "Aire"
+}

@@ -52,6 +52,11 @@ h1 {
   white-space: nowrap;
 }
 
+.cut-off {
+  margin: 0;
+  border-radius: 0;
+}
+
 @media (max-width: 50rem) {
   .masthead { gap: 0; }
   .logo, .tagline { display: none; }

@@ -1,4 +1,4 @@
-// The two bars above the grid.
+// The bars above the grid.
 import icons { Icon }
 import extra/data_table
 import widgets/shortcuts
@@ -81,4 +81,12 @@ pub view Toolbar() {
       <span class="wide-only"><shortcuts.KeyCaps keys="space"/></span>
     </button>
   </div>
+}
+
+pub view CutOffWarning() {
+  if store.is_cut_off {
+    <p class="alert danger cut-off" role="alert">
+      "Another tab has saved, so this one can’t store its changes. To keep them, choose “Save to a file” in the Table menu, then reload and merge that file."
+    </p>
+  }
 }

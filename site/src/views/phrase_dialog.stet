@@ -47,7 +47,7 @@ pub view PhraseDialog(current: Text?) {
 
   fn delete(key: Str) {
     store.change(table => table.remove_phrase(key))
-    toasts.show("Deleted {key}. Undo brings it back.")
+    toasts.show(store.notice("Deleted {key}.", "Undo brings it back."))
     dialogs.close()
   }
 
