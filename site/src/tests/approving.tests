@@ -1,6 +1,10 @@
 // Closing an editor never approves against a text that changed after it opened.
-import test_tabs { css, open_tab }
-import ../rules/sample { en, fr, fr_ca }
+import json
+import test_tabs { BrowserTab, css, open_tab }
+import ../rules/catalog { Catalog, Place }
+import ../rules/fixtures { place }
+import ../rules/phrases { Wording }
+import ../rules/sample { ca, en, es, fr, fr_ca }
 import ./steps { at, enter, has_to_do, is_selected, mark_in, select, text_in }
 
 with test_tabs
@@ -25,4 +29,63 @@ test "with no other tab, it still approves a stale cell" {
   tab = open_tab("/")
   for _ in 0..2 { tab.press("enter") }
   expect mark_in(tab, at("map.download", fr)) == "" and has_to_do(tab, 8)
+}
+
+type Closing = enter | save_and_next | from_a_button | still_right | tab | retyped
+
+fn close_editor(tab: BrowserTab, closing: Closing) {
+  if closing == :retyped {
+    for key in ["x", "backspace"] { tab.press(key) }
+  }
+
+  if closing == :from_a_button { tab.focus("Next cell to do") }
+  match closing {
+    :enter | :retyped => tab.press("enter")
+    :save_and_next | :from_a_button => tab.press("ctrl+enter")
+    :still_right => if tab.is_visible("Still right") {
+      tab.click("Still right")
+    } else {
+      tab.press("escape")
+    }
+    :tab => tab.press("tab")
+  }
+}
+
+fn wording_in(table: Catalog, cell: Place) -> Wording? {
+  table.phrases[cell.phrase].wordings.get(cell.slot)
+}
+
+test "however an editor is closed, it approves only its own text against what it opened with" {
+  set_time_limit(240s)
+  (closing, is_reworded) = (Closing.all[each(0..Closing.all.size)], each(false, true))
+  tab = open_tab("/")
+
+  // These are up to date, stale, waiting on Spanish, and regional.
+  for (key, language, above) in [
+    ("trail.parking", fr, en),
+    ("map.download", fr, en),
+    ("map.download", ca, es),
+    ("share.email", fr_ca, fr),
+  ] {
+    (cell, original) = (place(key, language), place(key, above))
+    opened = sample.hiking_app()
+    tab.store(:unsent, "catalog", json.encode(opened))
+    select(tab, at(key, language))
+    tab.press("enter")
+    var theirs = copy opened
+    if is_reworded { theirs.write(cell, "Their words") }
+    theirs.write(original, "Something else")
+    tab.store(:unsent, "catalog", json.encode(theirs))
+    close_editor(tab, closing)
+
+    var expected = copy theirs
+    if closing == :retyped or (closing != :tab and not is_reworded) {
+      var approved = copy opened
+      approved.write(cell, opened.cell(cell)?.text else panic("it's in the sample"))
+      expected.set_wording(cell, wording_in(approved, cell))
+    }
+
+    expect tab.stored(:unsent, "catalog") == json.encode(expected)
+    expect tab.count(css("#editor")) == 0 and mark_in(tab, at(key, language)) == "Stale"
+  }
 }
