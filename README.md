@@ -35,7 +35,7 @@ Where the brief is silent, the page does this:
 - Nested names are joined with dots. If a name is repeated, or an entry isn't a text, the whole file is refused and nothing changes. The message gives the full name of the first such entry, and says which fault it has. An object that's nested over 50 deep counts as not a text.
 - A language's name, code, origin and plural forms are fixed when it's added. So a table that was saved with two French cells still has two, and so does a region of French that's added to it.
 - A press anywhere in the cell that's being edited leaves the edit going. A press outside the cell saves it as an ordinary edit, even on a scroll bar, so choose a small fix first.
-- An edit is approved against its original as that was when the edit began, so it's saved as stale if another tab has reworded that since. If another tab takes its cell away, a notice quotes what was typed.
+- An edit is approved against its original as that was when the edit began, so it's saved as stale if another tab has reworded that since. The same goes for Enter or "Still right" while an untouched editor is open, and those change nothing if another tab has reworded the cell itself. If another tab takes its cell away, a notice quotes what was typed.
 - Undo has 50 steps, and forgets them at a reload or when another tab changes the table. If two tabs edit the same cell, or save within a few milliseconds of each other, the later save wins, unless it's a small fix that's refused.
 - If the browser's saved table can't be read, the page opens with the sample, and a warning offers the saved text as a file, exactly as it was stored. The warning stays until that text is discarded, which asks first. Each such text has its own warning. If there's no room to keep it beside the new table, it's the new table's save that fails.
 - Once another tab has saved, a tab whose own save failed stores nothing more until it's reloaded, even if there's room again. It keeps its table on screen, where it can still be edited, with no Undo or Redo. A lasting warning says to save it to a file, reload and merge.

@@ -1,11 +1,13 @@
 // Saving what someone decided about a cell. Another tab may have changed the table since they saw
 // it, and they can only vouch for what they saw.
 import ./catalog { Catalog, Place }
+import ./cells
 import ./fix_meaning
 import ./import_meaning { keeps_other_columns }
 import ./languages { Languages }
 import ./meaning { wording_at }
 import ./phrases { Phrase, Slot }
+import ./review
 
 // A cell and the rest of its row, as a tab showed them.
 pub data Sighting { place: Place, phrase: Phrase, languages: Languages }
@@ -62,6 +64,12 @@ pub fn save(edit table: Catalog, seen: Sighting, text: Str) {
   var edited = copy seen.phrase
   edited.write(seen.languages, seen.place.slot, text)
   table.copy_wording(seen.place, edited)
+}
+
+// Whether there's a review to be done here, or an approval that would follow another cell.
+pub fn Sighting.can_be_approved(self) -> Bool {
+  cells.at(@phrase, @languages, @place.slot).state == :changed
+    or review.would_follow_another(@phrase, @languages, @place.slot)
 }
 
 // Says that the cell's own wording is still right. It does nothing if someone else has edited or

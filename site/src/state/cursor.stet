@@ -2,7 +2,6 @@
 import widgets/toasts
 import ../rules/catalog { Place }
 import ../rules/navigation { Direction }
-import ../rules/review
 import ../rules/sample
 import ../rules/sightings { Sighting }
 import ./listing
@@ -17,11 +16,11 @@ var draft: Draft? = none
 live row = listing.held_row else @chosen.phrase
 pub live place = listing.area.nearest(store.table, Place { ..@chosen, phrase: @row })
 pub live cell = store.table.cell(try @place)
-live sighting = sightings.of(store.table, try @place)
 
-pub live can_approve = @cell?.state == :changed
-  or (@sighting is some(seen)
-    and review.would_follow_another(seen.phrase, seen.languages, seen.place.slot))
+// What a key or a button acts on. During an edit, that's the row as it was when the editor opened.
+live sighting = if @draft is some(draft) { some(draft.seen) } else { sightings.of(store.table, try @place) }
+
+pub live can_approve = @sighting?.can_be_approved() == true
 
 // Another tab can take the draft's cell away, and the editor mustn't then open in a different one.
 pub live editing = if @draft is some(draft)
@@ -35,7 +34,7 @@ pub live editing = if @draft is some(draft)
 // Another tab may have cleared the cell since the edit began.
 pub live can_fix = @editing is some(draft)
   and draft.seen.is_corrected_by(draft.text)
-  and @sighting?.phrase.wordings.has(draft.seen.place.slot) == true
+  and store.table.phrases[draft.seen.place.phrase].wordings.has(draft.seen.place.slot)
 
 // An edit isn't ended by a blur, since that also comes when someone turns to a dictionary in
 // another window. The buttons in the grid, the side pane and the warnings end it themselves, or
@@ -140,7 +139,7 @@ pub fn keep() {
 // one goes on being inherited.
 pub fn confirm() {
   ended = @draft.take() else return
-  if ended.is_typed_in { write(ended.seen, ended.text) } else { approve() }
+  if ended.is_typed_in { write(ended.seen, ended.text) } else { vouch_for(ended.seen) }
   refocus()
 }
 
@@ -173,8 +172,12 @@ pub fn approve() {
   if not @can_approve { return }
   seen = copy (@sighting else return)
   keep()
-  store.change(table => sightings.approve(edit table, seen))
+  vouch_for(seen)
   refocus()
+}
+
+fn vouch_for(seen: Sighting) {
+  if seen.can_be_approved() { store.change(table => sightings.approve(edit table, seen)) }
 }
 
 pub fn clear() {

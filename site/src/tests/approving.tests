@@ -22,7 +22,10 @@ test "Enter in an untouched editor leaves a cell stale if its source has changed
   expect reader.count(css("#editor")) == 0 and mark_in(reader, french) == "Stale"
   expect text_in(reader, french) == if is_reworded { "Aire" } else { "Parking" }
   expect has_to_do(reader, if is_reworded { 15 } else { 14 })
-  expect is_selected(reader, if keys == "enter" { french } else { at("trail.parking", fr_ca) })
+
+  // The Canadian only waits on the French, unless that was reworded.
+  next = at("trail.parking", if is_reworded { fr_ca } else { es })
+  expect is_selected(reader, if keys == "enter" { french } else { next })
 }
 
 test "with no other tab, it still approves a stale cell" {
