@@ -86,7 +86,13 @@ pub fn would_follow_another(phrase: Phrase, all: Languages, slot: Slot) -> Bool 
 const count_placeholders: List<Text> = [`{count}`, `{{count}}`]
 
 // Sentences about the placeholders that a translation and its source don't share.
-pub fn placeholder_warnings(source: Str, translation: Str, is_counted: Bool) -> List<Text> {
+pub fn placeholder_warnings(
+  phrase: Phrase,
+  all: Languages,
+  slot: Slot,
+  translation: Str,
+) -> List<Text> {
+  (source, is_counted) = (trail(phrase, all, slot)[0].text, phrase.is_counted)
   if source.is_empty() or translation.is_empty() { return [] }
   left_out = only_in(source, translation, is_counted).map(name => "This leaves out {name}.")
   left_out + only_in(translation, source, is_counted).map(name => "The source has no {name}.")

@@ -173,7 +173,7 @@ view Trail(place: Place, phrase: Phrase) {
       "{subject} doesn’t follow {names}, and won’t until it’s typed or approved again."
     </p>
   }
-  for warning in review.placeholder_warnings(steps[0].text, text, phrase.is_counted) {
+  for warning in review.placeholder_warnings(phrase, store.languages, place.slot, text) {
     <p class="alert warning">{warning}</p>
   }
   <section>
