@@ -18,7 +18,11 @@ pub live place = listing.area.nearest(store.table, Place { ..@chosen, phrase: @r
 pub live cell = store.table.cell(try @place)
 
 // What a key or a button acts on. During an edit, that's the row as it was when the editor opened.
-live sighting = if @draft is some(draft) { some(draft.seen) } else { sightings.of(store.table, try @place) }
+live sighting = if @draft is some(draft) {
+  some(draft.seen)
+} else {
+  sightings.of(store.table, try @place)
+}
 
 pub live can_approve = @sighting?.can_be_approved() == true
 

@@ -39,9 +39,8 @@ live unmatched_row = if @held_row is some(key) and not is_found(key) { @held_row
 // The cursor's row stays whatever happens to its texts, or the next key would land in another. The
 // table does its own searching, so that row is given the words that it's looking for.
 live searched_rows = match @unmatched_row {
-  some(key) => @all_rows.map(
-    row => if row.phrase == key { Row { ..row, words: @query.search } } else { row }
-  )
+  some(key) =>
+    @all_rows.map(row => if row.phrase == key { Row { ..row, words: @query.search } } else { row })
   none => @all_rows
 }
 

@@ -33,7 +33,10 @@ pub live can_redo = @history.can_redo()
 // The saved texts that can't be read as tables, and haven't been discarded.
 pub var unreadable = List<Text>()
 
-live other_tabs = storage.watch(table_key, on.outside_change: { catch_up(); find_unreadable() })
+live other_tabs = storage.watch(table_key, on.outside_change: {
+  catch_up()
+  find_unreadable()
+})
 
 task find_unreadable_at_start { find_unreadable() }
 
@@ -69,7 +72,9 @@ pub fn change<R: Owned, E>(make_change: pure fn(edit Catalog) -> R fails E) -> R
 }
 
 // A notice of a change, which only offers Undo if that's there.
-pub fn notice(done: Str, undoing: Str) -> Text { if @can_undo { "{done} {undoing}" } else { Text(done) } }
+pub fn notice(done: Str, undoing: Str) -> Text {
+  if @can_undo { "{done} {undoing}" } else { Text(done) }
+}
 
 pub type Step = back | forward
 
@@ -114,7 +119,9 @@ pub fn discard_unreadable(discarded: Str) {
   for key, text in unreadable_by_key() {
     if text != discarded { continue }
     shown = copy @table
-    if Storage.set(:unsent, key, none) and key == table_key and not @is_cut_off { @saved.set(shown) }
+    if Storage.set(:unsent, key, none) and key == table_key and not @is_cut_off {
+      @saved.set(shown)
+    }
   }
 
   find_unreadable()

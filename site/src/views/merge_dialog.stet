@@ -42,7 +42,10 @@ pub view MergeDialog() {
     if store.table == previewed.mine {
       toasts.show("You took nothing from the file, so the table is as it was.")
     } else {
-      toasts.show(store.notice("The tables were merged.", "Undo takes the merge back."), kind: :success)
+      toasts.show(
+        store.notice("The tables were merged.", "Undo takes the merge back."),
+        kind: :success,
+      )
     }
 
     dialogs.close()
