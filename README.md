@@ -12,7 +12,7 @@ It's written in Stet, whose pages are experimental, and has only been tried in C
 - **Type over a cell** to replace it, or press Enter to edit it. Enter saves and approves, and Escape cancels. Delete clears a cell, so that a regional one inherits again. With an input method, as for Japanese, press Enter first.
 - **To fix a typo without sending its translations to review,** edit the cell and choose "Save as a small fix" in the side pane, or press Ctrl+Shift+Enter. You vouch that the meaning is the same.
 - **Space jumps to the next cell that needs work.** Ctrl+Enter saves or approves, and then jumps. In any text field but the cell's editor, it approves nothing.
-- **The side pane** shows the changed words, the way from the source to the selected cell, and any placeholder that was left out. For a counted phrase, it tries a number in every language.
+- **The side pane** shows the changed words, the way from the source to the selected cell, and any [placeholder](#placeholders) that was left out. For a counted phrase, it tries a number in every language.
 - **Export** gives one language as a JSON file, with plural forms named `key_one`, `key_other` and so on. A column's menu imports such a file.
 - **To share the table,** save it to a file from the Table menu, which also starts an empty one. Tabs in one browser share it as they go.
 - **To work at the same time,** give each translator a saved file, and bring theirs back by "Merge a saved table…" in the Table menu. In the preview, choose "Mine" or "Theirs" for a cell or a whole language, and tick the phrases and languages to add. Nothing changes until you confirm, and the merge is one step of Undo.
@@ -40,6 +40,13 @@ Where the brief is silent, the page does this:
 - If the browser's saved table can't be read, the page opens with the sample, and a warning offers the saved text as a file, exactly as it was stored. The warning stays until that text is discarded, which asks first. Each such text has its own warning. If there's no room to keep it beside the new table, it's the new table's save that fails.
 - Once another tab has saved, a tab whose own save failed stores nothing more until it's reloaded, even if there's room again. It keeps its table on screen, where it can still be edited, with no Undo or Redo. A lasting warning says to save it to a file, reload and merge.
 - The browser has room for about 5 MB, and if a save fails, the page says so and asks before it's closed. It's been tried with 1,000 phrases in eight languages, where a save took about a quarter of a second.
+
+## Placeholders
+
+- A placeholder is anything in double braces that isn't blank and has no brace or line break, such as `{{ name }}` or `{{price, currency}}`. In single braces, it's a name of letters in any script, digits, underscores and dots, so `{prénom}` is one and `{ name }` isn't.
+- The grid colors them, and the side pane warns of each that just one of a text and its source has. Spaces inside don't count, whatever their kind, but `{name}` and `{{name}}` differ.
+- A counted phrase's count is `{count}` or `{{count}}`. It can be left out unwarned only in a form that's for exactly one whole number, such as Polish `one`, but not French `one`, which is also for 0. That holds in the source too, and whenever any of the source's forms has the count. Adding a count that the source lacks is fine.
+- A formatted count, such as `{{count, number}}`, is treated like any other placeholder, so it's asked for in every form.
 
 ## Small fixes
 
@@ -88,6 +95,7 @@ Where the owner is silent, a merge does this:
 - **A merge can't tell who changed a cell,** since a table has no history. A text that they improved starts at "Mine" if yours is up to date too, and one that you cleared starts at "Theirs".
 - **A small fix only spares the translations that your table has at the time.** One that was made from the uncorrected text and arrives later is stale, whether it's merged from a file or was being typed in another tab. In a merge with an older file, the spared cells are listed, since their approvals differ.
 - **A renamed key looks like a new phrase** to a merge. It's offered as an addition, and the phrase under your key stays as it is.
+- **Only placeholders in braces are recognized.** Other styles, such as `%s`, are plain text, and can be left out with no warning.
 - **An English `key_zero` is skipped and reported** when it's imported for a counted phrase, since English has no such cell.
 
 ## What's proved, and what's only tested
@@ -107,6 +115,7 @@ The proofs cover the rules in site/src/rules, for every table. They don't show t
 | Exporting | An exported file has each text of its column under that cell's name, character for character, and nothing else. Splitting a text to color its placeholders adds and drops no character. | Which characters are tinted. The spelling of `_one` and the other suffixes. |
 | Phrases and languages | Adding or renaming a phrase, or adding a language, loses no wording or approval. Removing either loses only its own. A language can be removed exactly when it isn't the source and none depends on it. | Which keys and codes are accepted. The order of rows and columns. |
 | Plural forms | A counted phrase has a cell for each of its language's forms and no other, and every whole count takes one of them. From 100 up, only the last two digits matter, except that round millions take `many` in French, Spanish and languages like them. | That they're the forms a speaker would use. Every suggested language is compared with Unicode's CLDR 48 for its forms and the counts from 0 to 199, and with Chromium's CLDR for twelve larger counts, millions included. |
+| Placeholders | No form that several whole counts take is treated as being for one number, and each form that just one takes is. | What's recognized as a placeholder, and which warnings are given. |
 | Changed words | Every stale cell has an old and a new text to compare, and they differ. If the cell's own original changed, they're that text as it was approved and as it is now. | That a "Stale upstream" cell shows the change that it's waiting on. Which words are marked. |
 | Languages passed over | If a translation was approved against a language further up, and a nearer one now has a text, the nearest such language is found. Otherwise none is. | That the side pane's warning names all the languages that the cell doesn't follow, and no other. Finding an old approval against the form for millions. |
 | The jump | Within the rows and columns that it's given, it finds the next cell that's missing or whose original changed, and skips none. It passes over cells that inherit. | That those are the rows and columns that show, in order, and that it starts from the selection. That one round leaves nothing stale or missing. |

@@ -74,6 +74,34 @@ pub fn PluralRule.form_for(self, count: Size) -> Form {
   choose_form(self, count, count % 100, count % 10)
 }
 
+// In any rule, a form that several counts take has two of them here.
+const counts_of_every_form: List<Size> = [
+  0, 1, 2, 3, 4, 5, 6, 7, 8, 11, 12, 20, 21, 100, 101, 102, 1_000_000, 2_000_000,
+]
+
+// Whether exactly one whole count takes this form.
+pub fn PluralRule.is_for_one_number(self, form: Form) -> Bool {
+  claim if result {
+    any only in 0..=6 {
+      every count: Size { (@form_for(count) == form) == (count == only) }
+    }
+  }
+
+  // Otherwise no count has the form to itself.
+  claim result or every count: Size {
+    @form_for(count) != form
+      or any other in counts_of_every_form { other != count and @form_for(other) == form }
+  }
+
+  match self {
+    :english | :spanish | :romanian | :czech | :polish => form == :one
+    :hebrew | :irish => form is :one | :two
+    :arabic => form is :zero | :one | :two
+    :welsh => form != :other
+    :japanese | :hindi | :french_with_many | :russian | :slovenian => false
+  }
+}
+
 // A test compares the counts up to 199, and a million, with CLDR. This carries that to the rest.
 pub proof fn larger_counts_repeat(rule: PluralRule, count: Size) {
   require count >= 100

@@ -1,6 +1,9 @@
+import json
 import test_tabs { BrowserTab, css, open_tab }
+import ../rules/fixtures { place }
 import ../rules/plurals { Form }
 import ../rules/sample { ar, en, fr, pl }
+import ./merge_steps { preview }
 import ./steps { at, enter, exported, select }
 
 with test_tabs
@@ -38,4 +41,23 @@ test "placeholders with spaces, dots, formats and accents are colored and missed
   expect warnings(tab) == []
   expect exported(tab, "en").get("trail.parking") == source
   expect exported(tab, "fr").get("trail.parking") == translation
+}
+
+test "the source is warned too, and a count with spaces is filled in" {
+  set_time_limit(120s)
+  tab = open_tab("/")
+  enter(tab, at("trail.nearby", en), "trails nearby")
+  expect warnings(tab) == [`This leaves out {count}.`]
+  enter(tab, at("trail.nearby", en), `{{ count }} trails for {name}`)
+  expect warnings(tab) == [] and tab.texts(css(".preview dd"))[0] == `22 trails for {name}`
+}
+
+test "a no-break space in a placeholder is still tinted in the grid, and labeled in a merge" {
+  var theirs = sample.hiking_app()
+  theirs.write(place("account.sign_out", fr), "\{\{a,\u{a0}b}}")
+  tab = open_tab("/")
+  preview(tab, json.encode(theirs))
+  expect tab.count(css("#differences [data-label='no-break space']")) == 1
+  tab.click("Merge")
+  expect tab.count(css("{at("account.sign_out", fr)} .placeholder .odd-space")) == 1
 }

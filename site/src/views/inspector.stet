@@ -155,8 +155,6 @@ view Actions(place: Place, phrase: Phrase, cell: Cell, change: Change?) {
 view Trail(place: Place, phrase: Phrase) {
   steps = review.trail(phrase, store.languages, place.slot)
 
-  if steps.size == 1 { return }
-
   text = cursor.editing?.text else steps[steps.size - 1].text
 
   for step in steps {
@@ -176,6 +174,7 @@ view Trail(place: Place, phrase: Phrase) {
   for warning in review.placeholder_warnings(phrase, store.languages, place.slot, text) {
     <p class="alert warning">{warning}</p>
   }
+  if steps.size == 1 { return }
   <section>
     <h3>"From the source to here"</h3>
     <ol class="trail">

@@ -136,10 +136,10 @@ view ComparedText(mine: Str, theirs: Str, side: Side) {
 }
 
 // A <bdi> keeps a Latin placeholder from setting the direction of an Arabic sentence.
-view Words(text: Str) {
-  for i, piece in pieces.split(text) key i {
+view Words(text: Str, is_in_placeholder: Bool = false) {
+  for i, piece in pieces.split(text, is_in_placeholder: is_in_placeholder) key i {
     if piece.kind == :placeholder {
-      <bdi>{piece.text}</bdi>
+      <bdi><Words text={piece.text} is_in_placeholder={true}/></bdi>
     } else if piece.label() is some(label) {
       <span class="unseen" data-label={label}>{piece.text}</span>
     } else {
