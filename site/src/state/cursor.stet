@@ -47,7 +47,7 @@ task keep_on_press_outside {
   run while @draft is not none
 
   await Window.wait_for_press_outside(
-    ".cell, .phrase-key, aside button, .small-fix, .unreadable button"
+    ".cell, .cells:not(.counted):has(#editor), .phrase-key, aside button, .small-fix, .unreadable button"
   )
   keep()
 }

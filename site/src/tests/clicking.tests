@@ -90,6 +90,19 @@ test "no press around the text, in any kind of cell, changes what the next keys 
   }
 }
 
+test "the space beside a phrase's key is part of the source's cell, but only of that one" {
+  tab = open_tab("/")
+  english = at("trail.parking", en)
+  begin_edit(tab, english)
+  press_at(tab, :click, ".cells:has({english})", 0.9, 0.9)
+  finish_edit(tab)
+  expect text_in(tab, english) == "abcd"
+
+  begin_edit(tab, english)
+  press_at(tab, :click, ".cells:has({at("share.email", en)})", 0.9, 0.9)
+  expect text_in(tab, english) == "ad"
+}
+
 test "a press in the text itself still moves the caret" {
   tab = open_tab("/")
   french = at("trail.parking", fr)

@@ -2,7 +2,9 @@ import extra/data_table
 import ../rules/catalog { Place }
 import ../rules/cells
 import ../rules/languages { LanguageId, source_id }
+import ../rules/phrases { Slot }
 import ../state/commands
+import ../state/cursor
 import ../state/dialogs
 import ../state/listing
 import ../state/store
@@ -32,7 +34,15 @@ pub view Grid() {
 view PhraseCells(phrase_key: Str, language: LanguageId) {
   phrase = store.table.phrases.get(phrase_key) else return
 
-  <div class="cells" class.counted={phrase.is_counted}>
+  <div
+    class="cells"
+    class.counted={phrase.is_counted}
+    on.mousedown={
+      if event.target_is_self and not phrase.is_counted {
+        press_beside_key(phrase_key, language, event)
+      }
+    }
+  >
     for cell in cells.in_language(phrase, store.languages, language) {
       <CellView place={Place { phrase: phrase_key, slot: cell.slot }} phrase={phrase} cell={cell}/>
     }
@@ -46,4 +56,10 @@ view PhraseCells(phrase_key: Str, language: LanguageId) {
       </button>
     }
   </div>
+}
+
+// The space around a phrase's key looks like part of the cell above it, so an edit there goes on.
+fn press_beside_key(phrase: Str, language: LanguageId, event: PointerEvent) {
+  place = Place { phrase, slot: Slot { language } }
+  if cursor.editing?.seen.place == place { cursor.point_at(place, event) }
 }
