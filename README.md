@@ -32,8 +32,11 @@ Where the brief is silent, the page does this:
 - The selected row stays in the grid, whatever happens to its texts, until the selection leaves it or the search changes. "Only to do" never hides it.
 - The jump keeps to the rows and columns that show. It passes over cells that inherit, or that only wait on another language, since their work is elsewhere.
 - An import leaves alone a text that its cell already shows. Any other counts as typed and approved, even if the file is an old one.
+- In the source's file, a new key becomes a phrase, unless its text is empty, and then it's left out with no report. Keys such as `maps_one` and `maps_other` become one counted phrase if the file has each of the source's forms, and otherwise separate phrases. So with a Japanese source, `gender_other` by itself becomes the counted `gender`. A key that would clash, as `category_other` then does after `category`, is skipped and reported.
 - Nested names are joined with dots. If a name is repeated, or an entry isn't a text, the whole file is refused and nothing changes. The message gives the full name of the first such entry, and says which fault it has. An object that's nested over 50 deep counts as not a text.
 - A language's name, code, origin and plural forms are fixed when it's added. So a table that was saved with two French cells still has two, and so does a region of French that's added to it.
+- Only Enter or Ctrl+Enter makes a parent's very words regional, once you've typed them. After Tab or a press elsewhere, the cell still inherits.
+- Editing a text drops its carriage returns, even in a small fix. Its line breaks stay.
 - A press anywhere in the cell that's being edited leaves the edit going. A press outside the cell saves it as an ordinary edit, even on a scroll bar, so choose a small fix first.
 - An edit is approved against its original as that was when the edit began, so it's saved as stale if another tab has reworded that since. The same goes for Enter or "Still right" while an untouched editor is open, and those change nothing if another tab has reworded the cell itself. If another tab takes its cell away, a notice quotes what was typed.
 - Undo has 50 steps, and forgets them at a reload or when another tab changes the table. If two tabs edit the same cell, or save within a few milliseconds of each other, the later save wins, unless it's a small fix that's refused.
@@ -102,7 +105,11 @@ Where the owner is silent, a merge does this:
 
 The proofs cover the rules in site/src/rules, for every table. They don't show that the code never crashes or hangs.
 
-**The page around those rules is only tested.** That's what it draws and downloads, what each key and button does, and that it hands the rules the cell, text and choices that were on the screen. It's also Undo, the browser's storage, and sharing between tabs. [REVIEWS.md](REVIEWS.md) has two open bugs there: after a failed save, Undo can erase another tab's work, and Enter in an untouched editor can approve against a source that another tab has just changed.
+**The page around those rules is only tested.** That's what it draws and downloads, what each key and button does, and that it hands the rules the cell, text and choices that were on the screen. It's also Undo, the browser's storage, and sharing between tabs. So these three rules are tested, and not proved:
+
+1. **What you type goes into the cell that you chose, and no other.**
+2. **A failed save never leads a tab to erase what another has saved.**
+3. **Closing an editor never approves against a text that changed after it opened.**
 
 | | Proved | Only tested |
 |-|-|-|
@@ -123,7 +130,7 @@ The proofs cover the rules in site/src/rules, for every table. They don't show t
 
 Two things are checked each time, as the page runs. A saved table is refused if it breaks what the proofs rely on, as when its languages go round in a circle. And each approval that a merge takes has to be against a language that was added before its own.
 
-The tests in site/src/tests drive the page. In site/src/rules, sessions.tests and two_copies.tests compare generated edits, small fixes and merges with plain models, in case the claims and the code share a mistake. No native speaker has checked the sample's translations.
+The tests in site/src/tests drive the page. In site/src/rules, sessions.tests and two_copies.tests compare generated edits, small fixes and merges with plain models, in case the claims and the code share a mistake. Placeholders, and two tabs whose saves can fail, are compared with plain models too. No native speaker has checked the sample's translations.
 
 ## The code
 

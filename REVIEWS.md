@@ -1,5 +1,7 @@
 # Reviews
 
+The three bugs below have since been fixed, and the owner has answered the questions. README.md says what holds today.
+
 ## 2027-01-08, after small fixes were added
 
 I tried the built page in Chromium, with its real storage, keys, touch and files.
