@@ -1,7 +1,7 @@
 // A press in the cell that's being edited leaves the edit as it was.
 import test_tabs { BrowserTab, css, open_tab }
 import ../rules/sample { en, es, fr, fr_ca }
-import ./steps { at, has_to_do, mark_in, start_typing, text_in }
+import ./steps { at, has_to_do, is_selected, mark_in, start_typing, text_in }
 
 with test_tabs
 
@@ -132,4 +132,15 @@ test "however the focus comes to a cell, it's never there while an editor is ope
   tab.focus(css(edited))
   finish_edit(tab)
   expect text_in(tab, edited) == "abcd"
+}
+
+test "a right click leaves an edit going in its own cell, and saves it from another" {
+  tab = open_tab("/")
+  english = at("trail.parking", en)
+  start_typing(tab, english, "Parking Lot")
+  tab.right_click(css(english))
+  expect tab.value(css("#editor")) == "Parking Lot"
+  tab.right_click(css(at("share.email", es)))
+  expect tab.count(css("#editor")) == 0 and text_in(tab, english) == "Parking Lot"
+  expect is_selected(tab, english) and has_to_do(tab, 14)
 }

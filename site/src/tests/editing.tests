@@ -1,6 +1,9 @@
 import test_tabs { css, open_tab }
 import ../rules/sample { ca, en, es, fr, fr_ca, pl }
-import ./steps { at, enter, import_into, is_selected, mark_in, select, start_typing, text_in }
+import ./steps {
+  at, enter, exported, has_to_do, import_into, is_selected, mark_in, press_keys_for, select,
+  start_typing, text_in,
+}
 
 with test_tabs
 
@@ -176,4 +179,43 @@ test "the browser asks before leaving just while there's work that couldn't be s
   tab.reload()
   expect tab.browser_messages().has("Leave site?") == not is_saved_later
   expect (text_in(tab, at("trail.parking", fr)) == "Aire") == is_saved_later
+}
+
+test "a parent's very words are still inherited after Tab or a click elsewhere" {
+  set_time_limit(120s)
+  tab = open_tab("/")
+  canadian = at("trail.favorite", fr_ca)
+  select(tab, canadian)
+  press_keys_for(tab, "Ajouter aux favoris")
+  if each(true, false) { tab.press("tab") } else { tab.click(css(at("trail.parking", es))) }
+  expect mark_in(tab, canadian) == "Inherited" and tab.is_disabled("Undo")
+  enter(tab, at("trail.favorite", fr), "Favori")
+  expect text_in(tab, canadian) == "Favori" and has_to_do(tab, 9)
+}
+
+test "a parent's very words are regional after Ctrl+Enter" {
+  set_time_limit(120s)
+  tab = open_tab("/")
+  canadian = at("trail.favorite", fr_ca)
+  select(tab, canadian)
+  press_keys_for(tab, "Ajouter aux favoris")
+  tab.press("ctrl+enter")
+  expect mark_in(tab, canadian) == "Regional"
+  enter(tab, at("trail.favorite", fr), "Favori")
+  expect text_in(tab, canadian) == "Ajouter aux favoris" and mark_in(tab, canadian) == "Stale"
+  expect has_to_do(tab, 10)
+}
+
+test "a text keeps its carriage returns until it's typed in, even for a small fix" {
+  set_time_limit(120s)
+  tab = open_tab("/")
+  english = at("trail.parking", en)
+  import_into(tab, "English", `{"trail.parking": "Parking\r\nlot"}`)
+  select(tab, english)
+  for _ in 0..2 { tab.press("enter") }
+  expect exported(tab, "en").get("trail.parking") == "Parking\r\nlot"
+
+  select(tab, english)
+  for key in ["enter", "s", each("enter", "ctrl+shift+enter")] { tab.press(key) }
+  expect exported(tab, "en").get("trail.parking") == "Parking\nlots"
 }

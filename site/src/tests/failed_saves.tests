@@ -4,9 +4,9 @@ import random
 import test_tabs { BrowserTab, css, open_tab }
 import ../rules/catalog { Catalog }
 import ../rules/fixtures { place }
-import ../rules/sample { es, fr }
-import ./merge_steps { saved_file }
-import ./steps { at, enter, import_into, start_typing, text_in }
+import ../rules/sample { es, fr, fr_ca }
+import ./merge_steps { choice, listed, preview, saved_file }
+import ./steps { at, enter, has_to_do, import_into, mark_in, start_typing, text_in }
 
 with test_tabs
 
@@ -180,4 +180,28 @@ test "two tabs that save, fail to save, undo and reload in any order match a pla
   }
 
   expect text_in(open_tab("/"), cell) == stored
+}
+
+test "saving to a file, reloading and merging, as the warning says, keeps both tabs' edits" {
+  set_time_limit(120s)
+  (full, other) = (open_tab("/"), open_tab("/"))
+  (parking, sign_out) = (at("trail.parking", fr), at("account.sign_out", fr))
+  full.set_storage_full(true)
+  enter(full, parking, "Aire")
+  full.set_storage_full(false)
+  enter(other, sign_out, "Déconnexion")
+  expect is_warned(full)
+
+  file = saved_file(full)
+  full.reload()
+  preview(full, file)
+  expect listed(full) == ["trail.parking French: Mine", "account.sign_out French: Mine"]
+  full.click(css("{choice(1, "theirs")} input"))
+  full.click("Merge")
+
+  other.reload()
+  expect text_in(other, parking) == "Aire" and text_in(other, sign_out) == "Déconnexion"
+  canadian = at("trail.parking", fr_ca)
+  expect text_in(other, canadian) == "Stationnement" and mark_in(other, canadian) == "Stale"
+  expect has_to_do(other, 9)
 }

@@ -1,7 +1,7 @@
 import test_tabs { css, open_tab }
 import ../rules/languages { source_id }
 import ../rules/sample { en, fr, fr_ca }
-import ./steps { at, drop, enter, import_into, mark_in, text_in }
+import ./steps { at, drop, enter, exported, import_into, mark_in, text_in }
 
 with test_tabs
 
@@ -100,4 +100,25 @@ test "a saved table that can't be read is reported" {
   tab = open_tab("/")
   tab.store(:unsent, "catalog", "damaged")
   expect tab.has_text(css(".alert"), "can’t be read")
+}
+
+test "with a Japanese source, `_other` makes a counted phrase unless its key would clash" {
+  tab = open_tab("/")
+  tab.click("Table")
+  tab.click("Start an empty table…")
+  tab.type("Name", "Japanese")
+  tab.press("enter")
+  import_into(
+    tab,
+    "Japanese",
+    `{"gender_other": "その他", "category": "分類", "category_other": "ほか", "blank": ""}`,
+  )
+  expect tab.is_visible(
+    "2 cells changed, 0 already the same. Skipped 1 with no cell here, starting with category_other."
+  )
+  expect tab.texts(css(".phrase-key")) == ["gender", "category"]
+  expect tab.texts(css("{at("gender", source_id)} .form")) == ["other"]
+  expect tab.count(css("{at("category", source_id)} .form")) == 0
+  expect exported(tab, "ja").map((name, text) => "{name}={text}")
+    == ["gender_other=その他", "category=分類"]
 }

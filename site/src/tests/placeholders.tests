@@ -2,9 +2,9 @@ import json
 import test_tabs { BrowserTab, css, open_tab }
 import ../rules/fixtures { place }
 import ../rules/plurals { Form }
-import ../rules/sample { ar, en, fr, pl }
+import ../rules/sample { ar, ca, en, es, fr, pl }
 import ./merge_steps { preview }
-import ./steps { at, enter, exported, select }
+import ./steps { at, enter, exported, mark_in, select }
 
 with test_tabs
 
@@ -60,4 +60,34 @@ test "a no-break space in a placeholder is still tinted in the grid, and labeled
   expect tab.count(css("#differences [data-label='no-break space']")) == 1
   tab.click("Merge")
   expect tab.count(css("{at("account.sign_out", fr)} .placeholder .odd-space")) == 1
+}
+
+test "a language that isn't followed is warned of first, then what's left out, then what's added" {
+  set_time_limit(120s)
+  tab = open_tab("/")
+  for (language, text) in [(es, ""), (ca, `Hola, {nom}`), (es, `Hola, {name}`)] {
+    enter(tab, at("home.greeting", language), text)
+  }
+
+  catalan = at("home.greeting", ca)
+  select(tab, catalan)
+  expect mark_in(tab, catalan) == ""
+  expect warnings(tab) == [
+    "This cell doesn’t follow Spanish, and won’t until it’s typed or approved again.",
+    `This leaves out {name}.`,
+    `The source has no {nom}.`,
+  ]
+}
+
+test "a name in double braces isn't the same name in single ones" {
+  tab = open_tab("/")
+  enter(tab, at("home.greeting", fr), `Bon retour, {{name}}`)
+  expect warnings(tab) == [`This leaves out {name}.`, `The source has no {{name}}.`]
+}
+
+test "a formatted count is asked for even in a form that's for one number" {
+  tab = open_tab("/")
+  enter(tab, at("trail.nearby", en, form: :one), `{{count, number}} trail nearby`)
+  enter(tab, at("trail.nearby", pl, form: :one), "Jeden szlak w pobliżu")
+  expect warnings(tab) == [`This leaves out {{count, number}}.`]
 }

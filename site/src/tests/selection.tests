@@ -112,3 +112,37 @@ test "a double click edits the cell that it began on, though the row above goes 
   tab.double_click(css(cell))
   expect tab.is_focused(css("{cell} #editor"))
 }
+
+test "Only to do keeps the selected row through a search, until a search hides it" {
+  tab = open_tab("/")
+  select(tab, at("trail.parking", fr))
+  tab.click("Only to do")
+  tab.type("Search", "trail.")
+  expect tab.texts(css(".phrase-key")) == ["trail.parking", "trail.nearby"]
+  expect is_selected(tab, at("trail.parking", fr))
+  for search in ["trail.n", "trail."] {
+    tab.type("Search", search)
+    expect tab.texts(css(".phrase-key")) == ["trail.nearby"]
+    expect is_selected(tab, at("trail.nearby", fr))
+  }
+}
+
+test "Only to do still has the selected row after a search that found nothing" {
+  tab = open_tab("/")
+  select(tab, at("trail.parking", fr))
+  tab.click("Only to do")
+  tab.type("Search", "ж")
+  expect tab.count(css(".cell.selected")) == 0
+  tab.type("Search", "")
+  expect is_selected(tab, at("trail.parking", fr))
+}
+
+test "a search that hides an open edit saves it, and keeps the selection there if it then matches" {
+  tab = open_tab("/")
+  cell = at("account.sign_out", es)
+  start_typing(tab, cell, "Salir de la ruta")
+  tab.focus("Search")
+  tab.paste("Search", "ruta")
+  expect tab.texts(css(".phrase-key")) == ["trail.nearby", "plan.weekend", "account.sign_out"]
+  expect text_in(tab, cell) == "Salir de la ruta" and is_selected(tab, cell)
+}

@@ -39,6 +39,13 @@ pub fn enter(tab: BrowserTab, cell: Str, text: Str) {
   tab.press("enter")
 }
 
+// Types a key at a time, wherever the focus is.
+pub fn press_keys_for(tab: BrowserTab, text: Str) {
+  for c in text.chars {
+    tab.press(if c == ' ' { "space" } else { "{c}" })
+  }
+}
+
 pub fn drop(tab: BrowserTab, name: Str, contents: [u8]) {
   tab.add_file(name, "application/json", contents)
   tab.drop_files(css(".drop-zone"), [name])

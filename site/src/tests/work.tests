@@ -1,6 +1,6 @@
 import test_tabs { css, open_tab }
 import ../rules/sample { ar, ca, en, es, fr, fr_ca, pl }
-import ./steps { at, enter, is_selected, mark_in, start_typing, text_in }
+import ./steps { at, enter, exported, has_to_do, is_selected, mark_in, press_keys_for, text_in }
 
 with test_tabs
 
@@ -71,4 +71,31 @@ test "Space still jumps after a click on something that isn't a control" {
   tab.click(css(each("h1", "th:first-child .origin", "aside h2")))
   tab.press("space")
   expect is_selected(tab, at("map.download", es))
+}
+
+// README.md shows these steps as its example.
+test "a reworded source is followed up in French, and then in the Canadian that was made from it" {
+  set_time_limit(120s)
+  tab = open_tab("/")
+  (french, canadian) = (at("trail.parking", fr), at("trail.parking", fr_ca))
+  expect has_to_do(tab, 9)
+  enter(tab, at("trail.parking", en), "Trailhead")
+  expect has_to_do(tab, 14)
+  tab.press("space")
+  expect is_selected(tab, french) and mark_in(tab, french) == "Stale"
+  expect tab.texts(css("aside del")) == ["Parking lot"]
+  expect tab.texts(css("aside ins")) == ["Trailhead"]
+
+  press_keys_for(tab, "Départ du sentier")
+  tab.press("enter")
+  expect text_in(tab, french) == "Départ du sentier" and mark_in(tab, french) == ""
+  expect text_in(tab, canadian) == "Stationnement" and mark_in(tab, canadian) == "Stale"
+  expect has_to_do(tab, 14)
+
+  tab.press("space")
+  expect is_selected(tab, canadian)
+  tab.click("Inherit again")
+  expect text_in(tab, canadian) == "Départ du sentier" and mark_in(tab, canadian) == "Inherited"
+  expect has_to_do(tab, 13)
+  expect exported(tab, "fr-CA").get("trail.parking") == "Départ du sentier"
 }
