@@ -6,6 +6,7 @@ import ../rules/fixtures { place }
 import ../rules/phrases { Wording }
 import ../rules/sample { ca, en, es, fr, fr_ca }
 import ./steps { at, enter, has_to_do, is_selected, mark_in, select, text_in }
+import ./storage_steps { store_table, stored_text }
 
 with test_tabs
 
@@ -72,13 +73,13 @@ test "however an editor is closed, it approves only its own text against what it
   ] {
     (cell, original) = (place(key, language), place(key, above))
     opened = sample.hiking_app()
-    tab.store(:unsent, "catalog", json.encode(opened))
+    store_table(tab, opened)
     select(tab, at(key, language))
     tab.press("enter")
     var theirs = copy opened
     if is_reworded { theirs.write(cell, "Their words") }
     theirs.write(original, "Something else")
-    tab.store(:unsent, "catalog", json.encode(theirs))
+    store_table(tab, theirs)
     close_editor(tab, closing)
 
     var expected = copy theirs
@@ -88,7 +89,7 @@ test "however an editor is closed, it approves only its own text against what it
       expected.set_wording(cell, wording_in(approved, cell))
     }
 
-    expect tab.stored(:unsent, "catalog") == json.encode(expected)
+    expect stored_text(tab) == json.encode(expected)
     expect tab.count(css("#editor")) == 0 and mark_in(tab, at(key, language)) == "Stale"
   }
 }

@@ -7,6 +7,7 @@ import ../rules/fixtures { place }
 import ../rules/sample { es, fr, fr_ca }
 import ./merge_steps { choice, listed, preview, saved_file }
 import ./steps { at, enter, has_to_do, import_into, mark_in, start_typing, text_in }
+import ./storage_steps { store_table, stored_text }
 
 with test_tabs
 
@@ -32,9 +33,9 @@ test "once another tab has saved, one with an import that didn't fit stores noth
   (sign_out, parking) = (at("account.sign_out", fr), at("trail.parking", fr))
   import_too_much(full)
   enter(other, sign_out, "Déconnexion")
-  stored = other.stored(:unsent, "catalog")
+  stored = stored_text(other)
   full.press("ctrl+z")
-  expect other.stored(:unsent, "catalog") == stored
+  expect stored_text(other) == stored
   expect is_warned(full) and full.is_disabled("Undo")
 
   enter(full, parking, "Aire")
@@ -44,7 +45,7 @@ test "once another tab has saved, one with an import that didn't fit stores noth
   load_sample(full)
   expect is_warned(full) and not is_warned(other)
   other.reload()
-  expect text_in(other, sign_out) == "Déconnexion" and other.stored(:unsent, "catalog") == stored
+  expect text_in(other, sign_out) == "Déconnexion" and stored_text(other) == stored
 
   full.reload()
   expect text_in(full, sign_out) == "Déconnexion" and not is_warned(full)
@@ -77,7 +78,7 @@ test "after a failed save, nothing writes over another tab's table, even if the 
   tab.set_storage_full(false)
   var theirs = sample.hiking_app()
   theirs.write(place("account.sign_out", fr), "Déconnexion")
-  tab.store(:unsent, "catalog", json.encode(theirs), is_heard: is_heard)
+  store_table(tab, theirs, is_heard: is_heard)
   match write {
     :undo => tab.press("ctrl+z")
     :redo => tab.press("ctrl+shift+z")
@@ -96,7 +97,7 @@ test "after a failed save, nothing writes over another tab's table, even if the 
   if write is :undo | :redo { expect text_in(tab, cell) == "Aire" }
   tab.reload()
   expect tab.browser_messages().has("Leave site?")
-  expect tab.stored(:unsent, "catalog") == json.encode(theirs)
+  expect stored_text(tab) == json.encode(theirs)
 }
 
 // What a tab should show in the one cell that a session edits.

@@ -2,6 +2,7 @@ import test_tabs { css, open_tab }
 import ../rules/languages { source_id }
 import ../rules/sample { en, fr, fr_ca }
 import ./steps { at, drop, enter, exported, import_into, mark_in, text_in }
+import ./storage_steps { store_text, stored_text }
 
 with test_tabs
 
@@ -31,7 +32,7 @@ test "a refused file changes nothing, and the message names the first entry at f
   expect tab.is_visible("That isn’t a JSON file of keys and texts.")
   tab.click("Cancel")
   expect not tab.texts(css(".phrase-key")).has("ok")
-  expect tab.stored(:unsent, "catalog") is none and tab.is_disabled("Undo")
+  expect stored_text(tab) is none and tab.is_disabled("Undo")
 }
 
 test "a long name in a refusal isn't cut off" {
@@ -51,13 +52,13 @@ test "importing a parent's file keeps regional wording, and reaches what's inher
 test "a download that's imported again changes nothing, even with spaces at a text's ends" {
   tab = open_tab("/")
   enter(tab, at("trail.parking", fr_ca), " Aire\n")
-  saved = tab.stored(:unsent, "catalog") else panic("the edit was saved")
+  saved = stored_text(tab) else panic("the edit was saved")
   tab.click("Export")
   tab.click("Download fr-CA.json")
   tab.click("Close")
   import_into(tab, "French (Canada)", tab.downloads()[0].body)
   expect tab.is_visible("0 cells changed, 10 already the same.")
-  expect tab.stored(:unsent, "catalog") == saved
+  expect stored_text(tab) == saved
 }
 
 test "a saved table opens for another translator with its marks and changed words" {
@@ -98,7 +99,7 @@ test "a new table's source has its own plural forms" {
 
 test "a saved table that can't be read is reported" {
   tab = open_tab("/")
-  tab.store(:unsent, "catalog", "damaged")
+  store_text(tab, "damaged")
   expect tab.has_text(css(".alert"), "can’t be read")
 }
 

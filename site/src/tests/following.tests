@@ -1,10 +1,10 @@
 // The side pane never makes a cell seem to follow a language that it doesn't.
-import json
 import test_tabs { BrowserTab, css, open_tab }
 import ../rules/fixtures { place }
 import ../rules/languages { Language, LanguageId, Origin }
 import ../rules/sample { ca, en, es }
 import ./steps { at, enter, mark_in, select }
+import ./storage_steps { store_table, store_text }
 
 with test_tabs
 
@@ -51,7 +51,7 @@ test "in any order of typing, the pane names just the languages whose edits don'
     for language in order { table.write(place(key, language), "First") }
     cell = table.cell(place(key, last))
     if cell?.state == :missing { continue }
-    tab.store(:unsent, "catalog", json.encode(table))
+    store_table(tab, table)
     select(tab, at(key, last))
     named = warnings(tab).map(warning => Text(warning.cut_text("follow").1 else "")).join("")
     for language in [en, es, ca].filter(id => id == en or order.has(id)) {
@@ -82,7 +82,7 @@ const polish_after_millions: [u8] = embed "polish_after_millions.json"
 
 test "an earlier approval against French `many` stays, and says so, until it's approved again" {
   tab = open_tab("/")
-  tab.store(:unsent, "catalog", polish_after_millions.utf8_lossy())
+  store_text(tab, polish_after_millions.utf8_lossy())
   (french, polish) = (at("days", 0), at("days", 1, form: :many))
   enter(tab, french, `{count} jours ouvrés`)
   select(tab, polish)

@@ -1,8 +1,8 @@
-import json
 import test_tabs { css, open_tab }
 import ../rules/fixtures { place }
 import ../rules/sample { ar, ca, en, es, fr, fr_ca, pl }
 import ./steps { at, enter, is_selected, mark_in, select, start_typing, text_in }
+import ./storage_steps { store_table }
 
 with test_tabs
 
@@ -87,7 +87,7 @@ test "the side pane marks a change that's only in spaces or line breaks" {
     table.write(place("trail.parking", en), before)
     table.write(place("trail.parking", fr), "Parking")
     table.write(place("trail.parking", en), after)
-    tab.store(:unsent, "catalog", json.encode(table))
+    store_table(tab, table)
     expect tab.is_visible(mark)
   }
 }

@@ -2,6 +2,7 @@
 import test_tabs { css, open_tab }
 import ../rules/sample { en, fr }
 import ./steps { at, enter, mark_in, select, start_typing, text_in }
+import ./storage_steps { stored_text }
 
 with test_tabs
 
@@ -31,10 +32,10 @@ test "a key that's held saves nothing after its first press" {
   tab.type("Search", "this")
   select(tab, at("map.download", en))
   tab.key_down(key)
-  saved = tab.stored(:unsent, "catalog")
+  saved = stored_text(tab)
   for _ in 0..3 { tab.key_repeat(key) }
   tab.key_up(key)
-  expect tab.stored(:unsent, "catalog") == saved
+  expect stored_text(tab) == saved
 }
 
 test "no letter or digit begins an edit as part of a shortcut" {
@@ -72,14 +73,14 @@ test "Ctrl+Enter saves nothing from any other text field, even while an editor i
   tab = open_tab("/")
   french = at("trail.nearby", fr)
   enter(tab, at("trail.nearby", en), "Trails")
-  saved = tab.stored(:unsent, "catalog")
+  saved = stored_text(tab)
   for field in ["Search", "Try a count"] {
     for is_editing in [false, true] {
       select(tab, french)
       if is_editing { tab.press("enter") }
       tab.focus(field)
       tab.press("ctrl+enter")
-      expect mark_in(tab, french) == "Stale" and tab.stored(:unsent, "catalog") == saved
+      expect mark_in(tab, french) == "Stale" and stored_text(tab) == saved
     }
   }
 
@@ -88,7 +89,7 @@ test "Ctrl+Enter saves nothing from any other text field, even while an editor i
     tab.click(button)
     tab.press_in(field, "ctrl+enter")
     tab.click("Cancel")
-    expect tab.stored(:unsent, "catalog") == saved
+    expect stored_text(tab) == saved
   }
 }
 
@@ -110,7 +111,7 @@ test "in the editor, Ctrl+Enter saves just what Enter does" {
     }
 
     tab.press(key)
-    saved.push(tab.stored(:unsent, "catalog"))
+    saved.push(stored_text(tab))
   }
 
   expect saved[0] is not none and saved[0] == saved[1]

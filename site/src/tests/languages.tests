@@ -1,10 +1,9 @@
-import json
 import test_tabs { css, open_tab, role }
-import ../rules/catalog { Catalog }
 import ../rules/languages { Origin }
 import ../rules/plurals { PluralRule }
 import ../rules/sample { en, es, pl }
 import ./steps { at, enter, mark_in, start_typing, text_in }
+import ./storage_steps { stored_table }
 
 with test_tabs
 
@@ -90,7 +89,7 @@ test "a name that's recognized fills in only the fields that weren't set by hand
   tab.type(field, choice)
   tab.type("Name", if code == "tr" { "Turkish" } else { "Spanish (Mexico)" })
   tab.press_in("Code", "enter")
-  saved = json.decode<Catalog>(tab.stored(:unsent, "catalog") else panic("it was added"))
+  saved = stored_table(tab)
   language = saved.languages.at(added)
   expect language.code == code and language.plurals == plurals and language.origin == origin
 }

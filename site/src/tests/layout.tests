@@ -1,8 +1,8 @@
-import json
 import test_tabs { BrowserTab, css, open_tab }
 import ../rules/fixtures { place }
 import ../rules/sample { ar, en, pl }
 import ./steps { at, select, text_in, thousand_phrases }
+import ./storage_steps { store_table }
 
 with test_tabs
 
@@ -39,7 +39,7 @@ test "the jump finds the one missing cell among a thousand phrases" {
   var table = thousand_phrases()
   table.write(place("phrase.900", pl), "")
   tab = open_tab("/")
-  tab.store(:unsent, "catalog", json.encode(table))
+  store_table(tab, table)
   tab.click("Next cell to do")
   expect is_in_view(tab, at("phrase.900", pl))
   for key in ["o", "k", "enter"] { tab.press(key) }

@@ -6,6 +6,7 @@ import ../rules/languages { Languages }
 import ../rules/sample { ar, ca, en, es, fr, fr_ca, pl }
 import ./merge_steps { choice, listed, preview, saved_file, two_browsers }
 import ./steps { at, drop, enter, exported, mark_in, select, text_in }
+import ./storage_steps { store_table, stored_text }
 
 with test_tabs
 
@@ -93,7 +94,7 @@ test "a whole language is chosen at once, whatever the search, and their empty c
   for i, text in ["", "Parking leśny", "Wyloguj"] { enter(theirs, cells[i], text) }
   enter(mine, cells[1], "Postój")
   mine.type("Search", "storm")
-  before = mine.stored(:unsent, "catalog")
+  before = stored_text(mine)
 
   for button in ["Cancel", "Merge"] {
     preview(mine, saved_file(theirs))
@@ -106,7 +107,7 @@ test "a whole language is chosen at once, whatever the search, and their empty c
     expect listed(mine).map(line => line.ends_with("Theirs")) == [false, true, true]
     expect mine.attribute("Theirs for all of Polish", "aria-pressed") == "true"
     mine.click(css("{choice(1, "theirs")} input"))
-    expect mine.stored(:unsent, "catalog") == before
+    expect stored_text(mine) == before
     mine.click(button)
   }
 
@@ -197,7 +198,7 @@ test "an export is refused, and so is a table with another source" {
     css("dialog .alert"),
     "Its source’s plural forms are like Hindi in the file, and like English here.",
   )
-  expect tab.stored(:unsent, "catalog") is none
+  expect stored_text(tab) is none
 }
 
 test "the preview starts again when another tab changes the table" {
@@ -215,7 +216,7 @@ test "the preview starts again when another tab changes the table" {
   } else {
     var changed = sample.hiking_app()
     changed.write(place("account.sign_out", fr), "Déconnexion")
-    mine.store(:unsent, "catalog", json.encode(changed), is_heard: false)
+    store_table(mine, changed, is_heard: false)
     mine.click("Merge")
   }
 
@@ -230,7 +231,7 @@ test "the file is refused after all if another tab starts a table with another s
   tab = open_tab("/")
   enter(tab, at("account.sign_out", fr), "Déconnexion")
   preview(tab, json.encode(sample.hiking_app()))
-  tab.store(:unsent, "catalog", json.encode(Catalog(Languages("es", "Spanish", :spanish))))
+  store_table(tab, Catalog(Languages("es", "Spanish", :spanish)))
   expect tab.has_text(
     css("dialog .alert"),
     "Another tab has changed the table. That table’s source is English",

@@ -7,18 +7,13 @@ import ../rules/languages { Languages }
 import ../rules/sample { en, fr, pl }
 import ./merge_steps { listed, preview, saved_file, two_browsers }
 import ./steps { add_language, at, enter, mark_in, select, text_in }
+import ./storage_steps { earlier_table, store_table, stored_table }
 
 with test_tabs
-
-const earlier_table: [u8] = embed "sample_without_many.json"
 
 fn open_settings(tab: BrowserTab, key: Str) {
   select(tab, at(key, en))
   tab.click("Phrase settings")
-}
-
-fn table_in(tab: BrowserTab) -> Catalog {
-  json.decode<Catalog>(tab.stored(:unsent, "catalog") else panic("the table was saved"))
 }
 
 const counted = "Counted, with a cell for each plural form"
@@ -60,7 +55,7 @@ test "languages match in any order, and only the ticked additions come" {
 
 test "one control ticks every addition, and a language ticks the one above it" {
   tab = open_tab("/")
-  tab.store(:unsent, "catalog", json.encode(Catalog(Languages("en", "English", :english))))
+  store_table(tab, Catalog(Languages("en", "English", :english)))
   preview(tab, json.encode(sample.hiking_app()))
   tab.click("Catalan")
   expect tab.texts(css("#additions label:has(:checked)")) == ["Spanish", "Catalan"]
@@ -68,7 +63,7 @@ test "one control ticks every addition, and a language ticks the one above it" {
   expect tab.count(css("#additions :checked")) == 0
   tab.click("Add them all")
   tab.click("Merge")
-  expect table_in(tab) == sample.hiking_app()
+  expect stored_table(tab) == sample.hiking_app()
 }
 
 test "what's left out is named with its reason, and the rest is merged" {
@@ -84,7 +79,7 @@ test "what's left out is named with its reason, and the rest is merged" {
   mine.click("Add a phrase")
   mine.type("Key", "days_one")
   mine.click("Save")
-  var expected = table_in(mine)
+  var expected = stored_table(mine)
   expected.write(place("account.sign_out", fr), "Se déconnecter")
 
   preview(mine, saved_file(theirs))
@@ -98,7 +93,7 @@ test "what's left out is named with its reason, and the rest is merged" {
   ]
   expect listed(mine) == ["account.sign_out French: Theirs"] and mine.count(css("#additions")) == 0
   mine.click("Merge")
-  expect table_in(mine) == expected
+  expect stored_table(mine) == expected
 }
 
 test "an older file is merged, but for the languages that had other plural forms" {
@@ -118,5 +113,5 @@ test "an older file is merged, but for the languages that had other plural forms
   ]
   expect listed(tab) == ["trail.parking Polish: Theirs"]
   tab.click("Merge")
-  expect table_in(tab) == sample.hiking_app()
+  expect stored_table(tab) == sample.hiking_app()
 }

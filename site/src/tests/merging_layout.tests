@@ -1,11 +1,11 @@
 // A merge by the keyboard, on a phone, and of a large table.
 import json
 import test_tabs { BrowserTab, css, open_tab, role }
-import ../rules/catalog { Catalog }
 import ../rules/fixtures { place }
 import ../rules/sample { es, fr, pl }
 import ./merge_steps { choice, listed, preview }
 import ./steps { at, text_in, thousand_phrases }
+import ./storage_steps { store_table, stored_text }
 
 with test_tabs
 
@@ -36,7 +36,7 @@ test "every choice can be made by the keyboard, and Escape cancels" {
   tab_to(tab, "dialog .primary")
   if each(true, false) {
     tab.press("enter")
-    expect tab.stored(:unsent, "catalog") == json.encode(theirs)
+    expect stored_text(tab) == json.encode(theirs)
     tab.press("ctrl+z")
   } else {
     tab.press("escape")
@@ -56,7 +56,7 @@ test "2,000 cells are listed in pages, and a choice for a language reaches them 
 
   expected.write(place("phrase.999", fr), "New wording for phrase.999")
   tab = open_tab("/")
-  tab.store(:unsent, "catalog", json.encode(thousand_phrases()))
+  store_table(tab, thousand_phrases())
   preview(tab, json.encode(theirs))
   expect tab.is_visible("2,000 cells differ")
   tab.click("Theirs for all of Polish")
@@ -64,7 +64,7 @@ test "2,000 cells are listed in pages, and a choice for a language reaches them 
   expect listed(tab)[23..] == ["phrase.999 French: Mine", "phrase.999 Polish: Theirs"]
   tab.click(css("{choice(24, "theirs")} input"))
   tab.click("Merge")
-  expect tab.stored(:unsent, "catalog") == json.encode(expected)
+  expect stored_text(tab) == json.encode(expected)
 }
 
 test "on a phone, each text has the dialog's width, and the buttons stay in view" {

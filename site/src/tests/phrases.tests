@@ -2,6 +2,7 @@ import json
 import test_tabs { css, open_tab, role }
 import ../rules/sample { en, fr, pl }
 import ./steps { at, import_into, mark_in, text_in }
+import ./storage_steps { store_table, stored_text }
 
 with test_tabs
 
@@ -72,13 +73,13 @@ test "saving the settings changes just the one that was touched, whatever the ot
   tab = open_tab("/")
   var table = sample.hiking_app()
   table.describe_phrase("map.download", " map ", "", false)
-  tab.store(:unsent, "catalog", json.encode(table))
+  store_table(tab, table)
   tab.click(css(".phrase-key", text: "map"))
 
   // Another tab changes the settings while they're open here.
   var key = " map ", note = " Theirs "
   table.describe_phrase(" map ", key, note, true)
-  tab.store(:unsent, "catalog", json.encode(table), is_heard: each(true, false))
+  store_table(tab, table, is_heard: each(true, false))
   if each(true, false) {
     key = "map.save"
     tab.type("Key", key)
@@ -89,5 +90,5 @@ test "saving the settings changes just the one that was touched, whatever the ot
 
   tab.click("Save")
   table.describe_phrase(" map ", key, note, true)
-  expect tab.stored(:unsent, "catalog") == json.encode(table)
+  expect stored_text(tab) == json.encode(table)
 }

@@ -2,11 +2,9 @@ import test_tabs { BrowserTab, css, open_tab }
 import ../rules/languages { LanguageId, source_id }
 import ../rules/sample { ca, en, es, fr, fr_ca }
 import ./steps { add_language, at, drop, enter, exported, import_into, mark_in, select }
+import ./storage_steps { earlier_table, store_text }
 
 with test_tabs
-
-// The sample, as the page saved it when the Romance languages had only `one` and `other`.
-const earlier_table: [u8] = embed "sample_without_many.json"
 
 fn many(language: LanguageId) -> Text { at("trail.nearby", language, form: :many) }
 
@@ -89,7 +87,7 @@ test "a Spanish source's file without `many` still makes one counted phrase" {
 test "a table that was saved earlier opens with the forms that it had" {
   tab = open_tab("/")
   if each(true, false) {
-    tab.store(:unsent, "catalog", earlier_table.utf8_lossy())
+    store_text(tab, earlier_table.utf8_lossy())
   } else {
     tab.click("Table")
     tab.click("Open a saved table…")

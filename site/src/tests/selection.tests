@@ -1,10 +1,9 @@
 // What's typed goes into the cell that was chosen, whatever the filters make of its row.
-import json
 import test_tabs { BrowserTab, css, open_tab }
-import ../rules/catalog { Catalog }
 import ../rules/fixtures { place }
-import ../rules/sample { en, es, fr, fr_ca }
+import ../rules/sample { es, fr, fr_ca }
 import ./steps { at, enter, import_into, is_selected, select, start_typing, text_in }
+import ./storage_steps { store_table, stored_table }
 
 with test_tabs
 
@@ -17,14 +16,10 @@ fn with_two_matches() -> BrowserTab {
   var table = sample.hiking_app()
   table.write(place("trail.nearby", fr_ca), "Sentiers en érable")
   tab = open_tab("/")
-  tab.store(:unsent, "catalog", json.encode(table))
+  store_table(tab, table)
   start_typing(tab, at("share.email", fr_ca), "Envoyer en érable")
   tab.press("ctrl+shift+enter")
   tab
-}
-
-fn stored_table(tab: BrowserTab) -> Catalog {
-  json.decode<Catalog>(tab.stored(:unsent, "catalog") else panic("an edit was saved"))
 }
 
 fn make(tab: BrowserTab, change: Change) {
@@ -40,7 +35,7 @@ fn make(tab: BrowserTab, change: Change) {
     :other_tab | :mid_edit => {
       var theirs = stored_table(tab)
       theirs.write(place("share.email", fr_ca), "Envoyer")
-      tab.store(:unsent, "catalog", json.encode(theirs))
+      store_table(tab, theirs)
     }
   }
 }

@@ -1,8 +1,7 @@
 import test_tabs { BrowserTab, css, open_tab }
 import ../rules/sample { ar, ca, en, en_gb, es, fr, fr_ca, pl }
-import ./steps {
-  at, enter, exported, has_to_do, is_selected, mark_in, select, start_typing, text_in,
-}
+import ./steps { at, enter, exported, has_to_do, mark_in, select, start_typing, text_in }
+import ./storage_steps { stored_text }
 
 with test_tabs
 
@@ -131,7 +130,7 @@ test "with no text of its own, or an empty or unchanged editor, there's nothing 
     tab.pointer_down()
     tab.pointer_up()
     expect tab.value(css("#editor")) == text and tab.is_focused(css("#editor"))
-    expect tab.stored(:unsent, "catalog") is none and notices(tab) == []
+    expect stored_text(tab) is none and notices(tab) == []
     tab.press("escape")
   }
 }
@@ -151,7 +150,7 @@ test "the keys save nothing from another text field, but do from a button" {
   start_typing(tab, at("trail.parking", en), "Parking Lot")
   tab.focus("Search")
   tab.press(keys)
-  expect tab.stored(:unsent, "catalog") is none
+  expect stored_text(tab) is none
   tab.focus(button)
   tab.press(keys)
   expect notices(tab) == ["5 cells were spared a review."]

@@ -2,10 +2,11 @@
 import json
 import test_tabs { open_tab }
 import ../rules/catalog { Catalog }
-import ../rules/fixtures { pl, place }
+import ../rules/fixtures { place }
 import ../rules/languages { Language, Languages }
-import ../rules/sample { en, fr }
+import ../rules/sample { en, fr, pl }
 import ./steps { at, drop, enter, mark_in, start_typing, text_in }
+import ./storage_steps { store_table, store_text, stored_text }
 
 with test_tabs
 
@@ -22,7 +23,7 @@ test "Still right doesn't put an old text back over an edit that its tab hasn't 
   tab = open_tab("/")
   var theirs = sample.hiking_app()
   theirs.write(place("map.download", fr), "Téléchargez")
-  tab.store(:unsent, "catalog", json.encode(theirs), is_heard: false)
+  store_table(tab, theirs, is_heard: false)
   tab.click("Still right")
   expect text_in(tab, at("map.download", fr)) == "Téléchargez"
 }
@@ -31,7 +32,7 @@ test "Still right doesn't approve against a source that its tab hasn't heard of"
   tab = open_tab("/")
   var theirs = sample.hiking_app()
   theirs.write(place("map.download", en), "Delete this map")
-  tab.store(:unsent, "catalog", json.encode(theirs), is_heard: false)
+  store_table(tab, theirs, is_heard: false)
   tab.click("Still right")
   expect mark_in(tab, at("map.download", fr)) == "Stale"
 }
@@ -49,7 +50,7 @@ test "a French edit isn't saved over the German of a table that another tab has 
 
   theirs.add_phrase("trail.parking")
   theirs.write(place("trail.parking", de), "Parkplatz")
-  tab.store(:unsent, "catalog", json.encode(theirs))
+  store_table(tab, theirs)
   tab.reload()
   expect text_in(tab, at("trail.parking", de)) == "Parkplatz"
 }
@@ -69,14 +70,14 @@ test "whatever was begun on Polish changes no other language, though the table w
 
   // In their table, Czech has the number that Polish had.
   theirs = json.encode(sample.hiking_app()).replace(`"pl"`, `"cs"`).replace("Polish", "Czech")
-  tab.store(:unsent, "catalog", theirs, is_heard: is_heard)
+  store_text(tab, theirs, is_heard: is_heard)
   match step {
     :typing => tab.press("enter")
     :importing => drop(tab, "pl.json", `{"trail.parking": "Postój"}`)
     :removing => tab.click("Remove")
   }
 
-  expect tab.stored(:unsent, "catalog") == theirs
+  expect stored_text(tab) == theirs
   if step == :importing {
     expect tab.is_visible("Another tab removed Polish, so nothing was imported.")
   }
@@ -115,7 +116,7 @@ test "typing that has nowhere to be saved stays on the screen, even if the news 
 
   var theirs = sample.hiking_app()
   theirs.remove_phrase("map.download")
-  tab.store(:unsent, "catalog", json.encode(theirs), is_heard: is_heard)
+  store_table(tab, theirs, is_heard: is_heard)
   tab.press("enter")
   expect tab.screen().contains("Hard to think of") and tab.screen().contains("Another tab")
 }
@@ -126,7 +127,7 @@ test "a small fix spares a translation that another tab saved during the edit" {
   start_typing(tab, at("account.sign_out", en), "Sign Out")
   var theirs = sample.hiking_app()
   theirs.write(place("account.sign_out", fr), "Déconnexion")
-  tab.store(:unsent, "catalog", json.encode(theirs), is_heard: each(true, false))
+  store_table(tab, theirs, is_heard: each(true, false))
   tab.press("ctrl+shift+enter")
   french = at("account.sign_out", fr)
   expect text_in(tab, french) == "Déconnexion" and mark_in(tab, french) == ""
@@ -140,10 +141,10 @@ test "a small fix isn't saved over another tab's rewording, but Enter still can 
   var theirs = sample.hiking_app()
   theirs.write(place("account.sign_out", en), "Delete account")
   theirs.write(place("account.sign_out", fr), "Supprimer le compte")
-  tab.store(:unsent, "catalog", json.encode(theirs), is_heard: each(true, false))
+  store_table(tab, theirs, is_heard: each(true, false))
   tab.click("Save as a small fix")
   expect tab.is_visible("Another tab has changed this text, so yours wasn’t saved as a small fix.")
-  expect tab.stored(:unsent, "catalog") == json.encode(theirs) and tab.is_disabled("Undo")
+  expect stored_text(tab) == json.encode(theirs) and tab.is_disabled("Undo")
   tab.press("enter")
   expect text_in(tab, at("account.sign_out", en)) == "Sign Out"
   expect mark_in(tab, at("account.sign_out", fr)) == "Stale"
@@ -162,8 +163,8 @@ test "a small fix to a phrase that has gone is quoted, even if the news was miss
   start_typing(tab, at("map.download", fr), "Téléchargez")
   var theirs = sample.hiking_app()
   theirs.remove_phrase("map.download")
-  tab.store(:unsent, "catalog", json.encode(theirs), is_heard: false)
+  store_table(tab, theirs, is_heard: false)
   tab.press("ctrl+shift+enter")
   expect tab.is_visible("Another tab removed that cell, so this wasn’t saved: Téléchargez")
-  expect tab.stored(:unsent, "catalog") == json.encode(theirs)
+  expect stored_text(tab) == json.encode(theirs)
 }

@@ -1,9 +1,8 @@
-import json
 import test_tabs { open_tab }
-import ../rules/catalog { Catalog }
 import ../rules/fixtures { place }
 import ../rules/sample { en, es, fr }
 import ./steps { at, enter, is_selected, mark_in, select, text_in }
+import ./storage_steps { store_table, stored_table }
 
 with test_tabs
 
@@ -37,9 +36,9 @@ test "undo doesn't erase another tab's work" {
 test "a tab that missed the news of another's save doesn't erase it, by an undo or an edit" {
   tab = open_tab("/")
   enter(tab, at("trail.parking", fr), "Aire")
-  var theirs = json.decode<Catalog>(tab.stored(:unsent, "catalog") else panic("the edit was saved"))
+  var theirs = stored_table(tab)
   theirs.write(place("trail.parking", es), "Zona")
-  tab.store(:unsent, "catalog", json.encode(theirs), is_heard: false)
+  store_table(tab, theirs, is_heard: false)
   if each(false, true) { enter(tab, at("trail.parking", fr), "Garage") }
   tab.press("ctrl+z")
   tab.reload()

@@ -3,6 +3,7 @@ import random
 import test_tabs { BrowserTab, css, open_tab, wait }
 import ../rules/sample { fr }
 import ./steps { at, enter, start_typing, text_in }
+import ./storage_steps { store_text, stored_text }
 
 with test_tabs
 
@@ -10,7 +11,7 @@ const damaged = `{"languages": é`
 
 fn open_with(saved: Str) -> BrowserTab {
   tab = open_tab("/")
-  tab.store(:unsent, "catalog", saved)
+  store_text(tab, saved)
   tab.reload()
   tab
 }
@@ -56,7 +57,7 @@ test "after any step, just the texts that haven't been discarded are offered" {
     if step is :damage | :unheard_damage {
       // The page keeps a text only from its own saves, so one comes before the next damage.
       enter(tab, at("trail.parking", fr), "Avant {i}")
-      tab.store(:unsent, "catalog", "damage {i}", is_heard: step == :damage)
+      store_text(tab, "damage {i}", is_heard: step == :damage)
       kept.push("damage {i}")
     }
 
@@ -106,7 +107,7 @@ test "a discard takes nothing that another tab saved while it was asking" {
   other = open_tab("/")
   asking.click("Discard it…")
   enter(other, at("trail.parking", fr), "Aire")
-  other.store(:unsent, "catalog", "more damage")
+  store_text(other, "more damage")
   enter(other, at("trail.parking", fr), "Garage")
   asking.click("Discard")
   for tab in [asking, other] {
@@ -140,8 +141,8 @@ test "a discard doesn't store the table of a tab that another has saved over" {
   tab.set_storage_full(true)
   enter(tab, at("trail.parking", fr), "Aire")
   tab.set_storage_full(false)
-  tab.store(:unsent, "catalog", damaged)
+  store_text(tab, damaged)
   for button in ["Discard it…", "Discard"] { tab.click(button) }
-  expect tab.stored(:unsent, "catalog") is none and offered(tab) == []
+  expect stored_text(tab) is none and offered(tab) == []
   expect text_in(tab, at("trail.parking", fr)) == "Aire"
 }
