@@ -1,9 +1,6 @@
 import test_tabs { css, open_tab }
 import ../rules/sample { ca, en, es, fr, fr_ca, pl }
-import ./steps {
-  at, enter, exported, has_to_do, import_into, is_selected, mark_in, press_keys_for, select,
-  start_typing, text_in,
-}
+import ./steps { at, enter, exported, has_to_do, import_into, is_selected, mark_in, press_keys_for, select, start_typing, text_in }
 
 with test_tabs
 

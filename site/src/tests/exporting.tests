@@ -2,7 +2,7 @@ import json
 import test_tabs { BrowserTab, css, open_tab, role }
 import ../rules/plurals { Form }
 import ../rules/sample { en, fr, fr_ca }
-import ./steps { at, enter, import_into, select, start_typing }
+import ./steps { at, enter, import_into, rows, select, start_typing }
 
 with test_tabs
 
@@ -43,7 +43,7 @@ test "each language is downloaded separately" {
 // keeps the spaces and line breaks inside a text.
 fn drawn_texts(tab: BrowserTab, language: Int) -> Map<Text, Text> {
   var drawn = Map<Text, Text>()
-  for key in tab.texts(css(".phrase-key")) {
+  for key in rows(tab) {
     is_counted = tab.count(css("{at(key, language)} .form")) == 1
     for form in Form.all.filter(form => is_counted or form == :other) {
       wording = css("{at(key, language, form: form)} .wording")

@@ -5,8 +5,8 @@ import test_tabs { BrowserTab, css, open_tab }
 import ../rules/catalog { Catalog }
 import ../rules/fixtures { place }
 import ../rules/sample { es, fr, fr_ca }
-import ./merge_steps { choice, listed, preview, saved_file }
-import ./steps { at, enter, has_to_do, import_into, mark_in, start_typing, text_in }
+import ./merge_steps { choice, listed, preview }
+import ./steps { at, enter, has_to_do, import_into, load_sample, mark_in, saved_file, start_typing, text_in }
 import ./storage_steps { store_table, stored_text }
 
 with test_tabs
@@ -21,10 +21,6 @@ fn import_too_much(tab: BrowserTab) {
   texts = Map.of(List.filled_by(5400, i => i), i => ("big.{i}", "x".repeat(1000)))
   import_into(tab, "English", json.encode(texts))
   expect tab.is_visible("Your changes couldn't be saved on this device.")
-}
-
-fn load_sample(tab: BrowserTab) {
-  for button in ["Table", "Load the sample…", "Load"] { tab.click(button) }
 }
 
 test "once another tab has saved, one with an import that didn't fit stores nothing until a reload" {

@@ -1,7 +1,10 @@
 import test_tabs { css, open_tab }
 import ../rules/languages { source_id }
 import ../rules/sample { en, fr, fr_ca }
-import ./steps { at, drop, enter, exported, import_into, mark_in, text_in }
+import ./steps {
+  at, drop, enter, exported, import_into, mark_in, open_saved_table, rows, saved_file,
+  start_empty_table, text_in,
+}
 import ./storage_steps { store_text, stored_text }
 
 with test_tabs
@@ -31,7 +34,7 @@ test "a refused file changes nothing, and the message names the first entry at f
   drop(tab, "list.json", `[{"ok": "OK"}]`)
   expect tab.is_visible("That isn’t a JSON file of keys and texts.")
   tab.click("Cancel")
-  expect not tab.texts(css(".phrase-key")).has("ok")
+  expect not rows(tab).has("ok")
   expect stored_text(tab) is none and tab.is_disabled("Undo")
 }
 
@@ -64,22 +67,15 @@ test "a download that's imported again changes nothing, even with spaces at a te
 test "a saved table opens for another translator with its marks and changed words" {
   (sender, receiver) = (open_tab("/"), open_tab("/", browser: "colleague"))
   enter(sender, at("trail.parking", en), "Parking area")
-  sender.click("Table")
-  sender.click("Save to a file")
-  receiver.click("Table")
-  receiver.click("Open a saved table…")
-  drop(receiver, "fr.json", `{"hello": "Bonjour"}`)
+  open_saved_table(receiver, `{"hello": "Bonjour"}`)
   expect receiver.has_text(css("dialog"), "That isn’t a saved table.")
-  drop(receiver, "phrasebook.json", sender.downloads()[0].body)
+  drop(receiver, "phrasebook.json", saved_file(sender))
   expect receiver.texts(css("{at("trail.parking", fr)} ins")) == ["area"]
 }
 
 test "an empty table can have any source language, and Undo brings the old one back" {
   tab = open_tab("/")
-  tab.click("Table")
-  tab.click("Start an empty table…")
-  tab.type("Name", "Polish")
-  tab.press("enter")
+  start_empty_table(tab, "Polish")
   expect tab.texts(css("th code")) == ["pl"]
     and tab.has_text(css("#grid"), "There are no phrases yet.")
   tab.click("Undo")
@@ -88,10 +84,7 @@ test "an empty table can have any source language, and Undo brings the old one b
 
 test "a new table's source has its own plural forms" {
   tab = open_tab("/")
-  tab.click("Table")
-  tab.click("Start an empty table…")
-  tab.type("Name", "Hebrew")
-  tab.press("enter")
+  start_empty_table(tab, "Hebrew")
   import_into(tab, "Hebrew", `{"days_one": "יום", "days_two": "יומיים", "days_other": "ימים"}`)
   expect tab.texts(css(".cell .form")) == ["one", "two", "other"]
   expect text_in(tab, at("days", source_id, form: :two)) == "יומיים"
@@ -105,10 +98,7 @@ test "a saved table that can't be read is reported" {
 
 test "with a Japanese source, `_other` makes a counted phrase unless its key would clash" {
   tab = open_tab("/")
-  tab.click("Table")
-  tab.click("Start an empty table…")
-  tab.type("Name", "Japanese")
-  tab.press("enter")
+  start_empty_table(tab, "Japanese")
   import_into(
     tab,
     "Japanese",
@@ -117,7 +107,7 @@ test "with a Japanese source, `_other` makes a counted phrase unless its key wou
   expect tab.is_visible(
     "2 cells changed, 0 already the same. Skipped 1 with no cell here, starting with category_other."
   )
-  expect tab.texts(css(".phrase-key")) == ["gender", "category"]
+  expect rows(tab) == ["gender", "category"]
   expect tab.texts(css("{at("gender", source_id)} .form")) == ["other"]
   expect tab.count(css("{at("category", source_id)} .form")) == 0
   expect exported(tab, "ja").map((name, text) => "{name}={text}")

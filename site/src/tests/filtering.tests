@@ -1,15 +1,15 @@
 import test_tabs { css, open_tab, role }
 import ../rules/sample { ca, es, fr, fr_ca }
-import ./steps { at, enter, has_to_do, is_selected, select, text_in }
+import ./steps { at, enter, has_to_do, is_selected, press_keys_for, rows, select, text_in }
 
 with test_tabs
 
 test "the search reads keys and every language's words, whatever their accents" {
   tab = open_tab("/")
   tab.type("Search", "trail.")
-  expect tab.texts(css(".phrase-key")) == ["trail.parking", "trail.nearby", "trail.favorite"]
+  expect rows(tab) == ["trail.parking", "trail.nearby", "trail.favorite"]
   tab.type("Search", "randonnee")
-  expect tab.texts(css(".phrase-key")) == ["plan.weekend"]
+  expect rows(tab) == ["plan.weekend"]
   tab.type("Search", "zzz")
   tab.click("Next cell to do")
   expect tab.is_visible("Nothing to do in this view. Work remains in 9 hidden cells.")
@@ -19,11 +19,10 @@ test "a row whose work is done stays until the cursor leaves it" {
   tab = open_tab("/")
   tab.click("Only to do")
   enter(tab, at("share.email", fr_ca), "Partager par courriel")
-  expect tab.texts(css(".phrase-key"))
+  expect rows(tab)
     == ["map.download", "share.email", "trail.nearby", "plan.weekend", "account.sign_out"]
   tab.press("space")
-  expect tab.texts(css(".phrase-key"))
-    == ["map.download", "trail.nearby", "plan.weekend", "account.sign_out"]
+  expect rows(tab) == ["map.download", "trail.nearby", "plan.weekend", "account.sign_out"]
   expect tab.is_focused(css(at("trail.nearby", ca)))
 }
 
@@ -32,8 +31,7 @@ test "the jump passes over hidden languages" {
   tab.click("Columns")
   for name in ["Spanish", "Arabic"] { tab.click(role(:checkbox, name)) }
   tab.press("escape")
-  expect tab.has_text("Next cell to do", "Next of 6 to do")
-    and is_selected(tab, at("map.download", fr))
+  expect has_to_do(tab, 6) and is_selected(tab, at("map.download", fr))
   tab.click("Next cell to do")
   expect is_selected(tab, at("share.email", fr_ca))
 }
@@ -62,15 +60,12 @@ test "a cell that's cleared in a search takes the text that's typed next" {
   tab.type("Search", "ruta")
   select(tab, weekend)
   tab.press("backspace")
-  for c in "Sal este fin de semana".chars {
-    tab.press(if c == ' ' { "space" } else { "{c}" })
-  }
-
+  press_keys_for(tab, "Sal este fin de semana")
   tab.press("enter")
   expect text_in(tab, nearby) == `{count} rutas cercanas`
   expect text_in(tab, weekend) == "Sal este fin de semana" and is_selected(tab, weekend)
   select(tab, nearby)
-  expect tab.texts(css(".phrase-key")) == ["trail.nearby"]
+  expect rows(tab) == ["trail.nearby"]
   tab.type("Search", "")
   expect has_to_do(tab, 9)
 }

@@ -1,7 +1,7 @@
 // The keys go to the cell that's drawn as selected.
 import test_tabs { css, open_tab }
 import ../rules/sample { es, fr }
-import ./steps { at, start_typing, text_in }
+import ./steps { at, remove_language, start_typing, text_in }
 
 with test_tabs
 
@@ -30,9 +30,7 @@ test "whatever takes the focused element away, the selected cell gets the focus"
     :widening => for width in [700, 1280] { tab.resize(width, 800) }
     :tab_out_of_search => tab.press("tab")
     :click_out_of_search => tab.click(css(at("map.download", es)))
-    :removing_a_language => for button in ["Options for Polish", "Remove…", "Remove"] {
-      tab.click(button)
-    }
+    :removing_a_language => remove_language(tab, "Polish")
   }
 
   expect tab.is_focused(css(".cell.selected"))

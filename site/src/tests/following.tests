@@ -1,9 +1,9 @@
 // The side pane never makes a cell seem to follow a language that it doesn't.
-import test_tabs { BrowserTab, css, open_tab }
+import test_tabs { BrowserTab, open_tab }
 import ../rules/fixtures { place }
 import ../rules/languages { Language, LanguageId, Origin }
 import ../rules/sample { ca, en, es }
-import ./steps { at, enter, mark_in, select }
+import ./steps { at, enter, mark_in, select, warnings }
 import ./storage_steps { store_table, store_text }
 
 with test_tabs
@@ -20,8 +20,6 @@ fn open_with_catalan_first() -> BrowserTab {
   select(tab, at(key, ca))
   tab
 }
-
-fn warnings(tab: BrowserTab) -> List<Text> { tab.texts(css("aside .alert")) }
 
 test "Catalan that came before its Spanish is said not to follow it, until it's typed again" {
   tab = open_with_catalan_first()

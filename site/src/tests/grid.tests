@@ -1,6 +1,6 @@
 import test_tabs { css, open_tab }
 import ../rules/sample { ar, ca, en, en_gb, es, fr, fr_ca, pl }
-import ./steps { at, mark_in, text_in }
+import ./steps { at, forms_in, mark_in, text_in }
 
 with test_tabs
 
@@ -20,7 +20,7 @@ test "a regional column shows its own wording, or else its parent's" {
 
 test "a counted phrase opens the plural forms of each language" {
   tab = open_tab("/")
-  forms = [en, fr_ca, pl, ar].map(id => tab.texts(css("[id^='cell-{id}-'] .form")).join(" "))
+  forms = [en, fr_ca, pl, ar].map(id => forms_in(tab, id))
   expect forms
     == ["one other", "one many other", "one few many other", "zero one two few many other"]
   expect text_in(tab, at("trail.nearby", pl, form: :few)) == `{count} szlaki w pobliżu`

@@ -1,7 +1,7 @@
 import test_tabs { css, open_tab }
 import ../rules/fixtures { place }
 import ../rules/sample { ar, ca, en, es, fr, fr_ca, pl }
-import ./steps { at, enter, is_selected, mark_in, select, start_typing, text_in }
+import ./steps { at, enter, is_selected, mark_in, select, start_typing, text_in, warnings }
 import ./storage_steps { store_table }
 
 with test_tabs
@@ -50,7 +50,7 @@ test "regional wording can be given up for the parent's" {
 test "a translated placeholder is pointed out as it's typed, but a spelled-out count isn't" {
   tab = open_tab("/")
   start_typing(tab, at("home.greeting", fr), `Salut, {nom}`)
-  expect tab.texts(css("aside .alert")) == [`This leaves out {name}.`, `The source has no {nom}.`]
+  expect warnings(tab) == [`This leaves out {name}.`, `The source has no {nom}.`]
   select(tab, at("trail.nearby", ar, form: :two))
   expect tab.count(css("aside .alert")) == 0
   expect tab.texts(css(".counts")) == ["The form two is for 2"]

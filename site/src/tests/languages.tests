@@ -2,7 +2,7 @@ import test_tabs { css, open_tab, role }
 import ../rules/languages { Origin }
 import ../rules/plurals { PluralRule }
 import ../rules/sample { en, es, pl }
-import ./steps { at, enter, mark_in, start_typing, text_in }
+import ./steps { at, enter, forms_in, mark_in, remove_language, start_typing, text_in }
 import ./storage_steps { stored_table }
 
 with test_tabs
@@ -25,7 +25,7 @@ test "a suggested language opens its own plural forms" {
   tab.type("Name", "russ")
   tab.click(role(:option, "Russian"))
   tab.click("Add")
-  expect tab.texts(css("[id^='cell-{added}-'] .form")) == ["one", "few", "many", "other"]
+  expect forms_in(tab, added) == "one few many other"
   tab.click(css(at("trail.nearby", added, form: :one)))
   expect tab.texts(css(".counts")) == ["The form one is for 1, 21, 31, 41, 51…"]
 }
@@ -43,7 +43,7 @@ test "a language can be entered by hand, and translated through another" {
   tab.type("Translated from", "Polish")
   tab.type("Plural forms", "Like Slovenian: one, two, few, other")
   tab.click("Add")
-  expect tab.texts(css("[id^='cell-{added}-'] .form")) == ["one", "two", "few", "other"]
+  expect forms_in(tab, added) == "one two few other"
   enter(tab, at("trail.parking", added), "Parkowanišćo")
   enter(tab, at("trail.parking", pl), "Postój")
   expect mark_in(tab, at("trail.parking", added)) == "Stale"
@@ -58,9 +58,7 @@ test "a language that another depends on can't be removed" {
 test "removing a language that another tab is typing in doesn't put that text elsewhere" {
   (typist, other) = (open_tab("/"), open_tab("/"))
   start_typing(typist, at("trail.parking", pl), "Postój")
-  other.click("Options for Polish")
-  other.click("Remove…")
-  other.click("Remove")
+  remove_language(other, "Polish")
   expect not typist.texts(css("th code")).has("pl") and typist.count(css("#editor")) == 0
   typist.click("Next cell to do")
   expect text_in(typist, at("trail.parking", en)) == "Parking lot"

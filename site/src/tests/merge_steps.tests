@@ -7,13 +7,6 @@ pub fn two_browsers() -> (BrowserTab, BrowserTab) {
   (open_tab("/"), open_tab("/", browser: "translator"))
 }
 
-pub fn saved_file(tab: BrowserTab) -> List<u8> {
-  tab.click("Table")
-  tab.click("Save to a file")
-  files = tab.downloads()
-  files[files.size - 1].body
-}
-
 pub fn preview(tab: BrowserTab, file: [u8]) {
   tab.click("Table")
   tab.click("Merge a saved table…")

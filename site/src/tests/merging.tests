@@ -4,8 +4,8 @@ import ../rules/catalog { Catalog }
 import ../rules/fixtures { place }
 import ../rules/languages { Languages }
 import ../rules/sample { ar, ca, en, es, fr, fr_ca, pl }
-import ./merge_steps { choice, listed, preview, saved_file, two_browsers }
-import ./steps { at, drop, enter, exported, mark_in, select, text_in }
+import ./merge_steps { choice, listed, preview, two_browsers }
+import ./steps { at, drop, enter, exported, has_to_do, mark_in, saved_file, select, text_in }
 import ./storage_steps { store_table, stored_text }
 
 with test_tabs
@@ -64,7 +64,7 @@ test "their Catalan is up to date with their Spanish, and stale with mine" {
     and mark_in(mine, choice(2, "theirs")) == mark
   mine.click("Merge")
   expect mark_in(mine, spanish) == mark and mark_in(mine, catalan) == mark
-  expect mine.has_text("Next cell to do", "Next of {to_do} to do")
+  expect has_to_do(mine, to_do)
 }
 
 test "what a region inherits isn't listed, and is still inherited afterward" {

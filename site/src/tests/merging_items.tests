@@ -5,8 +5,8 @@ import ../rules/catalog { Catalog }
 import ../rules/fixtures { place }
 import ../rules/languages { Languages }
 import ../rules/sample { en, fr, pl }
-import ./merge_steps { listed, preview, saved_file, two_browsers }
-import ./steps { add_language, at, enter, mark_in, select, text_in }
+import ./merge_steps { listed, preview, two_browsers }
+import ./steps { add_language, at, enter, mark_in, remove_language, rows, saved_file, select, text_in }
 import ./storage_steps { earlier_table, store_table, stored_table }
 
 with test_tabs
@@ -44,7 +44,7 @@ test "languages match in any order, and only the ticked additions come" {
   expect mine.texts(css("th code"))[8..] == ["de", "de-AT", "it"]
   expect added.map(cell => text_in(mine, cell)) == ["Parkplatz", "Parcheggio", "Abstellplatz"]
   expect added.map(cell => mark_in(mine, cell)) == ["", "", "Regional"]
-  keys = mine.texts(css(".phrase-key"))
+  keys = rows(mine)
   expect keys.last() == "map.zoom" and not keys.has("plan.weekend")
   select(mine, at("map.zoom", en))
   expect mine.texts(css("aside .note")) == ["A button on the map."]
@@ -69,7 +69,7 @@ test "one control ticks every addition, and a language ticks the one above it" {
 test "what's left out is named with its reason, and the rest is merged" {
   set_time_limit(120s)
   (mine, theirs) = two_browsers()
-  for label in ["Options for Catalan", "Remove…", "Remove"] { theirs.click(label) }
+  remove_language(theirs, "Catalan")
   add_language(theirs, "Catalan")
   open_settings(theirs, "home.greeting")
   for label in [counted, "Save", "Add a phrase", counted] { theirs.click(label) }

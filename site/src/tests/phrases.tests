@@ -1,7 +1,7 @@
 import json
-import test_tabs { css, open_tab, role }
+import test_tabs { css, open_tab }
 import ../rules/sample { en, fr, pl }
-import ./steps { at, import_into, mark_in, text_in }
+import ./steps { at, exported, import_into, mark_in, rows, text_in }
 import ./storage_steps { store_table, stored_text }
 
 with test_tabs
@@ -38,12 +38,11 @@ test "a renamed phrase keeps its marks, and a deleted one can be brought back" {
   tab.click("Phrase settings")
   tab.type("Key", "map.save")
   tab.click("Save")
-  expect tab.texts(css(".phrase-key"))[1] == "map.save"
-    and mark_in(tab, at("map.save", fr)) == "Stale"
+  expect rows(tab)[1] == "map.save" and mark_in(tab, at("map.save", fr)) == "Stale"
   expect tab.is_visible("A banner above a map that isn’t on the phone yet.")
   tab.click("Phrase settings")
   tab.click("Delete phrase")
-  expect not tab.texts(css(".phrase-key")).has("map.save")
+  expect not rows(tab).has("map.save")
   tab.click("Undo")
   expect mark_in(tab, at("map.save", fr)) == "Stale"
 }
@@ -62,10 +61,7 @@ test "adding a note doesn't rename a key that ends in a space" {
   tab.click(css(".phrase-key", text: "Name:"))
   tab.type("Note for translators", "A label")
   tab.click("Save")
-  tab.click("Export")
-  tab.click(role(:tab, "en"))
-  tab.click("Download en.json")
-  expect json.decode<Map<Text, Text>>(tab.downloads()[0].body).has("Name: ")
+  expect exported(tab, "en").has("Name: ")
 }
 
 test "saving the settings changes just the one that was touched, whatever the others now are" {

@@ -1,14 +1,12 @@
 import json
-import test_tabs { BrowserTab, css, open_tab }
+import test_tabs { css, open_tab }
 import ../rules/fixtures { place }
 import ../rules/plurals { Form }
 import ../rules/sample { ar, ca, en, es, fr, pl }
 import ./merge_steps { preview }
-import ./steps { at, enter, exported, mark_in, select }
+import ./steps { at, enter, exported, mark_in, select, warnings }
 
 with test_tabs
-
-fn warnings(tab: BrowserTab) -> List<Text> { tab.texts(css("aside .alert")) }
 
 test "the count can only be left out of a form that's for exactly one number" {
   set_time_limit(120s)

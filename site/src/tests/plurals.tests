@@ -1,16 +1,15 @@
 import test_tabs { BrowserTab, css, open_tab }
 import ../rules/languages { LanguageId, source_id }
 import ../rules/sample { ca, en, es, fr, fr_ca }
-import ./steps { add_language, at, drop, enter, exported, import_into, mark_in, select }
+import ./steps {
+  add_language, at, enter, exported, forms_in, has_to_do, import_into, mark_in, open_saved_table,
+  rows, select, start_empty_table,
+}
 import ./storage_steps { earlier_table, store_text }
 
 with test_tabs
 
 fn many(language: LanguageId) -> Text { at("trail.nearby", language, form: :many) }
-
-fn forms_in(tab: BrowserTab, language: LanguageId) -> Text {
-  tab.texts(css("[id^='cell-{language}-'] .form")).join(" ")
-}
 
 fn try_count(tab: BrowserTab, count: Int) -> Text {
   tab.type("Try a count", "{count}")
@@ -26,13 +25,13 @@ test "a French file's `many` is imported, and exported again" {
 test "`many` is inherited and exported like any cell, and never borrows from `other`" {
   tab = open_tab("/")
   for language in [fr, fr_ca, es, ca] { expect forms_in(tab, language) == "one many other" }
-  expect tab.has_text("Next cell to do", "Next of 9 to do")
+  expect has_to_do(tab, 9)
   expect mark_in(tab, many(fr_ca)) == "Inherited"
   expect exported(tab, "fr-CA").get("trail.nearby_many") == `{count} de sentiers proches`
 
   select(tab, many(fr))
   tab.press("delete")
-  expect tab.has_text("Next cell to do", "Next of 10 to do")
+  expect has_to_do(tab, 10)
   for code in ["fr", "fr-CA"] { expect not exported(tab, code).has("trail.nearby_many") }
 }
 
@@ -75,12 +74,9 @@ test "`many` follows English `other`, and Catalan's follows Spanish `many`" {
 
 test "a Spanish source's file without `many` still makes one counted phrase" {
   tab = open_tab("/")
-  tab.click("Table")
-  tab.click("Start an empty table…")
-  tab.type("Name", "Spanish")
-  tab.press_in("Code", "enter")
+  start_empty_table(tab, "Spanish")
   import_into(tab, "Spanish", `{"days_one": "un día", "days_other": "{count} días"}`)
-  expect tab.texts(css(".phrase-key")) == ["days"]
+  expect rows(tab) == ["days"]
   expect mark_in(tab, at("days", source_id, form: :many)) == "Missing"
 }
 
@@ -89,13 +85,11 @@ test "a table that was saved earlier opens with the forms that it had" {
   if each(true, false) {
     store_text(tab, earlier_table.utf8_lossy())
   } else {
-    tab.click("Table")
-    tab.click("Open a saved table…")
-    drop(tab, "phrasebook.json", earlier_table)
+    open_saved_table(tab, earlier_table)
   }
 
   for language in [fr, fr_ca, es, ca] { expect forms_in(tab, language) == "one other" }
-  expect tab.has_text("Next cell to do", "Next of 9 to do")
+  expect has_to_do(tab, 9)
   select(tab, at("trail.nearby", en))
   expect try_count(tab, 0)
     == "en other, fr one, fr-CA one, es other, ca other, pl many, ar zero, en-GB other"
@@ -106,10 +100,7 @@ test "a table that was saved earlier opens with the forms that it had" {
 test "Polish `many` follows French `other`, and Spanish `many` follows French `many`" {
   set_time_limit(120s)
   tab = open_tab("/")
-  tab.click("Table")
-  tab.click("Start an empty table…")
-  tab.type("Name", "French")
-  tab.press_in("Code", "enter")
+  start_empty_table(tab, "French")
   import_into(tab, "French", `{"days_one": "un jour", "days_other": "{count} jours"}`)
   for name in ["Polish", "Spanish"] { add_language(tab, name) }
   (polish, spanish) = (at("days", 1, form: :many), at("days", 2, form: :many))

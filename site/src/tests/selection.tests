@@ -2,7 +2,7 @@
 import test_tabs { BrowserTab, css, open_tab }
 import ../rules/fixtures { place }
 import ../rules/sample { es, fr, fr_ca }
-import ./steps { at, enter, import_into, is_selected, select, start_typing, text_in }
+import ./steps { at, enter, import_into, is_selected, rows, select, start_typing, text_in }
 import ./storage_steps { store_table, stored_table }
 
 with test_tabs
@@ -56,9 +56,9 @@ test "after any change to the selected row, typing goes into its cell and no oth
   expected.write(place("share.email", fr_ca), if change == :mid_edit { "Eok" } else { "ok" })
   expect stored_table(tab) == expected
   expect tab.value("Search") == "Érable  EN" and tab.is_checked("Only to do")
-  expect tab.texts(css(".phrase-key")) == ["share.email", "trail.nearby"]
+  expect rows(tab) == ["share.email", "trail.nearby"]
   tab.press("down")
-  expect tab.texts(css(".phrase-key")) == ["trail.nearby"]
+  expect rows(tab) == ["trail.nearby"]
 }
 
 test "a row that no longer matches goes at any change to the search, and doesn't come back" {
@@ -70,7 +70,7 @@ test "a row that no longer matches goes at any change to the search, and doesn't
   expect is_selected(tab, at("plan.weekend", fr_ca))
   for search in [each("rut", "rutas"), "ruta"] {
     tab.type("Search", search)
-    expect tab.texts(css(".phrase-key")) == ["trail.nearby"]
+    expect rows(tab) == ["trail.nearby"]
   }
 
   tab.type("Search", "")
@@ -113,11 +113,11 @@ test "Only to do keeps the selected row through a search, until a search hides i
   select(tab, at("trail.parking", fr))
   tab.click("Only to do")
   tab.type("Search", "trail.")
-  expect tab.texts(css(".phrase-key")) == ["trail.parking", "trail.nearby"]
+  expect rows(tab) == ["trail.parking", "trail.nearby"]
   expect is_selected(tab, at("trail.parking", fr))
   for search in ["trail.n", "trail."] {
     tab.type("Search", search)
-    expect tab.texts(css(".phrase-key")) == ["trail.nearby"]
+    expect rows(tab) == ["trail.nearby"]
     expect is_selected(tab, at("trail.nearby", fr))
   }
 }
@@ -138,6 +138,6 @@ test "a search that hides an open edit saves it, and keeps the selection there i
   start_typing(tab, cell, "Salir de la ruta")
   tab.focus("Search")
   tab.paste("Search", "ruta")
-  expect tab.texts(css(".phrase-key")) == ["trail.nearby", "plan.weekend", "account.sign_out"]
+  expect rows(tab) == ["trail.nearby", "plan.weekend", "account.sign_out"]
   expect text_in(tab, cell) == "Salir de la ruta" and is_selected(tab, cell)
 }

@@ -1,6 +1,6 @@
 import test_tabs { BrowserTab, css, open_tab }
 import ../rules/sample { ar, ca, en, en_gb, es, fr, fr_ca, pl }
-import ./steps { at, enter, exported, has_to_do, mark_in, select, start_typing, text_in }
+import ./steps { at, enter, exported, has_to_do, mark_in, rows, select, start_typing, text_in }
 import ./storage_steps { stored_text }
 
 with test_tabs
@@ -140,9 +140,9 @@ test "the selection stays on a cell that was found by searching for its typo" {
   tab.type("Search", "week-end")
   fix(tab, at("plan.weekend", fr), "Prévoir une randonnée ce weekend")
   expect tab.is_focused(css("{at("plan.weekend", fr)}.selected"))
-  expect tab.value("Search") == "week-end" and tab.texts(css(".phrase-key")) == ["plan.weekend"]
+  expect tab.value("Search") == "week-end" and rows(tab) == ["plan.weekend"]
   tab.type("Search", "zzz")
-  expect tab.texts(css(".phrase-key")) == []
+  expect rows(tab) == []
 }
 
 test "the keys save nothing from another text field, but do from a button" {

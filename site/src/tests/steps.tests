@@ -16,6 +16,17 @@ pub fn text_in(tab: BrowserTab, cell: Str) -> Text { tab.texts(css("{cell} .word
 
 pub fn mark_in(tab: BrowserTab, cell: Str) -> Text { tab.texts(css("{cell} .mark")).join("") }
 
+// The keys of the phrases that the grid shows.
+pub fn rows(tab: BrowserTab) -> List<Text> { tab.texts(css(".phrase-key")) }
+
+// The plural forms that a column shows, such as "one other".
+pub fn forms_in(tab: BrowserTab, language: LanguageId) -> Text {
+  tab.texts(css("[id^='cell-{language}-'] .form")).join(" ")
+}
+
+// The side pane's warnings.
+pub fn warnings(tab: BrowserTab) -> List<Text> { tab.texts(css("aside .alert")) }
+
 pub fn has_to_do(tab: BrowserTab, count: Int) -> Bool {
   tab.has_text("Next cell to do", "Next of {count} to do")
 }
@@ -64,13 +75,47 @@ pub fn add_language(tab: BrowserTab, name: Str) {
   tab.press_in("Code", "enter")
 }
 
+pub fn remove_language(tab: BrowserTab, name: Str) {
+  tab.click("Options for {name}")
+  tab.click("Remove…")
+  tab.click("Remove")
+}
+
+pub fn load_sample(tab: BrowserTab) {
+  for button in ["Table", "Load the sample…", "Load"] { tab.click(button) }
+}
+
+// The source is one of the suggested languages.
+pub fn start_empty_table(tab: BrowserTab, source: Str) {
+  tab.click("Table")
+  tab.click("Start an empty table…")
+  tab.type("Name", source)
+  tab.press("enter")
+}
+
+pub fn open_saved_table(tab: BrowserTab, file: [u8]) {
+  tab.click("Table")
+  tab.click("Open a saved table…")
+  drop(tab, "phrasebook.json", file)
+}
+
+fn last_download(tab: BrowserTab) -> List<u8> {
+  files = tab.downloads()
+  files[files.size - 1].body
+}
+
+pub fn saved_file(tab: BrowserTab) -> List<u8> {
+  tab.click("Table")
+  tab.click("Save to a file")
+  last_download(tab)
+}
+
 pub fn exported(tab: BrowserTab, code: Str) -> Map<Text, Text> {
   tab.click("Export")
   tab.click(role(:tab, code))
   tab.click("Download {code}.json")
   tab.click("Close")
-  files = tab.downloads()
-  json.decode<Map<Text, Text>>(files[files.size - 1].body)
+  json.decode<Map<Text, Text>>(last_download(tab))
 }
 
 // In the sample's languages, with nothing left to do.

@@ -2,7 +2,7 @@
 import random
 import test_tabs { BrowserTab, css, open_tab, wait }
 import ../rules/sample { fr }
-import ./steps { at, enter, start_typing, text_in }
+import ./steps { at, enter, load_sample, start_typing, text_in }
 import ./storage_steps { store_text, stored_text }
 
 with test_tabs
@@ -67,7 +67,7 @@ test "after any step, just the texts that haven't been discarded are offered" {
       :type_in | :fail_to_save | :unheard_damage => enter(tab, at("trail.parking", fr), "Aire {i}")
       :undo => tab.press("ctrl+z")
       :reload => tab.reload()
-      :load_sample => for button in ["Table", "Load the sample…", "Load"] { tab.click(button) }
+      :load_sample => load_sample(tab)
       :discard => if offered(tab).first() is some(first) {
         shown = text_in(tab, at("trail.parking", fr))
         tab.click(css(".unreadable:first-of-type button", text: "Discard it…"))

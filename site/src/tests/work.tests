@@ -6,7 +6,7 @@ with test_tabs
 
 test "Space visits each cell that needs work, and no other, and then goes round again" {
   tab = open_tab("/")
-  expect tab.has_text("Next cell to do", "Next of 9 to do")
+  expect has_to_do(tab, 9)
   for cell in [
     at("map.download", es),
     at("map.download", ar),
