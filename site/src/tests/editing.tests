@@ -1,6 +1,9 @@
 import test_tabs { css, open_tab }
 import ../rules/sample { ca, en, es, fr, fr_ca, pl }
-import ./steps { at, enter, exported, has_to_do, import_into, is_selected, mark_in, press_keys_for, select, start_typing, text_in }
+import ./steps {
+  at, enter, exported, has_to_do, import_into, is_selected, mark_in, press_keys_for, select,
+  start_typing, text_in,
+}
 
 with test_tabs
 
@@ -92,39 +95,6 @@ test "the arrows move through plural cells, and a paste begins an edit" {
   expect text_in(tab, cell) == "szlaki"
 }
 
-test "two tabs that edit one row at the same time keep both edits" {
-  (first, second) = (open_tab("/"), open_tab("/"))
-  start_typing(first, at("trail.parking", fr), "Aire")
-  start_typing(second, at("trail.parking", es), "Zona")
-  second.press("enter")
-  first.press("enter")
-  for tab in [first, second] {
-    expect [fr, es].map(id => text_in(tab, at("trail.parking", id))) == ["Aire", "Zona"]
-  }
-}
-
-test "if two tabs edit one cell, the later save wins, but an editor that was only open doesn't" {
-  (first, second) = (open_tab("/"), open_tab("/"))
-  cell = at("trail.parking", fr)
-  start_typing(first, cell, "Aire")
-  enter(second, cell, "Garage")
-  first.press("enter")
-  expect [first, second].map(tab => text_in(tab, cell)) == ["Aire", "Aire"]
-
-  first.press("enter")
-  enter(second, cell, "Parc")
-  first.press(each("enter", "tab"))
-  expect [first, second].map(tab => text_in(tab, cell)) == ["Parc", "Parc"]
-}
-
-test "regional wording is kept even if it was typed the same as its parent's" {
-  tab = open_tab("/")
-  canadian = at("trail.favorite", fr_ca)
-  enter(tab, canadian, "Ajouter aux favoris")
-  enter(tab, at("trail.favorite", fr), each("Favori", ""))
-  expect text_in(tab, canadian) == "Ajouter aux favoris" and mark_in(tab, canadian) == "Stale"
-}
-
 test "Ctrl+Enter on a stale inherited cell doesn't make its wording regional" {
   tab = open_tab("/")
   canadian = at("map.download", fr_ca)
@@ -150,32 +120,12 @@ test "a selected cell can be copied" {
   expect tab.copied() == "Ajouter aux favoris"
 }
 
-test "an edit that can't be saved is reported" {
+test "regional wording is kept even if it was typed the same as its parent's" {
   tab = open_tab("/")
-  tab.set_storage_full(true)
-  enter(tab, at("trail.parking", fr), "Aire")
-  expect tab.is_visible("Your changes couldn't be saved on this device.")
-}
-
-test "the browser asks before leaving just while there's work that couldn't be saved" {
-  set_time_limit(120s)
-  tab = open_tab("/")
-  tab.set_storage_full(true)
-  if each(true, false) {
-    enter(tab, at("trail.parking", fr), "Aire")
-  } else {
-    import_into(tab, "French", `{"trail.parking": "Aire"}`)
-  }
-
-  is_saved_later = each(false, true)
-  if is_saved_later {
-    tab.set_storage_full(false)
-    enter(tab, at("trail.parking", es), "Zona")
-  }
-
-  tab.reload()
-  expect tab.browser_messages().has("Leave site?") == not is_saved_later
-  expect (text_in(tab, at("trail.parking", fr)) == "Aire") == is_saved_later
+  canadian = at("trail.favorite", fr_ca)
+  enter(tab, canadian, "Ajouter aux favoris")
+  enter(tab, at("trail.favorite", fr), each("Favori", ""))
+  expect text_in(tab, canadian) == "Ajouter aux favoris" and mark_in(tab, canadian) == "Stale"
 }
 
 test "a parent's very words are still inherited after Tab or a click elsewhere" {

@@ -6,7 +6,9 @@ import ../rules/catalog { Catalog }
 import ../rules/fixtures { place }
 import ../rules/sample { es, fr, fr_ca }
 import ./merge_steps { choice, listed, preview }
-import ./steps { at, enter, has_to_do, import_into, load_sample, mark_in, saved_file, start_typing, text_in }
+import ./steps {
+  at, enter, has_to_do, import_into, load_sample, mark_in, saved_file, start_typing, text_in,
+}
 import ./storage_steps { store_table, stored_text }
 
 with test_tabs
@@ -21,6 +23,34 @@ fn import_too_much(tab: BrowserTab) {
   texts = Map.of(List.filled_by(5400, i => i), i => ("big.{i}", "x".repeat(1000)))
   import_into(tab, "English", json.encode(texts))
   expect tab.is_visible("Your changes couldn't be saved on this device.")
+}
+
+test "an edit that can't be saved is reported" {
+  tab = open_tab("/")
+  tab.set_storage_full(true)
+  enter(tab, at("trail.parking", fr), "Aire")
+  expect tab.is_visible("Your changes couldn't be saved on this device.")
+}
+
+test "the browser asks before leaving just while there's work that couldn't be saved" {
+  set_time_limit(120s)
+  tab = open_tab("/")
+  tab.set_storage_full(true)
+  if each(true, false) {
+    enter(tab, at("trail.parking", fr), "Aire")
+  } else {
+    import_into(tab, "French", `{"trail.parking": "Aire"}`)
+  }
+
+  is_saved_later = each(false, true)
+  if is_saved_later {
+    tab.set_storage_full(false)
+    enter(tab, at("trail.parking", es), "Zona")
+  }
+
+  tab.reload()
+  expect tab.browser_messages().has("Leave site?") == not is_saved_later
+  expect (text_in(tab, at("trail.parking", fr)) == "Aire") == is_saved_later
 }
 
 test "once another tab has saved, one with an import that didn't fit stores nothing until a reload" {
@@ -59,6 +89,30 @@ test "if no other tab has saved, Undo takes that import back, and the next edit 
   enter(full, at("trail.parking", es), "Zona")
   full.reload()
   expect text_in(full, at("trail.parking", es)) == "Zona"
+}
+
+test "saving to a file, reloading and merging, as the warning says, keeps both tabs' edits" {
+  set_time_limit(120s)
+  (full, other) = (open_tab("/"), open_tab("/"))
+  (parking, sign_out) = (at("trail.parking", fr), at("account.sign_out", fr))
+  full.set_storage_full(true)
+  enter(full, parking, "Aire")
+  full.set_storage_full(false)
+  enter(other, sign_out, "Déconnexion")
+  expect is_warned(full)
+
+  file = saved_file(full)
+  full.reload()
+  preview(full, file)
+  expect listed(full) == ["trail.parking French: Mine", "account.sign_out French: Mine"]
+  full.click(css("{choice(1, "theirs")} input"))
+  full.click("Merge")
+
+  other.reload()
+  expect text_in(other, parking) == "Aire" and text_in(other, sign_out) == "Déconnexion"
+  canadian = at("trail.parking", fr_ca)
+  expect text_in(other, canadian) == "Stationnement" and mark_in(other, canadian) == "Stale"
+  expect has_to_do(other, 9)
 }
 
 type Write = undo | redo | edit_cell | leave_mid_edit | import_file | replace | delete_phrase
@@ -177,28 +231,4 @@ test "two tabs that save, fail to save, undo and reload in any order match a pla
   }
 
   expect text_in(open_tab("/"), cell) == stored
-}
-
-test "saving to a file, reloading and merging, as the warning says, keeps both tabs' edits" {
-  set_time_limit(120s)
-  (full, other) = (open_tab("/"), open_tab("/"))
-  (parking, sign_out) = (at("trail.parking", fr), at("account.sign_out", fr))
-  full.set_storage_full(true)
-  enter(full, parking, "Aire")
-  full.set_storage_full(false)
-  enter(other, sign_out, "Déconnexion")
-  expect is_warned(full)
-
-  file = saved_file(full)
-  full.reload()
-  preview(full, file)
-  expect listed(full) == ["trail.parking French: Mine", "account.sign_out French: Mine"]
-  full.click(css("{choice(1, "theirs")} input"))
-  full.click("Merge")
-
-  other.reload()
-  expect text_in(other, parking) == "Aire" and text_in(other, sign_out) == "Déconnexion"
-  canadian = at("trail.parking", fr_ca)
-  expect text_in(other, canadian) == "Stationnement" and mark_in(other, canadian) == "Stale"
-  expect has_to_do(other, 9)
 }

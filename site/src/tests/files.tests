@@ -5,7 +5,7 @@ import ./steps {
   at, drop, enter, exported, import_into, mark_in, open_saved_table, rows, saved_file,
   start_empty_table, text_in,
 }
-import ./storage_steps { store_text, stored_text }
+import ./storage_steps { stored_text }
 
 with test_tabs
 
@@ -88,12 +88,6 @@ test "a new table's source has its own plural forms" {
   import_into(tab, "Hebrew", `{"days_one": "יום", "days_two": "יומיים", "days_other": "ימים"}`)
   expect tab.texts(css(".cell .form")) == ["one", "two", "other"]
   expect text_in(tab, at("days", source_id, form: :two)) == "יומיים"
-}
-
-test "a saved table that can't be read is reported" {
-  tab = open_tab("/")
-  store_text(tab, "damaged")
-  expect tab.has_text(css(".alert"), "can’t be read")
 }
 
 test "with a Japanese source, `_other` makes a counted phrase unless its key would clash" {

@@ -1,7 +1,7 @@
 import test_tabs { css, open_tab }
 import ../rules/fixtures { place }
-import ../rules/sample { ar, ca, en, es, fr, fr_ca, pl }
-import ./steps { at, enter, is_selected, mark_in, select, start_typing, text_in, warnings }
+import ../rules/sample { ca, en, es, fr, fr_ca, pl }
+import ./steps { at, enter, is_selected, mark_in, select, start_typing, text_in }
 import ./storage_steps { store_table }
 
 with test_tabs
@@ -45,15 +45,6 @@ test "regional wording can be given up for the parent's" {
   tab.click("Inherit again")
   expect text_in(tab, at("share.email", fr_ca)) == "Partager par e-mail"
   expect tab.is_visible("Inherited from French. It follows that until you type over it.")
-}
-
-test "a translated placeholder is pointed out as it's typed, but a spelled-out count isn't" {
-  tab = open_tab("/")
-  start_typing(tab, at("home.greeting", fr), `Salut, {nom}`)
-  expect warnings(tab) == [`This leaves out {name}.`, `The source has no {nom}.`]
-  select(tab, at("trail.nearby", ar, form: :two))
-  expect tab.count(css("aside .alert")) == 0
-  expect tab.texts(css(".counts")) == ["The form two is for 2"]
 }
 
 test "trying a count picks each language's own form" {
@@ -119,15 +110,4 @@ test "a button in the pane or the grid saves an open edit, and then does its own
   expect tab.is_visible(outcome)
   tab.press("escape")
   expect text_in(tab, cell) == "Something else entirely"
-}
-
-test "a button acts on the cell that was being edited, even if that takes it out of the search" {
-  tab = open_tab("/")
-  enter(tab, at("trail.parking", fr_ca), "Stationnement, courriel")
-  tab.type("Search", "courriel")
-  start_typing(tab, at("share.email", fr_ca), "Parta")
-  tab.click("Inherit again")
-  tab.type("Search", "")
-  expect text_in(tab, at("trail.parking", fr_ca)) == "Stationnement, courriel"
-  expect mark_in(tab, at("share.email", fr_ca)) == "Inherited"
 }

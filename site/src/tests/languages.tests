@@ -2,7 +2,7 @@ import test_tabs { css, open_tab, role }
 import ../rules/languages { Origin }
 import ../rules/plurals { PluralRule }
 import ../rules/sample { en, es, pl }
-import ./steps { at, enter, forms_in, mark_in, remove_language, start_typing, text_in }
+import ./steps { at, enter, forms_in, mark_in, text_in }
 import ./storage_steps { stored_table }
 
 with test_tabs
@@ -53,16 +53,6 @@ test "a language that another depends on can't be removed" {
   tab = open_tab("/")
   tab.click("Options for Spanish")
   expect tab.is_disabled("Remove (others depend on it)")
-}
-
-test "removing a language that another tab is typing in doesn't put that text elsewhere" {
-  (typist, other) = (open_tab("/"), open_tab("/"))
-  start_typing(typist, at("trail.parking", pl), "Postój")
-  remove_language(other, "Polish")
-  expect not typist.texts(css("th code")).has("pl") and typist.count(css("#editor")) == 0
-  typist.click("Next cell to do")
-  expect text_in(typist, at("trail.parking", en)) == "Parking lot"
-  expect typist.is_visible("Another tab removed that cell, so this wasn’t saved: Postój")
 }
 
 test "typing a language's name doesn't replace the code that was typed for it" {

@@ -6,7 +6,9 @@ import ../rules/fixtures { place }
 import ../rules/languages { Languages }
 import ../rules/sample { en, fr, pl }
 import ./merge_steps { listed, preview, two_browsers }
-import ./steps { add_language, at, enter, mark_in, remove_language, rows, saved_file, select, text_in }
+import ./steps {
+  add_language, at, enter, mark_in, remove_language, rows, saved_file, select, text_in,
+}
 import ./storage_steps { earlier_table, store_table, stored_table }
 
 with test_tabs

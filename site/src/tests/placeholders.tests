@@ -4,9 +4,18 @@ import ../rules/fixtures { place }
 import ../rules/plurals { Form }
 import ../rules/sample { ar, ca, en, es, fr, pl }
 import ./merge_steps { preview }
-import ./steps { at, enter, exported, mark_in, select, warnings }
+import ./steps { at, enter, exported, mark_in, select, start_typing, warnings }
 
 with test_tabs
+
+test "a translated placeholder is pointed out as it's typed, but a spelled-out count isn't" {
+  tab = open_tab("/")
+  start_typing(tab, at("home.greeting", fr), `Salut, {nom}`)
+  expect warnings(tab) == [`This leaves out {name}.`, `The source has no {nom}.`]
+  select(tab, at("trail.nearby", ar, form: :two))
+  expect tab.count(css("aside .alert")) == 0
+  expect tab.texts(css(".counts")) == ["The form two is for 2"]
+}
 
 test "the count can only be left out of a form that's for exactly one number" {
   set_time_limit(120s)

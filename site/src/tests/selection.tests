@@ -1,11 +1,72 @@
 // What's typed goes into the cell that was chosen, whatever the filters make of its row.
 import test_tabs { BrowserTab, css, open_tab }
 import ../rules/fixtures { place }
-import ../rules/sample { es, fr, fr_ca }
-import ./steps { at, enter, import_into, is_selected, rows, select, start_typing, text_in }
+import ../rules/sample { ca, en, es, fr, fr_ca }
+import ./steps {
+  at, enter, has_to_do, import_into, is_selected, mark_in, press_keys_for, rows, select,
+  start_typing, text_in,
+}
 import ./storage_steps { store_table, stored_table }
 
 with test_tabs
+
+test "when an edit takes its row out of the search, the cursor stays on its cell" {
+  tab = open_tab("/")
+  tab.type("Search", "cette")
+  enter(tab, at("map.download", fr), "Téléchargez la carte")
+  expect tab.is_focused(css(at("map.download", fr)))
+}
+
+test "a cell that's cleared in a search takes the text that's typed next" {
+  set_time_limit(120s)
+  tab = open_tab("/")
+  (weekend, nearby) = (at("plan.weekend", es), at("trail.nearby", es))
+  tab.type("Search", "ruta")
+  select(tab, weekend)
+  tab.press("backspace")
+  press_keys_for(tab, "Sal este fin de semana")
+  tab.press("enter")
+  expect text_in(tab, nearby) == `{count} rutas cercanas`
+  expect text_in(tab, weekend) == "Sal este fin de semana" and is_selected(tab, weekend)
+  select(tab, nearby)
+  expect rows(tab) == ["trail.nearby"]
+  tab.type("Search", "")
+  expect has_to_do(tab, 9)
+}
+
+test "holding Backspace in a search doesn't go on to clear the other rows" {
+  tab = open_tab("/")
+  tab.type("Search", "this")
+  select(tab, at("map.download", en))
+  tab.key_down("backspace")
+  tab.key_repeat("backspace")
+  tab.key_up("backspace")
+  tab.type("Search", "")
+  expect text_in(tab, at("map.download", en)) == ""
+  expect text_in(tab, at("plan.weekend", en)) == "Plan a hike this weekend"
+}
+
+test "the selection stays on a cell that was found by searching for its typo" {
+  tab = open_tab("/")
+  tab.type("Search", "week-end")
+  start_typing(tab, at("plan.weekend", fr), "Prévoir une randonnée ce weekend")
+  tab.press("ctrl+shift+enter")
+  expect tab.is_focused(css("{at("plan.weekend", fr)}.selected"))
+  expect tab.value("Search") == "week-end" and rows(tab) == ["plan.weekend"]
+  tab.type("Search", "zzz")
+  expect rows(tab) == []
+}
+
+test "a button acts on the cell that was being edited, even if that takes it out of the search" {
+  tab = open_tab("/")
+  enter(tab, at("trail.parking", fr_ca), "Stationnement, courriel")
+  tab.type("Search", "courriel")
+  start_typing(tab, at("share.email", fr_ca), "Parta")
+  tab.click("Inherit again")
+  tab.type("Search", "")
+  expect text_in(tab, at("trail.parking", fr_ca)) == "Stationnement, courriel"
+  expect mark_in(tab, at("share.email", fr_ca)) == "Inherited"
+}
 
 // Each is a way to change the selected cell's text or mark.
 type Change = clear | inherit | reword | fix | approve | undo | imported | other_tab | mid_edit
@@ -98,6 +159,27 @@ test "the selection that a search chose stays when another tab makes an earlier 
   expect is_selected(tab, at("trail.nearby", fr))
 }
 
+test "a search that hides an open edit saves it, and keeps the selection there if it then matches" {
+  tab = open_tab("/")
+  cell = at("account.sign_out", es)
+  start_typing(tab, cell, "Salir de la ruta")
+  tab.focus("Search")
+  tab.paste("Search", "ruta")
+  expect rows(tab) == ["trail.nearby", "plan.weekend", "account.sign_out"]
+  expect text_in(tab, cell) == "Salir de la ruta" and is_selected(tab, cell)
+}
+
+test "a row whose work is done stays until the cursor leaves it" {
+  tab = open_tab("/")
+  tab.click("Only to do")
+  enter(tab, at("share.email", fr_ca), "Partager par courriel")
+  expect rows(tab)
+    == ["map.download", "share.email", "trail.nearby", "plan.weekend", "account.sign_out"]
+  tab.press("space")
+  expect rows(tab) == ["map.download", "trail.nearby", "plan.weekend", "account.sign_out"]
+  expect tab.is_focused(css(at("trail.nearby", ca)))
+}
+
 test "a double click edits the cell that it began on, though the row above goes at its first press" {
   tab = open_tab("/")
   tab.click("Only to do")
@@ -130,14 +212,4 @@ test "Only to do still has the selected row after a search that found nothing" {
   expect tab.count(css(".cell.selected")) == 0
   tab.type("Search", "")
   expect is_selected(tab, at("trail.parking", fr))
-}
-
-test "a search that hides an open edit saves it, and keeps the selection there if it then matches" {
-  tab = open_tab("/")
-  cell = at("account.sign_out", es)
-  start_typing(tab, cell, "Salir de la ruta")
-  tab.focus("Search")
-  tab.paste("Search", "ruta")
-  expect rows(tab) == ["trail.nearby", "plan.weekend", "account.sign_out"]
-  expect text_in(tab, cell) == "Salir de la ruta" and is_selected(tab, cell)
 }

@@ -1,6 +1,6 @@
 import test_tabs { BrowserTab, css, open_tab }
 import ../rules/sample { ar, ca, en, en_gb, es, fr, fr_ca, pl }
-import ./steps { at, enter, exported, has_to_do, mark_in, rows, select, start_typing, text_in }
+import ./steps { at, enter, exported, has_to_do, mark_in, select, start_typing, text_in }
 import ./storage_steps { stored_text }
 
 with test_tabs
@@ -133,16 +133,6 @@ test "with no text of its own, or an empty or unchanged editor, there's nothing 
     expect stored_text(tab) is none and notices(tab) == []
     tab.press("escape")
   }
-}
-
-test "the selection stays on a cell that was found by searching for its typo" {
-  tab = open_tab("/")
-  tab.type("Search", "week-end")
-  fix(tab, at("plan.weekend", fr), "Prévoir une randonnée ce weekend")
-  expect tab.is_focused(css("{at("plan.weekend", fr)}.selected"))
-  expect tab.value("Search") == "week-end" and rows(tab) == ["plan.weekend"]
-  tab.type("Search", "zzz")
-  expect rows(tab) == []
 }
 
 test "the keys save nothing from another text field, but do from a button" {

@@ -1,14 +1,39 @@
 // Another tab changes the table between what someone sees and what they save.
 import json
-import test_tabs { open_tab }
+import test_tabs { css, open_tab }
 import ../rules/catalog { Catalog }
 import ../rules/fixtures { place }
 import ../rules/languages { Language, Languages }
-import ../rules/sample { en, fr, pl }
-import ./steps { at, drop, enter, mark_in, start_typing, text_in }
+import ../rules/sample { en, es, fr, pl }
+import ./steps { at, drop, enter, mark_in, remove_language, start_typing, text_in }
 import ./storage_steps { store_table, store_text, stored_text }
 
 with test_tabs
+
+test "two tabs that edit one row at the same time keep both edits" {
+  (first, second) = (open_tab("/"), open_tab("/"))
+  start_typing(first, at("trail.parking", fr), "Aire")
+  start_typing(second, at("trail.parking", es), "Zona")
+  second.press("enter")
+  first.press("enter")
+  for tab in [first, second] {
+    expect [fr, es].map(id => text_in(tab, at("trail.parking", id))) == ["Aire", "Zona"]
+  }
+}
+
+test "if two tabs edit one cell, the later save wins, but an editor that was only open doesn't" {
+  (first, second) = (open_tab("/"), open_tab("/"))
+  cell = at("trail.parking", fr)
+  start_typing(first, cell, "Aire")
+  enter(second, cell, "Garage")
+  first.press("enter")
+  expect [first, second].map(tab => text_in(tab, cell)) == ["Aire", "Aire"]
+
+  first.press("enter")
+  enter(second, cell, "Parc")
+  first.press(each("enter", "tab"))
+  expect [first, second].map(tab => text_in(tab, cell)) == ["Parc", "Parc"]
+}
 
 test "a translation that was typed before its source changed is saved as stale" {
   (typist, other) = (open_tab("/"), open_tab("/"))
@@ -53,6 +78,16 @@ test "a French edit isn't saved over the German of a table that another tab has 
   store_table(tab, theirs)
   tab.reload()
   expect text_in(tab, at("trail.parking", de)) == "Parkplatz"
+}
+
+test "removing a language that another tab is typing in doesn't put that text elsewhere" {
+  (typist, other) = (open_tab("/"), open_tab("/"))
+  start_typing(typist, at("trail.parking", pl), "Postój")
+  remove_language(other, "Polish")
+  expect not typist.texts(css("th code")).has("pl") and typist.count(css("#editor")) == 0
+  typist.click("Next cell to do")
+  expect text_in(typist, at("trail.parking", en)) == "Parking lot"
+  expect typist.is_visible("Another tab removed that cell, so this wasn’t saved: Postój")
 }
 
 type Step = typing | importing | removing

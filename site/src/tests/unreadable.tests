@@ -27,6 +27,12 @@ fn offered(tab: BrowserTab) -> List<Text> {
   tab.downloads()[earlier..].map(file => Text(file.body.utf8() else panic("it's text")))
 }
 
+test "a saved table that can't be read is reported" {
+  tab = open_tab("/")
+  store_text(tab, "damaged")
+  expect tab.has_text(css(".alert"), "can’t be read")
+}
+
 test "the warning and its file outlast an edit and a reload, until a discard is confirmed" {
   tab = open_with(damaged)
   expect tab.has_text(css("[role=alert]"), "can’t be read, so this is the sample.")
