@@ -3,9 +3,9 @@ import widgets/dialog
 import widgets/toasts
 import widgets/tooltips
 import ./state/commands
-import ./state/cursor
 import ./state/dialogs
 import ./state/screen
+import ./state/selection
 import ./state/store
 import ./views/bars { CutOffWarning, Masthead, Toolbar }
 import ./views/export_dialog { ExportDialog }
@@ -23,7 +23,7 @@ import ./views/unreadable { UnreadableTables }
 claim before store.discard_unreadable(_) { dialog.confirm returned true }
 
 view Page() {
-  task focus_first_cell { cursor.refocus() }
+  task focus_first_cell { selection.refocus() }
 
   <main class="app" on.keydown={commands.press(event, event.target_is_self)}>
     <Masthead/>

@@ -2,6 +2,7 @@
 import widgets/shortcuts { Command }
 import ./cursor
 import ./listing
+import ./selection
 import ./store
 import ./work
 
@@ -44,14 +45,14 @@ fn save_and_next(event: KeyEvent) {
   work.go_to_next()
 }
 
-// Undoes or redoes a change, and takes the cursor there so that it doesn't go unseen.
+// Undoes or redoes a change, and takes the selection there so that it doesn't go unseen.
 pub fn travel(step: store.Step) {
   cursor.keep()
   before = copy store.table
   store.travel(step)
   places = listing.area.places(store.table)
   match places.first_where(place => store.table.cell(place) != before.cell(place)) {
-    some(changed) => cursor.go_to(changed)
-    none => cursor.refocus()
+    some(changed) => selection.go_to(changed)
+    none => selection.refocus()
   }
 }

@@ -1,39 +1,34 @@
-// The selected cell, and the edit that's under way in it.
+// The edit that's under way in the selected cell.
 import widgets/toasts
 import ../rules/catalog { Place }
-import ../rules/navigation { Direction }
-import ../rules/sample
 import ../rules/sightings { Sighting }
-import ./listing
+import ./selection
 import ./store
 
 // `seen` is the cell as it was when the edit began.
 pub data Draft { seen: Sighting, text: Text, is_typed_in: Bool }
 
-var chosen = sample.first_place
 var draft: Draft? = none
-
-live row = listing.held_row else @chosen.phrase
-pub live place = listing.area.nearest(store.table, Place { ..@chosen, phrase: @row })
-pub live cell = store.table.cell(try @place)
 
 // What a key or a button acts on. During an edit, that's the row as it was when the editor opened.
 live sighting = if @draft is some(draft) {
   some(draft.seen)
 } else {
-  sightings.of(store.table, try @place)
+  sightings.of(store.table, try selection.place)
 }
 
 pub live can_approve = @sighting?.can_be_approved() == true
 
 // Another tab can take the draft's cell away, and the editor mustn't then open in a different one.
 pub live editing = if @draft is some(draft)
-    and draft.seen.place == @place
+    and draft.seen.place == selection.place
     and draft.seen.is_in(store.table) {
   @draft
 } else {
   none
 }
+
+pub live has_lost_cell = @draft is not none and @editing is none
 
 // Another tab may have cleared the cell since the edit began.
 pub live can_fix = @editing is some(draft)
@@ -60,39 +55,9 @@ task keep_on_leaving {
 }
 
 task keep_on_losing_cell {
-  run while @draft is not none and @editing is none
+  run while @has_lost_cell
 
   keep()
-}
-
-// A search that hides the chosen row puts the cursor in another, which then has to stay too.
-task hold_row {
-  run while @place is some(here) and listing.held_row != here.phrase
-
-  listing.hold_row(copy (@place else return).phrase)
-}
-
-pub fn go_to(target: Place) {
-  keep()
-  @chosen = target
-  listing.hold_row(target.phrase)
-  reached = copy (@place else return)
-  Window.reveal_row("grid", reached.phrase)
-  Window.focus(listing.cell_id(reached))
-  Window.scroll_into_view(listing.cell_id(reached))
-}
-
-// Goes to a cell that a filter may be hiding.
-pub fn seek(target: Place) {
-  listing.uncover(target)
-  go_to(target)
-}
-
-pub fn refocus() { go_to(copy (@place else return)) }
-
-pub fn move(direction: Direction) {
-  from = copy (@place else return)
-  go_to(listing.area.beside(store.table, from, direction) else from)
 }
 
 // A press selects a cell, and a second one edits it. By then a double click may be over another
@@ -103,10 +68,10 @@ pub fn point_at(target: Place, event: PointerEvent) {
   event.prevent_default()
   if is_edited {
     resume()
-  } else if @place == target or event.click_count > 1 {
+  } else if selection.place == target or event.click_count > 1 {
     begin()
   } else {
-    go_to(target)
+    selection.go_to(target)
   }
 }
 
@@ -120,7 +85,7 @@ pub fn begin(typed: Str? = none) {
   keep()
   seen = copy (@sighting else return)
   text: Text = typed else seen.text()
-  go_to(seen.place)
+  selection.go_to(seen.place)
   @draft = Draft { seen, text, is_typed_in: typed is not none }
   Window.focus("editor")
   Window.place_caret("editor", text)
@@ -144,7 +109,7 @@ pub fn keep() {
 pub fn confirm() {
   ended = @draft.take() else return
   if ended.is_typed_in { write(ended.seen, ended.text) } else { vouch_for(ended.seen) }
-  refocus()
+  selection.refocus()
 }
 
 // Saves what was typed as a small fix. If that's refused, the edit goes on.
@@ -161,7 +126,7 @@ pub fn fix() {
   }
 
   @draft = none
-  refocus()
+  selection.refocus()
   if spared > 0 {
     toasts.show("{spared.with_noun("cell was", "cells were")} spared a review.", kind: :success)
   }
@@ -169,7 +134,7 @@ pub fn fix() {
 
 pub fn cancel() {
   @draft = none
-  refocus()
+  selection.refocus()
 }
 
 pub fn approve() {
@@ -177,7 +142,7 @@ pub fn approve() {
   seen = copy (@sighting else return)
   keep()
   vouch_for(seen)
-  refocus()
+  selection.refocus()
 }
 
 fn vouch_for(seen: Sighting) {
@@ -188,7 +153,7 @@ pub fn clear() {
   seen = copy (@sighting else return)
   keep()
   write(seen, "")
-  refocus()
+  selection.refocus()
 }
 
 fn write(seen: Sighting, text: Str) {

@@ -2,6 +2,7 @@
 import ../rules/catalog { Place }
 import ../rules/languages { LanguageId }
 import ./cursor
+import ./selection
 
 pub type Dialog =
   | export(LanguageId)
@@ -23,11 +24,11 @@ pub fn open(dialog: Dialog) {
 // The focus goes back to the grid, where the keys are.
 pub fn close() {
   @current = none
-  cursor.refocus()
+  selection.refocus()
 }
 
 // Closes the dialog, and shows what it added or changed.
 pub fn close_at(place: Place) {
   @current = none
-  cursor.seek(place)
+  selection.seek(place)
 }

@@ -3,15 +3,16 @@ import browser
 import widgets/shortcuts
 import ./commands
 import ./cursor
+import ./selection
 
 pub fn press_on_cell(event: KeyEvent) {
   if is_copy(event) { return copy_cell() }
   if is_shortcut(event) or event.key == " " { return commands.press(event, true) }
   match event.key {
-    "ArrowUp" => cursor.move(:up)
-    "ArrowDown" => cursor.move(:down)
-    "ArrowLeft" => cursor.move(:left)
-    "ArrowRight" => cursor.move(:right)
+    "ArrowUp" => selection.move(:up)
+    "ArrowDown" => selection.move(:down)
+    "ArrowLeft" => selection.move(:left)
+    "ArrowRight" => selection.move(:right)
     "Enter" | "F2" => if not event.repeat { cursor.begin() }
     "Delete" | "Backspace" => if not event.repeat { cursor.clear() }
     key if key.char_count() == 1 => cursor.begin(typed: key)
@@ -37,7 +38,7 @@ pub fn press_in_editor(event: KeyEvent) {
       cursor.fix()
     }
     "Escape" => cursor.cancel()
-    "Tab" => cursor.move(if event.shift { :left } else { :right })
+    "Tab" => selection.move(if event.shift { :left } else { :right })
     else => return
   }
 
@@ -47,7 +48,7 @@ pub fn press_in_editor(event: KeyEvent) {
 action copy_cell() {
   skip if running
 
-  _ = await Clipboard.write(copy (cursor.cell else return).text)
+  _ = await Clipboard.write(copy (selection.cell else return).text)
 }
 
 pub fn paste(event: TextEvent) {

@@ -6,6 +6,7 @@ import ../rules/catalog { Place }
 import ../rules/languages { LanguageId, source_id }
 import ../rules/navigation { Area }
 import ../rules/phrases { Phrase }
+import ./anchor
 import ./screen
 import ./store
 
@@ -15,11 +16,6 @@ pub Row is fields.Fields
 
 pub var is_only_work = false
 var query = data_table.Query {}
-var cursor_row = ""
-
-// Whether the cursor has been in its row since the search last changed.
-var is_row_held = false
-pub live held_row: Text? = if @is_row_held { @cursor_row } else { none }
 
 pub live source_width: data_table.Width = if screen.is_narrow { 160 } else { 230 }
 
@@ -33,19 +29,25 @@ live shown_languages = @choices.arrange(@columns)
 live all_rows =
   store.table.phrases.map((key, phrase) => Row { phrase: key, words: words_of(phrase) })
 
-// The table searches all its rows again if one changes, so one that still matches is left alone.
-live unmatched_row = if @held_row is some(key) and not is_found(key) { @held_row } else { none }
+// The selected row stays whatever happens to its texts, or the next key would land in another. But
+// a new search is a request for other rows, so there it has to match like the rest. This is that
+// row only if it doesn't match, since the table searches all its rows again when one changes.
+live unmatched_row = if anchor.row is some(key) and not anchor.is_search_new and not is_found(key) {
+  anchor.row
+} else {
+  none
+}
 
-// The cursor's row stays whatever happens to its texts, or the next key would land in another. The
-// table does its own searching, so that row is given the words that it's looking for.
+// The table does its own searching, so that row is given the words that it's looking for.
 live searched_rows = match @unmatched_row {
   some(key) =>
     @all_rows.map(row => if row.phrase == key { Row { ..row, words: @query.search } } else { row })
   none => @all_rows
 }
 
+// "Only to do" never hides the selected row, even in a new search.
 live rows = if @is_only_work {
-  @searched_rows.filter(row => row.phrase == @cursor_row or has_work(row.phrase))
+  @searched_rows.filter(row => row.phrase == anchor.row or has_work(row.phrase))
 } else {
   @searched_rows
 }
@@ -67,13 +69,8 @@ pub live area = Area {
 
 pub fn set_only_work(is_on: Bool) { @is_only_work = is_on }
 
-pub fn hold_row(key: Str) {
-  @cursor_row = key
-  @is_row_held = true
-}
-
 fn set_query(next: data_table.Query) {
-  if next.search != @query.search { @is_row_held = false }
+  if next.search != @query.search { anchor.note_new_search() }
   @query = next
 }
 

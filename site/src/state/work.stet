@@ -4,6 +4,7 @@ import ../rules/navigation
 import ../rules/progress
 import ./cursor
 import ./listing
+import ./selection
 import ./store
 
 pub live tallies =
@@ -14,9 +15,9 @@ pub live in_view = @places.count(place => navigation.needs_work(store.table, pla
 
 pub fn go_to_next() {
   cursor.keep()
-  start = if cursor.place is some(here) and @places.find(here) is some(at) { at + 1 } else { 0 }
+  start = if selection.place is some(here) and @places.find(here) is some(at) { at + 1 } else { 0 }
   if navigation.next_work(store.table, @places, start) is some(found) {
-    return cursor.go_to(copy @places[found])
+    return selection.go_to(copy @places[found])
   }
 
   hidden = @tallies.values().sum(tally => tally.needing_work)

@@ -4,9 +4,9 @@ import extra/data_table
 import widgets/shortcuts
 import ../rules/languages { source_id }
 import ../state/commands
-import ../state/cursor
 import ../state/dialogs
 import ../state/listing
+import ../state/selection
 import ../state/store
 import ../state/work
 import ./table_menu { TableMenu }
@@ -45,7 +45,7 @@ pub view Masthead() {
     <TableMenu/>
     <button
       aria-label="Export"
-      on.click={dialogs.open(:export(cursor.place?.slot.language else source_id))}
+      on.click={dialogs.open(:export(selection.place?.slot.language else source_id))}
     >
       <Icon name={icons.download}/><span class="wide-only">"Export"</span>
     </button>

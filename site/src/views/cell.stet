@@ -7,11 +7,12 @@ import ../rules/review
 import ../state/cursor
 import ../state/keys
 import ../state/listing
+import ../state/selection
 import ../state/store
 import ./wording { Wording }
 
 pub view CellView(place: Place, phrase: Phrase, cell: Cell) {
-  live is_selected = cursor.place == place
+  live is_selected = selection.place == place
 
   <div
     id={listing.cell_id(place)}

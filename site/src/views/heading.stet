@@ -4,8 +4,8 @@ import widgets/menus
 import widgets/toasts
 import ../rules/languages { LanguageId, source_id }
 import ../rules/progress { Tally }
-import ../state/cursor
 import ../state/dialogs
+import ../state/selection
 import ../state/store
 import ../state/work
 
@@ -65,7 +65,7 @@ action remove(code: Text, name: Text) {
       toasts.show("Another language now depends on {name}.", kind: :error)
     }
 
-    cursor.refocus()
+    selection.refocus()
   }
 }
 

@@ -11,6 +11,7 @@ import ../rules/review { Change }
 import ../state/commands
 import ../state/cursor
 import ../state/dialogs
+import ../state/selection
 import ../state/store
 import ./cell { Mark }
 import ./count_preview { CountPreview }
@@ -18,8 +19,8 @@ import ./wording { Wording }
 
 pub view Inspector() {
   <aside aria-label="Selected cell">
-    if cursor.place is some(place)
-        and cursor.cell is some(cell)
+    if selection.place is some(place)
+        and selection.cell is some(cell)
         and store.table.phrases.get(place.phrase) is some(phrase) {
       <Title place={place} phrase={phrase}/>
       <Status place={place} phrase={phrase} cell={cell}/>
@@ -136,7 +137,7 @@ view Actions(place: Place, phrase: Phrase, cell: Cell, change: Change?) {
     }
     if cell.state != :current and not cell.needs_work() {
       slot = change?.unreviewed else phrase.owner(store.languages, cell.slot)
-      <button class="small" on.click={cursor.seek(Place { ..place, slot })}>
+      <button class="small" on.click={selection.seek(Place { ..place, slot })}>
         <Icon name={icons.arrow_left}/>"Go to {name_of(slot.language)}"
       </button>
     }

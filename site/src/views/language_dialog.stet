@@ -3,8 +3,8 @@ import ../rules/catalog { Place }
 import ../rules/known_languages
 import ../rules/languages { Code, Language, LanguageId, Origin, source_id }
 import ../rules/phrases { Slot }
-import ../state/cursor
 import ../state/dialogs
+import ../state/selection
 import ../state/store
 import ./language_fields { NameAndCode, PluralsField }
 
@@ -41,7 +41,7 @@ pub view LanguageDialog() {
     }
 
     id = store.change(table => table.add_language(language))
-    phrase = copy (cursor.place?.phrase else return dialogs.close())
+    phrase = copy (selection.place?.phrase else return dialogs.close())
     dialogs.close_at(Place { phrase, slot: Slot { language: id } })
   }
 

@@ -4,8 +4,8 @@ import ../rules/catalog { KeyProblem, Place }
 import ../rules/languages { source_id }
 import ../rules/phrases { Phrase, Slot }
 import ../rules/plurals { Form }
-import ../state/cursor
 import ../state/dialogs
+import ../state/selection
 import ../state/store
 
 // Adds a phrase, or changes the one whose key is `current`.
@@ -30,7 +30,7 @@ pub view PhraseDialog(current: Text?) {
     if @problem is not none { return }
     (key, new_note, counted) = (copy @new_key, copy @note, @is_counted)
     if copy current is some(old_key) {
-      language = cursor.place?.slot.language else source_id
+      language = selection.place?.slot.language else source_id
       store.change(table => table.describe_phrase(old_key, key, new_note, counted))
       return dialogs.close_at(Place { phrase: key, slot: Slot { language } })
     }

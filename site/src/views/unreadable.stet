@@ -3,6 +3,7 @@ import browser
 import icons { Icon }
 import widgets/dialog
 import ../state/cursor
+import ../state/selection
 import ../state/store
 
 pub view UnreadableTables() {
@@ -45,6 +46,6 @@ action ask_to_discard(text: Text) {
     is_destructive: true,
   ) {
     store.discard_unreadable(text)
-    cursor.refocus()
+    selection.refocus()
   }
 }
