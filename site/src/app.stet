@@ -6,7 +6,7 @@ import ./state/commands
 import ./state/dialogs
 import ./state/screen
 import ./state/selection
-import ./state/store
+import ./state/unreadable
 import ./views/bars { CutOffWarning, Masthead, Toolbar }
 import ./views/export_dialog { ExportDialog }
 import ./views/grid { Grid }
@@ -17,10 +17,10 @@ import ./views/language_dialog { LanguageDialog }
 import ./views/merge_dialog { MergeDialog }
 import ./views/phrase_dialog { PhraseDialog }
 import ./views/table_menu { NewTableDialog, OpenTableDialog }
-import ./views/unreadable { UnreadableTables }
+import ./views/unreadable_tables { UnreadableTables }
 
 // An unreadable table is discarded only once its owner has confirmed that.
-claim before store.discard_unreadable(_) { dialog.confirm returned true }
+claim before unreadable.discard(_) { dialog.confirm returned true }
 
 view Page() {
   task focus_first_cell { selection.refocus() }

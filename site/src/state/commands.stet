@@ -1,6 +1,7 @@
 // The shortcuts that work all over the page.
 import widgets/shortcuts { Command }
 import ./cursor
+import ./history
 import ./listing
 import ./selection
 import ./store
@@ -46,7 +47,7 @@ fn save_and_next(event: KeyEvent) {
 }
 
 // Undoes or redoes a change, and takes the selection there so that it doesn't go unseen.
-pub fn travel(step: store.Step) {
+pub fn travel(step: history.Step) {
   cursor.keep()
   before = copy store.table
   store.travel(step)

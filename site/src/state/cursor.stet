@@ -3,6 +3,7 @@ import widgets/toasts
 import ../rules/catalog { Place }
 import ../rules/sightings { Sighting }
 import ./selection
+import ./sharing
 import ./store
 
 // `seen` is the cell as it was when the edit began.
@@ -157,7 +158,7 @@ pub fn clear() {
 }
 
 fn write(seen: Sighting, text: Str) {
-  store.catch_up()
+  sharing.catch_up_or_cut_off()
   if not seen.is_in(store.table) {
     return toasts.show(
       "Another tab removed that cell, so this wasn’t saved: {text}",

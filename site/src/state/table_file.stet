@@ -7,6 +7,7 @@ import ../rules/catalog { Catalog }
 import ./cursor
 import ./dialogs
 import ./listing
+import ./notices
 import ./store
 
 pub const warning = "This replaces the table that’s here, so save that to a file first to keep it."
@@ -21,5 +22,5 @@ pub fn replace_with(next: Catalog) {
   store.change(table => table = copy next)
   listing.show_everything()
   dialogs.close()
-  toasts.show(store.notice("The table was replaced.", "Undo brings the old one back."))
+  toasts.show(notices.with_undo("The table was replaced.", "Undo brings the old one back."))
 }

@@ -5,9 +5,10 @@ import widgets/shortcuts
 import ../rules/languages { source_id }
 import ../state/commands
 import ../state/dialogs
+import ../state/history
 import ../state/listing
 import ../state/selection
-import ../state/store
+import ../state/sharing
 import ../state/work
 import ./table_menu { TableMenu }
 
@@ -20,7 +21,7 @@ pub view Masthead() {
       class="ghost icon"
       aria-label="Undo"
       data-tip="Undo"
-      disabled={not store.can_undo}
+      disabled={not history.can_undo}
       on.click={commands.travel(:back)}
     >
       <Icon name={icons.undo_2}/>
@@ -29,7 +30,7 @@ pub view Masthead() {
       class="ghost icon"
       aria-label="Redo"
       data-tip="Redo"
-      disabled={not store.can_redo}
+      disabled={not history.can_redo}
       on.click={commands.travel(:forward)}
     >
       <Icon name={icons.redo_2}/>
@@ -84,7 +85,7 @@ pub view Toolbar() {
 }
 
 pub view CutOffWarning() {
-  if store.is_cut_off {
+  if sharing.is_cut_off {
     <p class="alert danger cut-off" role="alert">
       "Another tab has saved, so this one can’t store its changes. To keep them, choose “Save to a file” in the Table menu, then reload and merge that file."
     </p>

@@ -5,6 +5,7 @@ import ../rules/languages { Code, Language, LanguageId, Origin, source_id }
 import ../rules/phrases { Slot }
 import ../state/dialogs
 import ../state/selection
+import ../state/sharing
 import ../state/store
 import ./language_fields { NameAndCode, PluralsField }
 
@@ -30,7 +31,7 @@ pub view LanguageDialog() {
   }
 
   fn add() {
-    store.catch_up()
+    sharing.catch_up_or_cut_off()
     if not @is_ready { return }
     origin: Origin = if @is_regional { :regional(@upstream) } else { :translated(@upstream) }
     language = Language {

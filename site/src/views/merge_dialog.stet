@@ -4,6 +4,8 @@ import widgets/toasts
 import ../rules/choosing
 import ../rules/merging { Choices, Comparison }
 import ../state/dialogs
+import ../state/notices
+import ../state/sharing
 import ../state/store
 import ./import_dialog { FileDialog }
 import ./merge_differences { Differences }
@@ -17,7 +19,7 @@ pub view MergeDialog() {
   var restarts = 0
 
   fn start(text: Str) {
-    store.catch_up()
+    sharing.catch_up_or_cut_off()
     (@file, @restarts) = (text, 0)
     compare()
   }
@@ -43,7 +45,7 @@ pub view MergeDialog() {
       toasts.show("You took nothing from the file, so the table is as it was.")
     } else {
       toasts.show(
-        store.notice("The tables were merged.", "Undo takes the merge back."),
+        notices.with_undo("The tables were merged.", "Undo takes the merge back."),
         kind: :success,
       )
     }

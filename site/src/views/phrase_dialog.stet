@@ -5,7 +5,9 @@ import ../rules/languages { source_id }
 import ../rules/phrases { Phrase, Slot }
 import ../rules/plurals { Form }
 import ../state/dialogs
+import ../state/notices
 import ../state/selection
+import ../state/sharing
 import ../state/store
 
 // Adds a phrase, or changes the one whose key is `current`.
@@ -26,7 +28,7 @@ pub view PhraseDialog(current: Text?) {
   live problem = store.table.key_problem(@new_key, @is_counted, current: current)
 
   fn save() {
-    store.catch_up()
+    sharing.catch_up_or_cut_off()
     if @problem is not none { return }
     (key, new_note, counted) = (copy @new_key, copy @note, @is_counted)
     if copy current is some(old_key) {
@@ -47,7 +49,7 @@ pub view PhraseDialog(current: Text?) {
 
   fn delete(key: Str) {
     store.change(table => table.remove_phrase(key))
-    toasts.show(store.notice("Deleted {key}.", "Undo brings it back."))
+    toasts.show(notices.with_undo("Deleted {key}.", "Undo brings it back."))
     dialogs.close()
   }
 

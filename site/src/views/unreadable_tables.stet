@@ -4,16 +4,16 @@ import icons { Icon }
 import widgets/dialog
 import ../state/cursor
 import ../state/selection
-import ../state/store
+import ../state/unreadable
 
 pub view UnreadableTables() {
   <div>
-    for i, text in store.unreadable key text {
+    for i, text in unreadable.texts key text {
       <div class="alert danger unreadable">
         <p role="alert">
           if i > 0 {
             "Another table that this browser saved can’t be read."
-          } else if store.is_sample_standing_in {
+          } else if unreadable.is_sample_standing_in {
             "The table that this browser saved can’t be read, so this is the sample."
           } else {
             "A table that this browser saved earlier can’t be read."
@@ -45,7 +45,7 @@ action ask_to_discard(text: Text) {
     accept: "Discard",
     is_destructive: true,
   ) {
-    store.discard_unreadable(text)
+    unreadable.discard(text)
     selection.refocus()
   }
 }
