@@ -1,6 +1,5 @@
 // The edit that's under way in the selected cell.
 import widgets/toasts
-import ../rules/catalog { Place }
 import ../rules/sightings { Sighting }
 import ./selection
 import ./sharing
@@ -9,7 +8,10 @@ import ./store
 // `seen` is the cell as it was when the edit began.
 pub data Draft { seen: Sighting, text: Text, is_typed_in: Bool }
 
+pub const editor_id: Literal = "editor"
+
 var draft: Draft? = none
+pub live is_open = @draft is not none
 
 // What a key or a button acts on. During an edit, that's the row as it was when the editor opened.
 live sighting = if @draft is some(draft) {
@@ -29,27 +31,15 @@ pub live editing = if @draft is some(draft)
   none
 }
 
-pub live has_lost_cell = @draft is not none and @editing is none
+pub live has_lost_cell = @is_open and @editing is none
 
 // Another tab may have cleared the cell since the edit began.
 pub live can_fix = @editing is some(draft)
   and draft.seen.is_corrected_by(draft.text)
   and store.table.phrases[draft.seen.place.phrase].wordings.has(draft.seen.place.slot)
 
-// An edit isn't ended by a blur, since that also comes when someone turns to a dictionary in
-// another window. The buttons in the grid, the side pane and the warnings end it themselves, or
-// they'd move between the press and the click.
-task keep_on_press_outside {
-  run while @draft is not none
-
-  await Window.wait_for_press_outside(
-    ".cell, .cells:not(.counted):has(#editor), .phrase-key, aside button, .small-fix, .unreadable button"
-  )
-  keep()
-}
-
 task keep_on_leaving {
-  run while @draft is not none
+  run while @is_open
 
   await Window.wait_for(["pagehide"])
   keep()
@@ -61,24 +51,9 @@ task keep_on_losing_cell {
   keep()
 }
 
-// A press selects a cell, and a second one edits it. By then a double click may be over another
-// cell, if the row that the cursor left has gone.
-pub fn point_at(target: Place, event: PointerEvent) {
-  is_edited = @draft?.seen.place == target
-  if event.button != 0 and not is_edited { return keep() }
-  event.prevent_default()
-  if is_edited {
-    resume()
-  } else if selection.place == target or event.click_count > 1 {
-    begin()
-  } else {
-    selection.go_to(target)
-  }
-}
-
 // A cell's own keys replace or clear its text, so it hands the focus on to an editor that's open.
 pub fn resume() {
-  if @editing is not none { Window.focus("editor") }
+  if @editing is not none { Window.focus(editor_id) }
 }
 
 // Opens the editor on the cell's text, or on `typed` in its place.
@@ -88,8 +63,8 @@ pub fn begin(typed: Str? = none) {
   text: Text = typed else seen.text()
   selection.go_to(seen.place)
   @draft = Draft { seen, text, is_typed_in: typed is not none }
-  Window.focus("editor")
-  Window.place_caret("editor", text)
+  Window.focus(editor_id)
+  Window.place_caret(editor_id, text)
 }
 
 pub fn set_text(text: Str) {

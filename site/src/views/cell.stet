@@ -7,6 +7,7 @@ import ../rules/review
 import ../state/cursor
 import ../state/keys
 import ../state/listing
+import ../state/pointer
 import ../state/selection
 import ../state/store
 import ./wording { Wording }
@@ -16,11 +17,11 @@ pub view CellView(place: Place, phrase: Phrase, cell: Cell) {
 
   <div
     id={listing.cell_id(place)}
-    class="cell is-{cell.state.name}"
+    class="cell is-{cell.state.name} {pointer.hears_presses}"
     class.inherited={cell.is_inherited}
     class.selected={@is_selected}
     tabindex={if @is_selected { 0 } else { -1 }}
-    on.mousedown={cursor.point_at(place, event)}
+    on.mousedown={pointer.press_cell(place, event)}
     on.focus={cursor.resume()}
     on.keydown={if event.target_is_self { keys.press_on_cell(event) }}
     on.paste={if not event.in_text_field { keys.paste(event) }}
@@ -38,18 +39,17 @@ pub view CellView(place: Place, phrase: Phrase, cell: Cell) {
   </div>
 }
 
-// A press in the text is the browser's, which moves the caret or selects.
 view Editor(draft: cursor.Draft) {
   language = store.languages.by_id.get(draft.seen.place.slot.language) else return
 
   <textarea
-    id="editor"
+    id={cursor.editor_id}
     rows="1"
     dir="auto"
     lang={language.code}
     aria-label="{draft.seen.place.phrase} in {language.name}"
     value={draft.text}
-    on.mousedown={event.stop_propagation()}
+    on.mousedown={pointer.press_editor(event)}
     on.input={cursor.set_text(value)}
     on.keydown={keys.press_in_editor(event)}
   ></textarea>

@@ -4,9 +4,9 @@ import ../rules/cells
 import ../rules/languages { LanguageId, source_id }
 import ../rules/phrases { Slot }
 import ../state/commands
-import ../state/cursor
 import ../state/dialogs
 import ../state/listing
+import ../state/pointer
 import ../state/store
 import ./cell { CellView }
 import ./heading { Heading }
@@ -34,12 +34,15 @@ pub view Grid() {
 view PhraseCells(phrase_key: Str, language: LanguageId) {
   phrase = store.table.phrases.get(phrase_key) else return
 
+  // Beside plural cells, blank space belongs to none of them.
+  blank_space: Literal = if phrase.is_counted { "" } else { pointer.hears_presses_near_editor }
+
   <div
-    class="cells"
+    class="cells {blank_space} {pointer.buttons_end_edit}"
     class.counted={phrase.is_counted}
     on.mousedown={
       if event.target_is_self and not phrase.is_counted {
-        press_beside_key(phrase_key, language, event)
+        pointer.press_below_cell(Place { phrase: phrase_key, slot: Slot { language } }, event)
       }
     }
   >
@@ -56,10 +59,4 @@ view PhraseCells(phrase_key: Str, language: LanguageId) {
       </button>
     }
   </div>
-}
-
-// The space around a phrase's key looks like part of the cell above it, so an edit there goes on.
-fn press_beside_key(phrase: Str, language: LanguageId, event: PointerEvent) {
-  place = Place { phrase, slot: Slot { language } }
-  if cursor.editing?.seen.place == place { cursor.point_at(place, event) }
 }

@@ -11,6 +11,7 @@ import ../rules/review { Change }
 import ../state/commands
 import ../state/cursor
 import ../state/dialogs
+import ../state/pointer
 import ../state/selection
 import ../state/store
 import ./cell { Mark }
@@ -18,7 +19,7 @@ import ./count_preview { CountPreview }
 import ./wording { Wording }
 
 pub view Inspector() {
-  <aside aria-label="Selected cell">
+  <aside class={pointer.buttons_end_edit} aria-label="Selected cell">
     if selection.place is some(place)
         and selection.cell is some(cell)
         and store.table.phrases.get(place.phrase) is some(phrase) {
@@ -82,9 +83,11 @@ view Status(place: Place, phrase: Phrase, cell: Cell) {
   </section>
 }
 
-// A press here leaves the focus in the editor, since the edit may go on.
 view SmallFix() {
-  <div class="actions small-fix" on.mousedown={event.prevent_default()}>
+  <div
+    class="actions small-fix {pointer.hears_presses}"
+    on.mousedown={pointer.press_small_fix(event)}
+  >
     <button class="small" disabled={not cursor.can_fix} on.click={cursor.fix()}>
       <Icon name={icons.spell_check}/>"Save as a small fix"
     </button>

@@ -3,13 +3,14 @@ import browser
 import icons { Icon }
 import widgets/dialog
 import ../state/cursor
+import ../state/pointer
 import ../state/selection
 import ../state/unreadable
 
 pub view UnreadableTables() {
   <div>
     for i, text in unreadable.texts key text {
-      <div class="alert danger unreadable">
+      <div class="alert danger unreadable {pointer.buttons_end_edit}">
         <p role="alert">
           if i > 0 {
             "Another table that this browser saved can’t be read."
