@@ -1,4 +1,4 @@
-// Where the keys take the cursor, among the rows and columns that are showing.
+// Where the keys take the selection, among the rows and columns that are showing.
 import ./catalog { Catalog, Place }
 import ./languages { LanguageId }
 import ./meaning
@@ -12,7 +12,7 @@ pub fn Area.has(self, place: Place) -> Bool {
   @phrases.has(place.phrase) and @languages.has(place.slot.language)
 }
 
-// Where the cursor is, given where it was put. It keeps as much of that place as still shows.
+// Where the selection is, given where it was put. It keeps as much of that place as still shows.
 pub fn Area.nearest(self, table: Catalog, to: Place) -> Place? {
   var place = to
   if not @phrases.has(to.phrase) { place.phrase = try @phrases.first() }

@@ -13,7 +13,7 @@ pub const pl: LanguageId = 5
 pub const ar: LanguageId = 6
 pub const en_gb: LanguageId = 7
 
-// The cursor starts on a stale cell, which shows best what the page is for.
+// The selection starts on a stale cell, which shows best what the page is for.
 pub const first_place = Place { phrase: "map.download", slot: Slot { language: fr } }
 
 pub fn hiking_app() -> Catalog {

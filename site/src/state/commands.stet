@@ -1,8 +1,9 @@
 // The shortcuts that work all over the page.
 import widgets/shortcuts { Command }
-import ./cursor
+import ./editor
 import ./history
 import ./listing
+import ./saving
 import ./selection
 import ./store
 import ./work
@@ -31,7 +32,7 @@ pub fn press(event: KeyEvent, is_space_free: Bool) {
     :next_work => work.go_to_next()
     :save_and_next => if not event.repeat { save_and_next(event) }
     // The cell's editor hears these keys by itself, and no other text field saves on them.
-    :small_fix => if not event.in_text_field { cursor.fix() }
+    :small_fix => if not event.in_text_field { saving.fix() }
     :undo => travel(:back)
     :redo => travel(:forward)
   }
@@ -40,7 +41,7 @@ pub fn press(event: KeyEvent, is_space_free: Bool) {
 // From a text field this only jumps. The cell's editor saves on Enter by itself.
 fn save_and_next(event: KeyEvent) {
   if not event.in_text_field {
-    if cursor.editing is none { cursor.approve() } else { cursor.confirm() }
+    if editor.draft is none { saving.approve() } else { saving.confirm() }
   }
 
   work.go_to_next()
@@ -48,7 +49,7 @@ fn save_and_next(event: KeyEvent) {
 
 // Undoes or redoes a change, and takes the selection there so that it doesn't go unseen.
 pub fn travel(step: history.Step) {
-  cursor.keep()
+  saving.keep_edit()
   before = copy store.table
   store.travel(step)
   places = listing.area.places(store.table)

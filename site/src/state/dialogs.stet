@@ -1,7 +1,7 @@
 // Which dialog is open.
 import ../rules/catalog { Place }
 import ../rules/languages { LanguageId }
-import ./cursor
+import ./saving
 import ./selection
 
 pub type Dialog =
@@ -17,7 +17,7 @@ pub type Dialog =
 pub var current: Dialog? = none
 
 pub fn open(dialog: Dialog) {
-  cursor.keep()
+  saving.keep_edit()
   @current = dialog
 }
 

@@ -2,7 +2,8 @@
 import browser
 import widgets/shortcuts
 import ./commands
-import ./cursor
+import ./editor
+import ./saving
 import ./selection
 
 pub fn press_on_cell(event: KeyEvent) {
@@ -13,9 +14,9 @@ pub fn press_on_cell(event: KeyEvent) {
     "ArrowDown" => selection.move(:down)
     "ArrowLeft" => selection.move(:left)
     "ArrowRight" => selection.move(:right)
-    "Enter" | "F2" => if not event.repeat { cursor.begin() }
-    "Delete" | "Backspace" => if not event.repeat { cursor.clear() }
-    key if key.char_count() == 1 => cursor.begin(typed: key)
+    "Enter" | "F2" => if not event.repeat { editor.open() }
+    "Delete" | "Backspace" => if not event.repeat { saving.clear() }
+    key if key.char_count() == 1 => editor.open(typed: key)
     else => return
   }
 
@@ -33,11 +34,11 @@ fn is_copy(event: KeyEvent) -> Bool { shortcuts.keys_of(event) == "mod+c" }
 
 pub fn press_in_editor(event: KeyEvent) {
   match event.key {
-    "Enter" if not event.shift => if not event.repeat { cursor.confirm() }
+    "Enter" if not event.shift => if not event.repeat { saving.confirm() }
     "Enter" if shortcuts.keys_of(event) == commands.small_fix_keys => if not event.repeat {
-      cursor.fix()
+      saving.fix()
     }
-    "Escape" => cursor.cancel()
+    "Escape" => editor.dismiss()
     "Tab" => selection.move(if event.shift { :left } else { :right })
     else => return
   }
@@ -53,5 +54,5 @@ action copy_cell() {
 
 pub fn paste(event: TextEvent) {
   event.prevent_default()
-  if not event.text.is_empty() { cursor.begin(typed: event.text.replace("\r\n", "\n")) }
+  if not event.text.is_empty() { editor.open(typed: event.text.replace("\r\n", "\n")) }
 }

@@ -2,8 +2,9 @@
 import ../rules/catalog { Place }
 import ../rules/navigation { Direction }
 import ./anchor
-import ./cursor
+import ./editor
 import ./listing
+import ./saving
 import ./store
 
 // This is the selection. It's none if the grid has no cells to show.
@@ -15,13 +16,13 @@ pub live cell = store.table.cell(try @place)
 task settle {
   run while @place is some(here)
     and (anchor.row != here.phrase or anchor.is_search_new)
-    and not cursor.has_lost_cell
+    and not editor.has_lost_cell
 
   anchor.settle_in(copy (@place else return).phrase)
 }
 
 pub fn go_to(target: Place) {
-  cursor.keep()
+  saving.keep_edit()
   anchor.choose(target)
   reached = copy (@place else return)
   Window.reveal_row("grid", reached.phrase)

@@ -4,21 +4,21 @@ import browser
 import json
 import widgets/toasts
 import ../rules/catalog { Catalog }
-import ./cursor
 import ./dialogs
 import ./listing
 import ./notices
+import ./saving
 import ./store
 
 pub const warning = "This replaces the table that’s here, so save that to a file first to keep it."
 
 pub fn download() {
-  cursor.keep()
+  saving.keep_edit()
   Files.download(File([json.encode(store.table)], "phrasebook.json"))
 }
 
 pub fn replace_with(next: Catalog) {
-  cursor.keep()
+  saving.keep_edit()
   store.change(table => table = copy next)
   listing.show_everything()
   dialogs.close()

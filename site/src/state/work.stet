@@ -2,8 +2,8 @@
 import widgets/toasts
 import ../rules/navigation
 import ../rules/progress
-import ./cursor
 import ./listing
+import ./saving
 import ./selection
 import ./store
 
@@ -14,7 +14,7 @@ live places = listing.area.places(store.table)
 pub live in_view = @places.count(place => navigation.needs_work(store.table, place))
 
 pub fn go_to_next() {
-  cursor.keep()
+  saving.keep_edit()
   start = if selection.place is some(here) and @places.find(here) is some(at) { at + 1 } else { 0 }
   if navigation.next_work(store.table, @places, start) is some(found) {
     return selection.go_to(copy @places[found])

@@ -4,7 +4,7 @@ import ../rules/catalog { Place }
 import ../rules/cells { Cell }
 import ../rules/phrases { Phrase }
 import ../rules/review
-import ../state/cursor
+import ../state/editor
 import ../state/keys
 import ../state/listing
 import ../state/pointer
@@ -22,13 +22,13 @@ pub view CellView(place: Place, phrase: Phrase, cell: Cell) {
     class.selected={@is_selected}
     tabindex={if @is_selected { 0 } else { -1 }}
     on.mousedown={pointer.press_cell(place, event)}
-    on.focus={cursor.resume()}
+    on.focus={editor.resume()}
     on.keydown={if event.target_is_self { keys.press_on_cell(event) }}
     on.paste={if not event.in_text_field { keys.paste(event) }}
   >
     if phrase.is_counted { <small class="form">{cell.slot.form.name}</small> }
     <div class="content">
-      if @is_selected and cursor.editing is some(draft) {
+      if @is_selected and editor.draft is some(draft) {
         <Editor draft={draft}/>
       } else {
         if cell.state != :missing { <Wording text={cell.text}/> }
@@ -39,18 +39,18 @@ pub view CellView(place: Place, phrase: Phrase, cell: Cell) {
   </div>
 }
 
-view Editor(draft: cursor.Draft) {
+view Editor(draft: editor.Draft) {
   language = store.languages.by_id.get(draft.seen.place.slot.language) else return
 
   <textarea
-    id={cursor.editor_id}
+    id={editor.field_id}
     rows="1"
     dir="auto"
     lang={language.code}
     aria-label="{draft.seen.place.phrase} in {language.name}"
     value={draft.text}
     on.mousedown={pointer.press_editor(event)}
-    on.input={cursor.set_text(value)}
+    on.input={editor.set_text(value)}
     on.keydown={keys.press_in_editor(event)}
   ></textarea>
 }

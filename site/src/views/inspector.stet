@@ -9,9 +9,10 @@ import ../rules/languages { LanguageId }
 import ../rules/phrases { Phrase }
 import ../rules/review { Change }
 import ../state/commands
-import ../state/cursor
 import ../state/dialogs
+import ../state/editor
 import ../state/pointer
+import ../state/saving
 import ../state/selection
 import ../state/store
 import ./cell { Mark }
@@ -76,7 +77,7 @@ view Status(place: Place, phrase: Phrase, cell: Cell) {
       />
     }
     <Actions place={place} phrase={phrase} cell={cell} change={@change}/>
-    if cursor.editing is not none {
+    if editor.draft is not none {
       <small><kbd>"Enter"</kbd> " saves and approves. " <kbd>"Esc"</kbd> " cancels."</small>
       <SmallFix/>
     }
@@ -88,7 +89,7 @@ view SmallFix() {
     class="actions small-fix {pointer.hears_presses}"
     on.mousedown={pointer.press_small_fix(event)}
   >
-    <button class="small" disabled={not cursor.can_fix} on.click={cursor.fix()}>
+    <button class="small" disabled={not saving.can_fix} on.click={saving.fix()}>
       <Icon name={icons.spell_check}/>"Save as a small fix"
     </button>
     <span class="wide-only"><shortcuts.KeyCaps keys={commands.small_fix_keys}/></span>
@@ -133,8 +134,8 @@ fn explain(phrase: Phrase, cell: Cell, change: Change?) -> Text {
 
 view Actions(place: Place, phrase: Phrase, cell: Cell, change: Change?) {
   <div class="actions">
-    if cursor.can_approve {
-      <button class="small" on.click={cursor.approve()}>
+    if saving.can_approve {
+      <button class="small" on.click={saving.approve()}>
         <Icon name={icons.check}/>"Still right"
       </button>
     }
@@ -144,12 +145,12 @@ view Actions(place: Place, phrase: Phrase, cell: Cell, change: Change?) {
         <Icon name={icons.arrow_left}/>"Go to {name_of(slot.language)}"
       </button>
     }
-    <button class="small" on.click={cursor.begin()}>
+    <button class="small" on.click={editor.open()}>
       <Icon name={icons.pencil}/>
       if cell.is_inherited { "Type over" } else { "Edit" }
     </button>
     if not cell.is_inherited and store.languages.parent(cell.slot.language) is not none {
-      <button class="small" on.click={cursor.clear()}>
+      <button class="small" on.click={saving.clear()}>
         <Icon name={icons.corner_down_right}/>"Inherit again"
       </button>
     }
@@ -159,7 +160,7 @@ view Actions(place: Place, phrase: Phrase, cell: Cell, change: Change?) {
 view Trail(place: Place, phrase: Phrase) {
   steps = review.trail(phrase, store.languages, place.slot)
 
-  text = cursor.editing?.text else steps[steps.size - 1].text
+  text = editor.draft?.text else steps[steps.size - 1].text
 
   for step in steps {
     subject: Text = if step.slot == place.slot { "This cell" } else { name_of(step.slot.language) }

@@ -2,8 +2,8 @@
 import browser
 import icons { Icon }
 import widgets/dialog
-import ../state/cursor
 import ../state/pointer
+import ../state/saving
 import ../state/selection
 import ../state/unreadable
 
@@ -33,13 +33,13 @@ pub view UnreadableTables() {
 
 fn download(text: Str) {
   Files.download(File([text], "phrasebook-unreadable.json"))
-  cursor.keep()
+  saving.keep_edit()
 }
 
 action ask_to_discard(text: Text) {
   skip if running
 
-  cursor.keep()
+  saving.keep_edit()
   if await dialog.confirm(
     "Discard the table that can’t be read?",
     detail: "This can’t be undone, so download it first if someone might repair it. The table that’s here stays.",
