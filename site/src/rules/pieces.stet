@@ -1,6 +1,7 @@
 // Splits a text so that the grid can point out its placeholders, and the spaces and other
 // characters that would otherwise go unseen. No character is added, dropped or replaced.
 import unicode
+import ./placeholders
 
 pub type Kind = plain | placeholder | odd_space
 pub data Piece { kind: Kind, text: Str }
@@ -30,7 +31,7 @@ fn piece_at(text: Str, start: Int, is_in_placeholder: Bool) -> (Kind, Int) {
 }
 
 fn marked_at(text: Str, at: Int, c: Char, is_in_placeholder: Bool) -> (Kind, Int)? {
-  if not is_in_placeholder and placeholder_size(text[at..]) is some(size) {
+  if not is_in_placeholder and placeholders.size_at_start(text[at..]) is some(size) {
     return (:placeholder, at + size)
   }
 
@@ -61,43 +62,4 @@ pub fn Piece.label(self) -> Text? {
     '\u{202f}' => "narrow no-break space"
     other => "U+{Int(other).hex(4).upper_ascii()}"
   }
-}
-
-// A placeholder is a name in single braces, as in {user.name}, or anything on one line in double
-// ones, as in {{ price, currency }}.
-fn placeholder_size(text: Str) -> Int? {
-  if text.strip_prefix(`{{`) is some(opened) {
-    (inside, rest) =
-      unicode.split_prefix_where(opened, c => c is not '{' | '}' and not is_line_break(c))
-    return if inside.chars.any(c => not c.is_space()) and rest.starts_with(`}}`) {
-      inside.size + 4
-    } else {
-      none
-    }
-  }
-
-  (name, after) = unicode.split_prefix_where(
-    try text.strip_prefix(`{`),
-    c => unicode.is_word_char(c) or c is '_' | '.',
-  )
-  if not name.is_empty() and after.starts_with(`}`) { name.size + 2 } else { none }
-}
-
-fn is_line_break(c: Char) -> Bool { c is '\n'..='\r' | '\u{85}' | '\u{2028}' | '\u{2029}' }
-
-// Two placeholders are the same if this is.
-pub fn without_spaces(placeholder: Str) -> Text {
-  unicode.split_where(placeholder, c => c.is_space()).join("")
-}
-
-// Each placeholder as it's first written, by what it is without its spaces.
-pub fn placeholders(text: Str) -> Map<Text, Text> {
-  var found = Map<Text, Text>()
-  for piece in split(text) {
-    if piece.kind == :placeholder {
-      _ = found.get_or_insert(without_spaces(piece.text), piece.text)
-    }
-  }
-
-  found
 }

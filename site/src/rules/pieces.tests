@@ -41,66 +41,3 @@ test "each unseen character has a label of its own, but an ordinary space or a l
   expect split(" a\u{a0}\u{202f}\u{200b}\t\n\{b} ").filter_map(piece => piece.label())
     == ["no-break space", "narrow no-break space", "U+200B", "U+0009"]
 }
-
-table Symbol         | text: Str | is_in_names: Bool {
-  open               | `{`       | false
-  close              | `}`       | false
-  open_twice         | `{{`      | false
-  close_twice        | `}}`      | false
-  latin              | "é"       | true
-  hindi              | "ना"      | true
-  digit              | "٣"       | true
-  dot_and_underscore | "._"      | true
-  comma              | ","       | false
-  space              | " "       | false
-  no_break_space     | "\u{a0}"  | false
-  line_feed          | "\n"      | false
-  carriage_return    | "\r"      | false
-}
-
-// The rule in README.md, put to one whole text.
-fn is_placeholder(text: Str) -> Bool {
-  if text.strip_prefix(`{{`)?.strip_suffix(`}}`) is some(inside) {
-    return inside.chars.all(c => not "\{}\n\r".chars.has(c))
-      and inside.chars.any(c => not " \u{a0}".chars.has(c))
-  }
-
-  name = text.strip_prefix(`{`)?.strip_suffix(`}`) else return false
-  allowed = Symbol.all.filter(symbol => symbol.is_in_names).map(symbol => symbol.text).join("")
-  name != "" and name.chars.all(c => allowed.contains("{c}"))
-}
-
-fn colored(text: Str) -> List<Text> {
-  split(text).filter(piece => piece.kind == :placeholder).map(piece => Text(piece.text))
-}
-
-// Tries every stretch of the text, from the left.
-fn slow_placeholders(text: Str) -> List<Text> {
-  var found = List<Text>(), done = 0
-  for start in 0..text.size {
-    for end in start..text.size {
-      if start >= done
-          and text[start] == '{'
-          and text[end] == '}'
-          and is_placeholder(text[start..=end]) {
-        found.push(text[start..=end])
-        done = end + 1
-      }
-    }
-  }
-
-  found
-}
-
-test "the placeholders in any four symbols are just the stretches that the rule allows" {
-  for n in 0..Symbol.all.size.pow(4) {
-    text =
-      List.filled_by(4, i => Symbol.all[n / Symbol.all.size.pow(i) % Symbol.all.size].text).join("")
-    expect colored(text) == slow_placeholders(text)
-  }
-}
-
-test "and likewise in a longer text" (symbols: List<Symbol>) {
-  text = symbols.map(symbol => symbol.text).join("")
-  expect colored(text) == slow_placeholders(text)
-}

@@ -1,9 +1,8 @@
 // What a translator needs to know to review one cell.
 import ./cells { Cell }
-import ./languages { LanguageId, Languages, source_id }
+import ./languages { LanguageId, Languages }
 import ./meaning
 import ./phrases { Phrase, Slot }
-import ./pieces
 
 // The text of `edited` has changed since the translation in `unreviewed` was approved against it.
 pub data Change { edited: LanguageId, unreviewed: Slot, before: Text, after: Text }
@@ -80,62 +79,4 @@ pub fn millions_followed(phrase: Phrase, all: Languages, slot: Slot) -> Language
 // Whether approving a cell again would have it follow another.
 pub fn would_follow_another(phrase: Phrase, all: Languages, slot: Slot) -> Bool {
   not passed_over(phrase, all, slot).is_empty() or millions_followed(phrase, all, slot) is not none
-}
-
-const count_placeholders: List<Text> = [`{count}`, `{{count}}`]
-
-// Sentences about the placeholders that a cell's text and its source don't share.
-pub fn placeholder_warnings(phrase: Phrase, all: Languages, slot: Slot, text: Str) -> List<Text> {
-  if text.is_empty() { return [] }
-  source = trail(phrase, all, slot)[0]
-  given = pieces.placeholders(text)
-  var wanted = if source.slot == slot or source.text.is_empty() {
-    copy given
-  } else {
-    pieces.placeholders(source.text)
-  }
-
-  if phrase.is_counted
-      and count_in(wanted) is none
-      and count_in_source(phrase, all) is some(count) {
-    wanted[pieces.without_spaces(count)] = count
-  }
-
-  // A form that's for just one number may spell it out, as Arabic does for two.
-  may_spell_out = phrase.is_counted and all.at(slot.language).plurals.is_for_one_number(slot.form)
-  left_out = only_in(wanted, given, may_spell_out).map(name => "This leaves out {name}.")
-  left_out + only_in(given, wanted, phrase.is_counted).map(name => "The source has no {name}.")
-}
-
-fn count_in(placeholders: Map<Text, Text>) -> Text? {
-  placeholders.get(try count_placeholders.first_where(name => placeholders.has(name)))
-}
-
-// The source's `one` may spell its number out, where a translation's `one` is also for 0 or 21.
-fn count_in_source(phrase: Phrase, all: Languages) -> Text? {
-  cells.in_language(phrase, all, source_id)
-    .filter_map(cell => count_in(pieces.placeholders(cell.text)))
-    .first()
-}
-
-fn only_in(these: Map<Text, Text>, others: Map<Text, Text>, excuses_count: Bool) -> List<Text> {
-  var names = List<Text>()
-  for name, written in these {
-    if not others.has(name) and not (excuses_count and count_placeholders.has(name)) {
-      names.push(written)
-    }
-  }
-
-  names
-}
-
-pub fn with_count(text: Str, count: Size) -> Text {
-  var filled = ""
-  for piece in pieces.split(text) {
-    is_count =
-      piece.kind == :placeholder and count_placeholders.has(pieces.without_spaces(piece.text))
-    if is_count { filled.add("{count}") } else { filled.add(piece.text) }
-  }
-
-  filled
 }

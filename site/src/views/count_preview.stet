@@ -1,5 +1,5 @@
 import ../rules/phrases { Phrase, Slot }
-import ../rules/review
+import ../rules/placeholders
 import ../state/listing
 import ../state/store
 import ./wording { Wording }
@@ -22,7 +22,7 @@ pub view CountPreview(phrase: Phrase) {
             if text.is_empty() {
               <span class="danger">"Missing"</span>
             } else {
-              <Wording text={review.with_count(text, count)}/>
+              <Wording text={placeholders.with_count(text, count)}/>
             }
           </dd>
         }

@@ -7,6 +7,7 @@ import ../rules/catalog { Place }
 import ../rules/cells { Cell }
 import ../rules/languages { LanguageId }
 import ../rules/phrases { Phrase }
+import ../rules/placeholders
 import ../rules/review { Change }
 import ../state/commands
 import ../state/dialogs
@@ -176,7 +177,7 @@ view Trail(place: Place, phrase: Phrase) {
       "{subject} doesn’t follow {names}, and won’t until it’s typed or approved again."
     </p>
   }
-  for warning in review.placeholder_warnings(phrase, store.languages, place.slot, text) {
+  for warning in placeholders.warnings(phrase, store.languages, place.slot, text) {
     <p class="alert warning">{warning}</p>
   }
   if steps.size == 1 { return }
