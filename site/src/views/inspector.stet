@@ -27,7 +27,10 @@ pub view Inspector() {
         and store.table.phrases.get(place.phrase) is some(phrase) {
       <Title place={place} phrase={phrase}/>
       <Status place={place} phrase={phrase} cell={cell}/>
-      <Trail place={place} phrase={phrase}/>
+      steps = review.trail(phrase, store.languages, place.slot)
+      <FollowingWarnings place={place} phrase={phrase} steps={steps}/>
+      <PlaceholderWarnings phrase={phrase} cell={cell}/>
+      if steps.size > 1 { <Trail phrase={phrase} steps={steps}/> }
       if phrase.is_counted { <CountPreview phrase={phrase}/> }
     } else {
       <p class="muted">"The selected cell is explained here."</p>
@@ -158,11 +161,8 @@ view Actions(place: Place, phrase: Phrase, cell: Cell, change: Change?) {
   </div>
 }
 
-view Trail(place: Place, phrase: Phrase) {
-  steps = review.trail(phrase, store.languages, place.slot)
-
-  text = editor.draft?.text else steps[steps.size - 1].text
-
+// Warns of each cell on the trail that doesn't follow the one that it seems to.
+view FollowingWarnings(place: Place, phrase: Phrase, steps: [Cell]) {
   for step in steps {
     subject: Text = if step.slot == place.slot { "This cell" } else { name_of(step.slot.language) }
     if review.millions_followed(phrase, store.languages, step.slot) is some(language) {
@@ -177,10 +177,17 @@ view Trail(place: Place, phrase: Phrase) {
       "{subject} doesn’t follow {names}, and won’t until it’s typed or approved again."
     </p>
   }
-  for warning in placeholders.warnings(phrase, store.languages, place.slot, text) {
+}
+
+view PlaceholderWarnings(phrase: Phrase, cell: Cell) {
+  text = editor.draft?.text else cell.text
+
+  for warning in placeholders.warnings(phrase, store.languages, cell.slot, text) {
     <p class="alert warning">{warning}</p>
   }
-  if steps.size == 1 { return }
+}
+
+view Trail(phrase: Phrase, steps: [Cell]) {
   <section>
     <h3>"From the source to here"</h3>
     <ol class="trail">
