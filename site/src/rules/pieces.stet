@@ -3,7 +3,9 @@
 import unicode
 import ./placeholders
 
-pub type Kind = plain | placeholder | odd_space
+// A piece that's `hard_to_see` is one character: a space that's easy to miss, a line break, or
+// something with no width.
+pub type Kind = plain | placeholder | hard_to_see
 pub data Piece { kind: Kind, text: Str }
 
 // A placeholder can hold such characters too, so it's split again with `is_in_placeholder`.
@@ -35,13 +37,13 @@ fn marked_at(text: Str, at: Int, c: Char, is_in_placeholder: Bool) -> (Kind, Int
     return (:placeholder, at + size)
   }
 
-  is_odd = if c == ' ' {
+  is_hard_to_see = if c == ' ' {
     at == 0 or text[at - 1] is ' ' | '\n' or at + 1 == text.size or text[at + 1] == '\n'
   } else {
     is_unseen(c)
   }
 
-  if is_odd { (:odd_space, at + c.utf8_size()) } else { none }
+  if is_hard_to_see { (:hard_to_see, at + c.utf8_size()) } else { none }
 }
 
 fn is_unseen(c: Char) -> Bool {
@@ -55,7 +57,7 @@ fn is_unseen(c: Char) -> Bool {
 
 // What to call a character that could pass for an ordinary space, or for nothing at all.
 pub fn Piece.label(self) -> Text? {
-  if @kind != :odd_space { return none }
+  if @kind != :hard_to_see { return none }
   match try @text.chars.first() {
     ' ' | '\n' => none
     '\u{a0}' => "no-break space"

@@ -89,7 +89,7 @@ test "spaces at a text's ends are exported, however its edit began or ended" {
 test "the grid gives room to every space that an export would have" {
   tab = open_tab("/")
   enter(tab, at("trail.parking", fr), " a  b ")
-  spaces = tab.bounding_boxes(css("{at("trail.parking", fr)} .odd-space"))
+  spaces = tab.bounding_boxes(css("{at("trail.parking", fr)} .tinted"))
   expect spaces.size == 3 and spaces.all(space => space.width > 2.0)
 }
 
@@ -110,6 +110,6 @@ test "the grid shows a final line break, or a character with no width, since an 
     select(tab, cell)
     tab.paste(css(cell), pasted)
     tab.press("enter")
-    expect tab.bounding_box(css("{cell} .odd-space")).width > 2.0
+    expect tab.bounding_box(css("{cell} .tinted")).width > 2.0
   }
 }

@@ -145,7 +145,7 @@ test "a no-break space is labeled, on the side that has it" {
   expect labels(mine, choice(1, "theirs")) == expected
 
   // The label is drawn, which makes it much wider than a space.
-  expect mine.bounding_box(css("{choice(1, "mine")} .unseen")).width > 50.0
+  expect mine.bounding_box(css("{choice(1, "mine")} .labeled")).width > 50.0
 }
 
 test "so is one that's all that differs between two approvals" {
@@ -167,7 +167,7 @@ test "their cleared Canadian shows what it would inherit, beside French that dif
   expect listed(mine) == ["trail.parking French (Canada): Mine", "weather.storm French: Mine"]
   expect mine.texts(css("{choice(1, "theirs")} .text")) == ["No text of its own"]
   expect mine.texts(css("{choice(1, "theirs")} .inherits")) == ["Would inherit “Parking”"]
-  expect mine.count(css(".inherits")) == 1 and mine.count(css(".unseen")) == 1
+  expect mine.count(css(".inherits")) == 1 and mine.count(css(".labeled")) == 1
   expect labels(mine, choice(2, "mine")) == ["no-break space"]
 }
 

@@ -66,7 +66,7 @@ test "a no-break space in a placeholder is still tinted in the grid, and labeled
   preview(tab, json.encode(theirs))
   expect tab.count(css("#differences [data-label='no-break space']")) == 1
   tab.click("Merge")
-  expect tab.count(css("{at("account.sign_out", fr)} .placeholder .odd-space")) == 1
+  expect tab.count(css("{at("account.sign_out", fr)} .placeholder .tinted")) == 1
 }
 
 test "a language that isn't followed is warned of first, then what's left out, then what's added" {

@@ -49,19 +49,3 @@ mark {
   background: color-mix(in srgb, var(--regional) 22%, transparent);
   color: inherit;
 }
-
-.unseen {
-  padding-inline-end: 0.25rem;
-  border: 1px solid var(--regional);
-  border-radius: 0.1875rem;
-  white-space: pre;
-}
-
-/* The label is only a style, so that the text can still be copied exactly. */
-.unseen::after {
-  content: attr(data-label);
-  display: inline-block;
-  color: var(--regional);
-  font-size: 0.6875rem;
-  font-weight: 600;
-}

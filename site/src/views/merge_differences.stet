@@ -4,10 +4,9 @@ import ../rules/catalog { Place }
 import ../rules/choosing { Side }
 import ../rules/languages { LanguageId }
 import ../rules/merging { Choices, Comparison }
-import ../rules/pieces
 import ./cell { Mark }
 import ./paged_table { PagedTable, column }
-import ./wording { Wording }
+import ./wording { MarkedText, Wording }
 
 const columns = [
   column("cell", "Cell"), column("source", "Source"), column("mine", "Mine"),
@@ -96,7 +95,7 @@ view Choice(comparison: Comparison, edit choices: Choices, place: Place, side: S
           <span class="inherits">
             <span class="muted">"Would inherit"</span>
             " “"
-            <bdi><Words text={@shown.cell.text}/></bdi>
+            <bdi><MarkedText text={@shown.cell.text} marking={:labels}/></bdi>
             "”"
           </span>
         }
@@ -113,7 +112,7 @@ view Choice(comparison: Comparison, edit choices: Choices, place: Place, side: S
           and comparison.mine.languages.by_id.has(against.slot.language) {
         <small class="approval muted">
           "Approved against {column_name(comparison, Place { ..place, slot: against.slot })}: “"
-          <bdi><Words text={against.text}/></bdi>
+          <bdi><MarkedText text={against.text} marking={:labels}/></bdi>
           "”"
         </small>
       }
@@ -127,23 +126,10 @@ view ComparedText(mine: Str, theirs: Str, side: Side) {
   <span class="text" dir="auto">
     for i, segment in diff.words(mine, theirs) key i {
       match segment.kind {
-        :removed => if side == :mine { <mark><Words text={segment.text}/></mark> }
-        :added => if side == :theirs { <mark><Words text={segment.text}/></mark> }
-        else => <Words text={segment.text}/>
+        :removed => if side == :mine { <mark><MarkedText text={segment.text} marking={:labels}/></mark> }
+        :added => if side == :theirs { <mark><MarkedText text={segment.text} marking={:labels}/></mark> }
+        else => <MarkedText text={segment.text} marking={:labels}/>
       }
     }
   </span>
-}
-
-// A <bdi> keeps a Latin placeholder from setting the direction of an Arabic sentence.
-view Words(text: Str, is_in_placeholder: Bool = false) {
-  for i, piece in pieces.split(text, is_in_placeholder: is_in_placeholder) key i {
-    if piece.kind == :placeholder {
-      <bdi><Words text={piece.text} is_in_placeholder={true}/></bdi>
-    } else if piece.label() is some(label) {
-      <span class="unseen" data-label={label}>{piece.text}</span>
-    } else {
-      "{piece.text}"
-    }
-  }
 }
