@@ -85,10 +85,6 @@ pub fn Catalog.fix(edit self, place: Place, text: Str) -> Int {
   @phrases[place.phrase].fix(@languages, place.slot, text)
 }
 
-pub fn Catalog.copy_wording(edit self, place: Place, from: Phrase) {
-  if edit @phrases.get(place.phrase) is some(phrase) { phrase.copy_wording(place.slot, from) }
-}
-
 pub fn Catalog.set_wording(edit self, place: Place, given: Wording?) {
   claim merge_meaning.has_same_frame(old self, self)
   claim every other: Place {

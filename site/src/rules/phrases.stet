@@ -196,15 +196,6 @@ pub fn Phrase.fix(edit self, all: Languages, slot: Slot, text: Str) -> Int {
   spared
 }
 
-// Gives a cell the wording and the approval that it has in another version of this phrase.
-pub fn Phrase.copy_wording(edit self, slot: Slot, from: Phrase) {
-  claim @wordings.get(slot) == from.wordings.get(slot)
-  claim promises.differ_only_at(old self, self, slot)
-  claim @note == old @note and @is_counted == old @is_counted
-
-  @set_wording(slot, from.wordings.get(slot))
-}
-
 // Gives a cell a wording whose approval was made elsewhere, or takes its own away.
 pub fn Phrase.set_wording(edit self, slot: Slot, given: Wording?) {
   require given?.text != ""
@@ -212,6 +203,10 @@ pub fn Phrase.set_wording(edit self, slot: Slot, given: Wording?) {
     some(against) => against.slot.language < slot.language
     none => given is none or slot.language == source_id
   }
+
+  claim @wordings.get(slot) == given
+  claim promises.differ_only_at(old self, self, slot)
+  claim @note == old @note and @is_counted == old @is_counted
 
   match given {
     some(wording) => @wordings[slot] = wording

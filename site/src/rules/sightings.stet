@@ -63,7 +63,7 @@ pub fn save(edit table: Catalog, seen: Sighting, text: Str) {
   if not seen.is_in(table) { return }
   var edited = copy seen.phrase
   edited.write(seen.languages, seen.place.slot, text)
-  table.copy_wording(seen.place, edited)
+  table.set_wording(seen.place, edited.wordings.get(seen.place.slot))
 }
 
 // Whether there's a review to be done here, or an approval that would follow another cell.
