@@ -41,7 +41,7 @@ fn collect(entries: json.Members, prefix: Str, edit texts: Map<Text, Text>) {
 
 // A text that its cell already shows is left alone. So a file that went out and came back neither
 // approves stale cells nor turns inherited wording into regional. Only the source adds phrases.
-pub fn merge(edit table: Catalog, language: LanguageId, texts: Map<Text, Text>) -> Outcome {
+pub fn take_texts(edit table: Catalog, language: LanguageId, texts: Map<Text, Text>) -> Outcome {
   // Importing a parent's file never overwrites regional wording, or any other language's.
   claim keeps_other_columns(old table, table, language)
   claim language == source_id or every key, _ in table.phrases { (old table).phrases.has(key) }
@@ -81,14 +81,14 @@ pub fn merge(edit table: Catalog, language: LanguageId, texts: Map<Text, Text>) 
     }
 
     spec between = table
-    merge_text(edit table, language, name, text, edit outcome)
+    take_text(edit table, language, name, text, edit outcome)
     proof texts_add_up(old table, before, between, table, language, name, text)
   }
 
   outcome
 }
 
-fn merge_text(
+fn take_text(
   edit table: Catalog,
   language: LanguageId,
   name: Str,

@@ -6,7 +6,7 @@ import ./plurals { PluralRule }
 test "importing what was just exported changes nothing" {
   language = each(0..7)
   var table = two_phrases()
-  outcome = merge(edit table, language, read(exporting.file_of(two_phrases(), language)))
+  outcome = take_texts(edit table, language, read(exporting.file_of(two_phrases(), language)))
   expect table == two_phrases() and outcome.changed == 0 and outcome.skipped.is_empty()
 }
 
@@ -21,7 +21,7 @@ test "a file comes back unchanged whatever its keys and texts are" (
 
   before = copy table
   for language in [en, fr, fr_ca] {
-    outcome = merge(edit table, language, read(exporting.file_of(before, language)))
+    outcome = take_texts(edit table, language, read(exporting.file_of(before, language)))
     expect table == before
     expect outcome == Outcome { unchanged: exporting.texts_of(before, language).size }
   }
@@ -37,14 +37,14 @@ test "names and texts are read character for character, nested or not" {
 test "a file for a language that has been removed is skipped, and not reported as saved" {
   var table = two_phrases()
   table.remove_language(pl)
-  expect merge(edit table, pl, read(`{"hello": "Hej", "maps_few": "# plany"}`))
+  expect take_texts(edit table, pl, read(`{"hello": "Hej", "maps_few": "# plany"}`))
     == Outcome { skipped: ["hello", "maps_few"] }
 }
 
 test "a parent's file keeps regional wording, and marks it stale" {
   var table = two_phrases()
   table.write(place("hello", fr_ca), "Allô")
-  expect merge(edit table, fr, read(`{"hello": "Salut", "maps_one": "1 plan"}`)).changed == 2
+  expect take_texts(edit table, fr, read(`{"hello": "Salut", "maps_one": "1 plan"}`)).changed == 2
   expect table.cell(place("hello", fr))?.state == :current
   expect table.cell(place("hello", fr_ca))?.text == "Allô"
   expect table.cell(place("hello", fr_ca))?.state == :changed
@@ -53,7 +53,7 @@ test "a parent's file keeps regional wording, and marks it stale" {
 
 test "a regional file types over only the cells that it changes" {
   var table = two_phrases(), typed = two_phrases()
-  expect merge(edit table, fr_ca, read(`{"hello": "Bonjour", "maps_one": "1 carte "}`))
+  expect take_texts(edit table, fr_ca, read(`{"hello": "Bonjour", "maps_one": "1 carte "}`))
     == Outcome { changed: 1, unchanged: 1 }
   typed.write(place("maps", fr_ca, form: :one), "1 carte ")
   expect table == typed
@@ -62,7 +62,7 @@ test "a regional file types over only the cells that it changes" {
 test "the source's file adds phrases, and tells plural forms from keys that look like them" {
   var table = two_phrases()
   file = `{"a": {"b": "B"}, "cats_one": "cat", "cats_other": "cats", "step_one": "1", "kind_other": "?", "maps": "x"}`
-  expect merge(edit table, en, read(file)) == Outcome { changed: 5, skipped: ["maps"] }
+  expect take_texts(edit table, en, read(file)) == Outcome { changed: 5, skipped: ["maps"] }
   expect table.phrases.keys() == ["hello", "maps", "a.b", "cats", "step_one", "kind_other"]
   expect table.cell(place("cats", en, form: :one))?.text == "cat"
 }
@@ -78,19 +78,22 @@ test "a source's file may leave out the form for millions, and no other" {
   )
   var table = Catalog(Languages("source", "Source", rule))
   texts = Map.of(suffixes.words().list(), suffix => ("days_{suffix}", Text(suffix)))
-  expect merge(edit table, source_id, texts) == Outcome { changed: texts.size }
+  expect take_texts(edit table, source_id, texts) == Outcome { changed: texts.size }
   expect table.phrases.keys().join(" ") == keys and exporting.texts_of(table, source_id) == texts
 }
 
 test "an English `_zero` is skipped and reported" {
   var table = two_phrases()
-  expect merge(edit table, en, read(`{"cats_zero": "none", "cats_one": "1", "cats_other": "#"}`))
-    == Outcome { changed: 2, skipped: ["cats_zero"] }
+  expect take_texts(
+    edit table,
+    en,
+    read(`{"cats_zero": "none", "cats_one": "1", "cats_other": "#"}`),
+  ) == Outcome { changed: 2, skipped: ["cats_zero"] }
 }
 
 test "a translation's file skips what has no cell, and an empty text clears nothing" {
   var table = two_phrases()
-  outcome = merge(
+  outcome = take_texts(
     edit table,
     fr,
     read(`{"hello": "", "new": "x", "maps_few": "x", "maps_other": "cartes"}`),

@@ -168,7 +168,7 @@ fn Session.import_file(edit self, id: LanguageId, words: [(Form, Word)]) {
     if word != :empty and word.text != @model.text(id, form) { @model.write(id, form, word.text) }
   }
 
-  _ = importing.merge(edit @table, id, importing.read(json.encode(file)))
+  _ = importing.take_texts(edit @table, id, importing.read(json.encode(file)))
 
   // In the source's file, a name that has no cell is a new phrase. The model has only the one.
   is_added = id == 0 and not @model.is_counted and file["key_few"] != ""

@@ -12,7 +12,7 @@ pub view ImportDialog(id: LanguageId) {
   var language = store.languages.at(id)
   var problem = ""
 
-  fn merge(file: Str) {
+  fn import_file(file: Str) {
     texts = importing.read(file) catch refusal {
       @problem = explain(refusal)
       return
@@ -20,7 +20,7 @@ pub view ImportDialog(id: LanguageId) {
 
     code = copy @language.code
     outcome = store.change(
-      table => some(importing.merge(edit table, try table.languages.id_of(code), texts))
+      table => some(importing.take_texts(edit table, try table.languages.id_of(code), texts))
     ) else {
       @problem = "Another tab removed {@language.name}, so nothing was imported."
       return
@@ -34,7 +34,7 @@ pub view ImportDialog(id: LanguageId) {
     dialogs.close()
   }
 
-  <FileDialog title="Import {@language.name}" problem={@problem} on.read={merge(value)}>
+  <FileDialog title="Import {@language.name}" problem={@problem} on.read={import_file(value)}>
     if id == source_id {
       "New keys become phrases, and a changed text marks its translations stale."
     } else {
