@@ -7,7 +7,7 @@ import ../state/dialogs
 import ../state/notices
 import ../state/sharing
 import ../state/store
-import ./import_dialog { FileDialog }
+import ./file_dialog { FileDialog }
 import ./merge_differences { Differences }
 import ./merge_items { Additions, LeftOut }
 import ./merge_reasons

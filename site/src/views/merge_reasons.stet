@@ -3,10 +3,11 @@ import ../rules/languages { Languages, Origin }
 import ../rules/matching { Reason }
 import ../rules/merging { Comparison, Refusal }
 import ../rules/plurals { PluralRule }
+import ../state/notices
 
 pub fn of_refusal(refusal: Refusal) -> Text {
   match refusal {
-    :not_a_table => "That isn’t a saved table. To import one language, use its column’s menu."
+    :not_a_table => notices.not_a_table
     :other_source(mine, theirs) => "That table’s source is {theirs.name} ({theirs.code}), and yours is {mine.name} ({mine.code}), so it can’t be merged."
     :other_plurals(mine, theirs) =>
       "That table can’t be merged. Its source’s {plurals_differ(mine, theirs)}."

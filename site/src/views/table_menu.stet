@@ -7,8 +7,9 @@ import ../rules/catalog { Catalog }
 import ../rules/languages { Code, Languages, source_id }
 import ../rules/sample
 import ../state/dialogs
+import ../state/notices
 import ../state/table_file
-import ./import_dialog { FileDialog }
+import ./file_dialog { FileDialog }
 import ./language_fields { NameAndCode, PluralsField }
 
 pub view TableMenu() {
@@ -54,7 +55,7 @@ pub view OpenTableDialog() {
   fn open(file: Str) {
     match json.try_decode<Catalog>(file) {
       some(table) => table_file.replace_with(table)
-      none => @problem = "That isn’t a saved table. To import one language, use its column’s menu."
+      none => @problem = notices.not_a_table
     }
   }
 
