@@ -126,8 +126,12 @@ view ComparedText(mine: Str, theirs: Str, side: Side) {
   <span class="text" dir="auto">
     for i, segment in diff.words(mine, theirs) key i {
       match segment.kind {
-        :removed => if side == :mine { <mark><MarkedText text={segment.text} marking={:labels}/></mark> }
-        :added => if side == :theirs { <mark><MarkedText text={segment.text} marking={:labels}/></mark> }
+        :removed => if side == :mine {
+          <mark><MarkedText text={segment.text} marking={:labels}/></mark>
+        }
+        :added => if side == :theirs {
+          <mark><MarkedText text={segment.text} marking={:labels}/></mark>
+        }
         else => <MarkedText text={segment.text} marking={:labels}/>
       }
     }
