@@ -16,9 +16,9 @@ pub const ht: LanguageId = 6
 pub fn seven_languages() -> Languages {
   var all = Languages("en", "English", :english)
   for language in [
-    Language { code: "fr", name: "French", plurals: :french_with_many, origin: :translated(en) },
+    Language { code: "fr", name: "French", plurals: :french, origin: :translated(en) },
     Language { code: "es", name: "Spanish", plurals: :spanish, origin: :translated(en) },
-    Language { code: "fr-CA", name: "Canadian", plurals: :french_with_many, origin: :regional(fr) },
+    Language { code: "fr-CA", name: "Canadian", plurals: :french, origin: :regional(fr) },
     Language { code: "ca", name: "Catalan", plurals: :spanish, origin: :translated(es) },
     Language { code: "pl", name: "Polish", plurals: :polish, origin: :translated(en) },
     Language { code: "ht", name: "Creole", plurals: :japanese, origin: :translated(fr_ca) },

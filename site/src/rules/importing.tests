@@ -70,10 +70,10 @@ test "the source's file adds phrases, and tells plural forms from keys that look
 test "a source's file may leave out the form for millions, and no other" {
   (rule, suffixes, keys) = each(
     (PluralRule.spanish, "one other", "days"),
-    (PluralRule.french_with_many, "other one", "days"),
-    (PluralRule.french_with_many, "many one other", "days"),
-    (PluralRule.french_with_many, "many other", "days_many days_other"),
-    (PluralRule.french_with_many, "one many", "days_one days_many"),
+    (PluralRule.french, "other one", "days"),
+    (PluralRule.french, "many one other", "days"),
+    (PluralRule.french, "many other", "days_many days_other"),
+    (PluralRule.french, "one many", "days_one days_many"),
     (PluralRule.polish, "one few other", "days_one days_few days_other"),
   )
   var table = Catalog(Languages("source", "Source", rule))

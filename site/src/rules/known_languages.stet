@@ -33,9 +33,9 @@ const all: List<Known> = [
   Known { code: "en-AU", name: "English (Australia)", plurals: :english },
   Known { code: "en-GB", name: "English (UK)", plurals: :english },
   Known { code: "fi", name: "Finnish", plurals: :english },
-  Known { code: "fr", name: "French", plurals: :french_with_many },
-  Known { code: "fr-BE", name: "French (Belgium)", plurals: :french_with_many },
-  Known { code: "fr-CA", name: "French (Canada)", plurals: :french_with_many },
+  Known { code: "fr", name: "French", plurals: :french },
+  Known { code: "fr-BE", name: "French (Belgium)", plurals: :french },
+  Known { code: "fr-CA", name: "French (Canada)", plurals: :french },
   Known { code: "gl", name: "Galician", plurals: :english },
   Known { code: "de", name: "German", plurals: :english },
   Known { code: "de-AT", name: "German (Austria)", plurals: :english },
@@ -52,8 +52,8 @@ const all: List<Known> = [
   Known { code: "nb", name: "Norwegian", plurals: :english },
   Known { code: "fa", name: "Persian", plurals: :hindi },
   Known { code: "pl", name: "Polish", plurals: :polish },
-  Known { code: "pt", name: "Portuguese", plurals: :french_with_many },
-  Known { code: "pt-BR", name: "Portuguese (Brazil)", plurals: :french_with_many },
+  Known { code: "pt", name: "Portuguese", plurals: :french },
+  Known { code: "pt-BR", name: "Portuguese (Brazil)", plurals: :french },
   Known { code: "ro", name: "Romanian", plurals: :romanian },
   Known { code: "ru", name: "Russian", plurals: :russian },
   Known { code: "sk", name: "Slovak", plurals: :czech },

@@ -13,12 +13,7 @@ test "a regional language has its parent's plural forms" {
 
 test "a code can't be used twice, however it's spelled" {
   var all = seven_languages()
-  again = Language {
-    code: "FR_ca",
-    name: "Québécois",
-    plurals: :french_with_many,
-    origin: :regional(fr),
-  }
+  again = Language { code: "FR_ca", name: "Québécois", plurals: :french, origin: :regional(fr) }
 
   expect all.add(again) fails Refusal.code_taken
   expect Code.of("../fr") is none and Code.of("") is none

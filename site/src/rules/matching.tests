@@ -15,7 +15,7 @@ test "languages match by code, whatever their ids, names or spelling" {
   var theirs = Catalog(Languages("EN", "Anglais", :english))
   for language in [
     Language { code: "de", name: "French", plurals: :english, origin: :translated(0) },
-    Language { code: "fr", name: "Français", plurals: :french_with_many, origin: :translated(0) },
+    Language { code: "fr", name: "Français", plurals: :french, origin: :translated(0) },
     Language { code: "fr_ca", name: "Québécois", plurals: :english, origin: :regional(2) },
     Language { code: "de-AT", name: "Autrichien", plurals: :english, origin: :regional(1) },
     Language { code: "ca", name: "Catalan", plurals: :spanish, origin: :translated(2) },

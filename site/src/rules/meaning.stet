@@ -62,7 +62,7 @@ pub spec fn wording_at(table: Catalog, place: Place) -> Wording? {
 
 // Whether this is the `many` of French, Spanish or a language like them.
 pub spec fn is_for_millions(all: Languages, slot: Slot) -> Bool {
-  slot.form == :many and all.by_id.get(slot.language)?.plurals is some(:spanish | :french_with_many)
+  slot.form == :many and all.by_id.get(slot.language)?.plurals is some(:spanish | :french)
 }
 
 // A plural form is translated from the same form upstream, or from `other` if that language has no

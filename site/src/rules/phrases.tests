@@ -112,7 +112,7 @@ test "which form `many` follows goes by its own language, and not by an empty on
     (PluralRule.spanish, PluralRule.polish, Form.many),
     (PluralRule.spanish, PluralRule.english, Form.many),
   )
-  var all = Languages("fr", "French", :french_with_many)
+  var all = Languages("fr", "French", :french)
   middle = all.add(Language { code: "x", name: "Middle", plurals: between, origin: :translated(0) })
   last = all.add(Language { code: "y", name: "Last", plurals: rule, origin: :translated(middle) })
   expect Phrase(is_counted: true).reference(all, Slot { language: last, form: :many })

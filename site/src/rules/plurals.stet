@@ -20,7 +20,7 @@ pub table PluralRule | label: Str {
   english            | "English"
   hindi              | "Hindi"
   spanish            | "Spanish"
-  french_with_many   | "French"
+  french             | "French"
   hebrew             | "Hebrew"
   romanian           | "Romanian"
   czech              | "Czech"
@@ -32,14 +32,16 @@ pub table PluralRule | label: Str {
   welsh              | "Welsh"
 }
 
-// In a saved table, "french" means the two forms that Hindi has.
-pub PluralRule is Json { hindi as "french" }
+// Older tables gave French just `one` and `other`, as Hindi has, and saved that rule as "french".
+// They have to open with the cells that they had, so French with `many` is saved under another
+// name.
+pub PluralRule is Json { hindi as "french", french as "french_with_many" }
 
 const million = 1_000_000
 
 // Whether this form is just for 1,000,000 and its multiples.
 pub fn PluralRule.is_for_millions(self, form: Form) -> Bool {
-  self is :spanish | :french_with_many and form == :many
+  self is :spanish | :french and form == :many
 }
 
 // The form that one of this rule's is translated from, in a language that has the rule `upstream`.
@@ -54,7 +56,7 @@ pub fn PluralRule.forms(self) -> List<Form> {
   match self {
     :japanese => [:other]
     :english | :hindi => [:one, :other]
-    :spanish | :french_with_many => [:one, :many, :other]
+    :spanish | :french => [:one, :many, :other]
     :hebrew => [:one, :two, :other]
     :romanian => [:one, :few, :other]
     :czech | :polish | :russian => [:one, :few, :many, :other]
@@ -98,14 +100,14 @@ pub fn PluralRule.is_for_one_number(self, form: Form) -> Bool {
     :hebrew | :irish => form is :one | :two
     :arabic => form is :zero | :one | :two
     :welsh => form != :other
-    :japanese | :hindi | :french_with_many | :russian | :slovenian => false
+    :japanese | :hindi | :french | :russian | :slovenian => false
   }
 }
 
 // A test compares the counts up to 199, and a million, with CLDR. This carries that to the rest.
 pub proof fn larger_counts_repeat(rule: PluralRule, count: Size) {
   require count >= 100
-  claim if rule is :spanish | :french_with_many and count % 1_000_000 == 0 {
+  claim if rule is :spanish | :french and count % 1_000_000 == 0 {
     rule.form_for(count) == :many
   } else {
     rule.form_for(count) == rule.form_for(100 + count % 100)
@@ -113,29 +115,29 @@ pub proof fn larger_counts_repeat(rule: PluralRule, count: Size) {
 }
 
 table choose_form(rule: PluralRule, count: Int, last_two_digits: Int, last_digit: Int) -> Form {
-  :japanese                   | _      | _       | _     => :other
-  _                           | 1      | _       | _     => :one
-  :hindi or :french_with_many | 0      | _       | _     => :one
-  :arabic or :welsh           | 0      | _       | _     => :zero
-  :hebrew or :irish           | 2      | _       | _     => :two
-  :arabic or :welsh           | 2      | _       | _     => :two
-  :romanian                   | 0      | _       | _     => :few
-  :romanian                   | _      | 1..=19  | _     => :few
-  :czech                      | 2..=4  | _       | _     => :few
-  :polish or :russian         | _      | 11..=14 | _     => :many
-  :russian                    | _      | _       | 1     => :one
-  :polish or :russian         | _      | _       | 2..=4 => :few
-  :polish or :russian         | _      | _       | _     => :many
-  :slovenian                  | _      | 1       | _     => :one
-  :slovenian                  | _      | 2       | _     => :two
-  :slovenian                  | _      | 3..=4   | _     => :few
-  :irish                      | 3..=6  | _       | _     => :few
-  :irish                      | 7..=10 | _       | _     => :many
-  :arabic                     | _      | 3..=10  | _     => :few
-  :arabic                     | _      | 11..=99 | _     => :many
-  :welsh                      | 3      | _       | _     => :few
-  :welsh                      | 6      | _       | _     => :many
-  _                           | _      | _       | _     => :other
+  :japanese           | _      | _       | _     => :other
+  _                   | 1      | _       | _     => :one
+  :hindi or :french   | 0      | _       | _     => :one
+  :arabic or :welsh   | 0      | _       | _     => :zero
+  :hebrew or :irish   | 2      | _       | _     => :two
+  :arabic or :welsh   | 2      | _       | _     => :two
+  :romanian           | 0      | _       | _     => :few
+  :romanian           | _      | 1..=19  | _     => :few
+  :czech              | 2..=4  | _       | _     => :few
+  :polish or :russian | _      | 11..=14 | _     => :many
+  :russian            | _      | _       | 1     => :one
+  :polish or :russian | _      | _       | 2..=4 => :few
+  :polish or :russian | _      | _       | _     => :many
+  :slovenian          | _      | 1       | _     => :one
+  :slovenian          | _      | 2       | _     => :two
+  :slovenian          | _      | 3..=4   | _     => :few
+  :irish              | 3..=6  | _       | _     => :few
+  :irish              | 7..=10 | _       | _     => :many
+  :arabic             | _      | 3..=10  | _     => :few
+  :arabic             | _      | 11..=99 | _     => :many
+  :welsh              | 3      | _       | _     => :few
+  :welsh              | 6      | _       | _     => :many
+  _                   | _      | _       | _     => :other
 }
 
 // The first few counts that take a form, as a hint for its translator. Some Slavic forms are only

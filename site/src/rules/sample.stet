@@ -18,8 +18,8 @@ pub const first_place = Place { phrase: "map.download", slot: Slot { language: f
 
 pub fn hiking_app() -> Catalog {
   var app = Catalog(Languages("en", "English", :english))
-  speak(edit app, "fr", "French", :french_with_many, :translated(en))
-  speak(edit app, "fr-CA", "French (Canada)", :french_with_many, :regional(fr))
+  speak(edit app, "fr", "French", :french, :translated(en))
+  speak(edit app, "fr-CA", "French (Canada)", :french, :regional(fr))
   speak(edit app, "es", "Spanish", :spanish, :translated(en))
   speak(edit app, "ca", "Catalan", :spanish, :translated(es))
   speak(edit app, "pl", "Polish", :polish, :translated(en))
