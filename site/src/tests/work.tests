@@ -1,6 +1,6 @@
 import test_tabs { css, open_tab }
 import ../rules/sample { ar, ca, en, es, fr, fr_ca, pl }
-import ./steps { at, enter, exported, has_to_do, is_selected, mark_in, press_keys_for, text_in }
+import ./steps { at, has_to_do, is_selected, mark_in, press_keys_for, select, text_in }
 
 with test_tabs
 
@@ -79,7 +79,9 @@ test "a reworded source is followed up in French, and then in the Canadian that 
   tab = open_tab("/")
   (french, canadian) = (at("trail.parking", fr), at("trail.parking", fr_ca))
   expect has_to_do(tab, 9)
-  enter(tab, at("trail.parking", en), "Trailhead")
+  select(tab, at("trail.parking", en))
+  press_keys_for(tab, "Trailhead")
+  tab.press("enter")
   expect has_to_do(tab, 14)
   tab.press("space")
   expect is_selected(tab, french) and mark_in(tab, french) == "Stale"
@@ -97,5 +99,6 @@ test "a reworded source is followed up in French, and then in the Canadian that 
   tab.click("Inherit again")
   expect text_in(tab, canadian) == "Départ du sentier" and mark_in(tab, canadian) == "Inherited"
   expect has_to_do(tab, 13)
-  expect exported(tab, "fr-CA").get("trail.parking") == "Départ du sentier"
+  for button in ["Export", "Download fr-CA.json"] { tab.click(button) }
+  expect tab.downloads()[0].text().contains(`"trail.parking": "Départ du sentier"`)
 }
